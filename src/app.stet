@@ -1,0 +1,90 @@
+// The state of the interface, and what each key does to it.
+import extra/tui { Event }
+import ./editor { Editor }
+import ./page { Page, Width }
+import ./transcript { Place, Transcript }
+
+const usual_width = 80
+
+pub type App {
+  pub readonly editor: Editor,
+  // The editor's transcript as the screen shows it.
+  pub readonly page: Frozen<Page>,
+  // The first of the page's rows that's on the screen, and how many the screen can hold.
+  pub readonly top_row: Size = 0,
+  screen_rows: Size = 1,
+  // The column that Up and Down aim for, which they remember across shorter rows.
+  goal_column: Size? = none,
+  // What the last key has to report, such as why it was refused.
+  pub notice: Text = "",
+}
+
+pub fn App.new(take transcript: Transcript) -> App {
+  App { page: Frozen.of(Page.new(transcript, usual_width)), editor: Editor.new(transcript) }
+}
+
+fn App.rewrap(edit self, width: Width) { @page = Frozen.of(Page.new(@editor.transcript, width)) }
+
+// Wraps the page to fit a screen of this size, and scrolls it to the cursor.
+pub fn App.fit_screen(edit self, columns: Size, rows: Size) {
+  require columns >= page.min_width and rows > 0
+
+  width = Width(min(usual_width, columns))
+  if width != @page.width { @rewrap(width) }
+
+  @screen_rows = rows
+  cursor_row = @page.row_of(@editor.cursor)
+  last_top = max(@page.rows.size - rows, 0)
+  @top_row = min(@top_row, last_top).clamp(cursor_row - rows + 1, cursor_row)
+}
+
+// Returns false if the event means nothing to the editor.
+pub fn App.handle(edit self, event: Event) -> Bool {
+  @notice.clear()
+  if @move_cursor(event) { return true }
+
+  is_edit = @edit_text(event) catch refusal {
+    @notice = refusal.message
+    return true
+  }
+
+  if is_edit { @rewrap(@page.width) }
+  is_edit
+}
+
+fn App.move_cursor(edit self, event: Event) -> Bool {
+  goal = @goal_column.take() else @page.column_of(@editor.cursor)
+  row = @page.row_of(@editor.cursor)
+  match event {
+    :key(:left, :plain) => @editor.move_left()
+    :key(:right, :plain) => @editor.move_right()
+    :key(:up, :plain) => @move_to_row(row - 1, goal)
+    :key(:down, :plain) => @move_to_row(row + 1, goal)
+    :key(:page_up, :plain) => @move_to_row(row - @screen_rows, goal)
+    :key(:page_down, :plain) => @move_to_row(row + @screen_rows, goal)
+    :key(:home, :plain) => @editor.move_to(@page.place_at(row, 0))
+    :key(:end, :plain) => @editor.move_to(@page.place_at(row, @page.width))
+    :key(:home, :ctrl) => @editor.move_to(Place { turn: 0, index: 0 })
+    :key(:end, :ctrl) => @editor.move_to(@editor.end_of(@editor.transcript.turns.size - 1))
+    else => return false
+  }
+
+  true
+}
+
+// The cursor stops at the page's first and last rows.
+fn App.move_to_row(edit self, row: Int, column: Size) {
+  @editor.move_to(@page.place_at(row.clamp(0, @page.rows.size - 1), column))
+  @goal_column = column
+}
+
+fn App.edit_text(edit self, event: Event) -> Bool {
+  match event {
+    :key(:char(char), :plain) => @editor.type_char(char)
+    :key(:backspace, _) => @editor.delete_before()
+    :key(:delete, _) => @editor.delete_after()
+    else => return false
+  }
+
+  true
+}

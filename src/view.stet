@@ -1,0 +1,35 @@
+// What the screen shows.
+import extra/term_ui as ui
+import extra/tui { Frame, Style }
+import ./app { App }
+import ./page
+
+// This runs again after every key or timer. Outside a handler it only fits the page to the screen,
+// which is safe to repeat.
+pub fn show(edit app: App) {
+  ui.with_size((columns, rows) => {
+    if columns < page.min_width or rows == 0 {
+      return ui.text("Make the window at least {page.min_width} columns wide.")
+    }
+
+    app.fit_screen(columns, rows)
+    ui.canvas((edit frame) => draw_page(edit frame, app))
+  })
+
+  ui.label(app.notice, style: Style { color: :yellow })
+  ui.label("^Q quit", style: Style { dim: true })
+  if ui.is_pressed(:char('q'), mods: :ctrl) { ui.quit() }
+  ui.on_event(event => app.handle(event))
+}
+
+fn draw_page(edit frame: Frame, app: App) {
+  for y, row in app.page.rows[app.top_row..].first_items(frame.rows) {
+    frame.put(0, y, app.page.label(row), Style { dim: true })
+    for piece in app.page.pieces(row) { frame.put(piece.column, y, piece.text, Style {}) }
+  }
+
+  // After a word that fills its row, the cursor would be just past the screen's edge.
+  cursor = app.editor.cursor
+  column = min(app.page.column_of(cursor), frame.columns - 1)
+  frame.cursor = (column, app.page.row_of(cursor) - app.top_row)
+}

@@ -1,0 +1,78 @@
+// A Session runs the view with no terminal.
+import ./transcript { Transcript }
+
+const left = "\x1b[D"
+const right = "\x1b[C"
+const up = "\x1b[A"
+const down = "\x1b[B"
+const home = "\x1b[H"
+const end = "\x1b[F"
+const page_up = "\x1b[5~"
+const to_top = "\x1b[1;5H"
+const to_bottom = "\x1b[1;5F"
+const backspace = "\x7f"
+const delete = "\x1b[3~"
+
+// An editor on a screen, at which a test can type.
+type Desk { app: App, session: ui.Session }
+
+fn Desk.new(columns: Int = 40, rows: Int = 12) -> Desk {
+  Desk { app: App.new(Transcript.new()), session: ui.Session.new((columns, rows)) }
+}
+
+fn Desk.press(edit self, keys: Str) -> Frame {
+  @session.send_keys(keys)
+  @session.render((edit provider) => with ui.View = edit provider { show(edit @app) })
+}
+
+fn frame_after(keys: Str) -> Frame {
+  var desk = Desk.new()
+  desk.press(keys)
+}
+
+// The part of the screen that shows the transcript.
+fn page_of(frame: Frame) -> Text { frame.text().lines()[..frame.rows - 2].join("\n").trim_end() }
+
+fn page_after(keys: Str) -> Text { page_of(frame_after(keys)) }
+
+test "words are typed and corrected at the cursor" {
+  expect page_after("so tel{backspace}ll mee{left}{left}{delete}{right}?") == "1 so tell me?"
+  expect page_after("{backspace}{delete}{left}{right}a") == "1 a"
+}
+
+test "a letter and its accent are passed and deleted together" {
+  expect frame_after("e\u{301}x{left}{left}").cursor == (2, 0)
+  expect page_after("ae\u{301}{backspace}") == "1 a"
+}
+
+test "a character that would reorder the screen is refused" {
+  expect frame_after("a\u{202e}").text().contains("Control characters")
+  expect page_after("a\u{202e}b") == "1 ab"
+}
+
+test "Up and Down keep their column across a shorter row" {
+  var desk = Desk.new()
+  expect desk.press("{"a".repeat(30)} {"b".repeat(10)} {"c".repeat(30)}").cursor == (32, 2)
+  expect desk.press(up).cursor == (12, 1)
+  expect desk.press(up).cursor == (32, 0)
+  expect desk.press("{up}{home}{down}").cursor == (2, 1)
+  expect desk.press("{down}{down}{end}").cursor == (32, 2)
+}
+
+test "the screen follows the cursor through a long turn" {
+  var desk = Desk.new(rows: 5)
+  _ = desk.press("first {"word ".repeat(60)}last")
+  expect page_of(desk.press("")).ends_with("last")
+  expect desk.press(page_up).cursor == (31, 0)
+  expect page_of(desk.press(to_top)).starts_with("1 first")
+  expect page_of(desk.press(to_bottom)).ends_with("last")
+}
+
+test "a resize rewraps the words, and a window that's too narrow says so" {
+  var desk = Desk.new()
+  expect page_of(desk.press("word ".repeat(10))).lines().size == 2
+  desk.session.resize((70, 12))
+  expect page_of(desk.press("")).lines().size == 1
+  desk.session.resize((39, 12))
+  expect desk.press("").text().contains("at least 40")
+}
