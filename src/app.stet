@@ -2,9 +2,16 @@
 import extra/tui { Event }
 import ./editor { Editor }
 import ./page { Page, Width }
-import ./transcript { Place, Transcript }
+import ./transcript { Place, Tenths, Transcript }
 
 const usual_width = 80
+
+pub table Question | wording: Str {
+  pause            | "Pause, in tenths of a second:"
+}
+
+// A question on the status line, which takes the keys until it's answered or dismissed.
+pub data Prompt { question: Question, answer: Text = "" }
 
 pub type App {
   pub readonly editor: Editor,
@@ -15,6 +22,7 @@ pub type App {
   screen_rows: Size = 1,
   // The column that Up and Down aim for, which they remember across shorter rows.
   goal_column: Size? = none,
+  pub prompt: Prompt? = none,
   // What the last key has to report, such as why it was refused.
   pub notice: Text = "",
 }
@@ -41,7 +49,7 @@ pub fn App.fit_screen(edit self, columns: Size, rows: Size) {
 // Returns false if the event means nothing to the editor.
 pub fn App.handle(edit self, event: Event) -> Bool {
   @notice.clear()
-  if @move_cursor(event) { return true }
+  if @move_cursor(event) or @open_prompt(event) { return true }
 
   is_edit = @edit_text(event) catch refusal {
     @notice = refusal.message
@@ -76,6 +84,34 @@ fn App.move_cursor(edit self, event: Event) -> Bool {
 fn App.move_to_row(edit self, row: Int, column: Size) {
   @editor.move_to(@page.place_at(row.clamp(0, @page.rows.size - 1), column))
   @goal_column = column
+}
+
+fn App.open_prompt(edit self, event: Event) -> Bool {
+  @prompt = match event {
+    :key(:char('p'), :ctrl) => Prompt { question: :pause }
+    else => return false
+  }
+
+  true
+}
+
+// Closes the prompt, and acts on its answer.
+pub fn App.answer_prompt(edit self) {
+  prompt = @prompt.take() else return
+  answer = prompt.answer.trim()
+  match prompt.question {
+    :pause => @add_pause(answer)
+  }
+
+  @rewrap(@page.width)
+}
+
+fn App.add_pause(edit self, answer: Str) {
+  if answer.to_int() is some(number) and Tenths.of(number) is some(tenths) {
+    @editor.add_pause(tenths)
+  } else {
+    @notice = "A pause is 1 to {transcript.max_tenths} tenths of a second."
+  }
 }
 
 fn App.edit_text(edit self, event: Event) -> Bool {

@@ -1,5 +1,5 @@
 // A transcript with a cursor in it, and the edits that the typist can make there.
-import ./transcript { Item, Place, Transcript }
+import ./transcript { Item, Place, Tenths, Transcript }
 
 pub type Editor { pub readonly transcript: Transcript, pub readonly cursor: Place }
 
@@ -45,10 +45,39 @@ pub fn Editor.move_right(edit self) {
   while @is_inside_letter() { @cursor.index += 1 }
 }
 
+fn Editor.insert(edit self, item: Item) {
+  @transcript.insert(@cursor, item)
+  @cursor.index += 1
+}
+
+// Typing a pause as it's written, such as (0.5), makes a pause and not five letters.
 pub fn Editor.type_char(edit self, char: Char) {
   if char.is_unsafe_to_print() { fail Refusal.unprintable }
-  @transcript.insert(@cursor, :letter(char))
-  @cursor.index += 1
+  if char == ')' and unclosed_pause(@items()[..@cursor.index]) is some((start, tenths)) {
+    while @cursor.index > start { @delete_before() }
+    return @insert(:pause(tenths))
+  }
+
+  @insert(:letter(char))
+}
+
+// If the items end in something like "(0.5", returns where that starts and the pause that it
+// spells.
+fn unclosed_pause(items: [Item]) -> (Size, Tenths)? {
+  start = try items.find_last_where(item => item is not :letter('0'..='9' | '.'))
+  if items[start] is not :letter('(') { return none }
+
+  typed = items[start + 1..].map(item => item.text()).join("")
+  (seconds, some(tenth)) = typed.cut('.') else return none
+  if tenth.size != 1 { return none }
+  (start, try Tenths.of(try (seconds + tenth).to_int()))
+}
+
+// Adds a pause, with spaces to set it off from the words on either side.
+pub fn Editor.add_pause(edit self, tenths: Tenths) {
+  if @cursor.index > 0 and not @items()[@cursor.index - 1].is_space() { @insert(:letter(' ')) }
+  @insert(:pause(tenths))
+  if @items().get(@cursor.index) == :letter(' ') { @move_right() } else { @insert(:letter(' ')) }
 }
 
 pub fn Editor.delete_before(edit self) {

@@ -1,12 +1,17 @@
 // What was said. A transcript knows nothing about columns or rows, so it has no room for padding.
 import unicode
 
+// The length of a pause. The longest, "(999.9)", fits on the narrowest line.
+pub const max_tenths = 9999
+pub type Tenths = Int where 1 <= it <= max_tenths
+
 // One thing in a turn. Spaces and punctuation are letters too.
-pub type Item = letter(Char)
+pub type Item = letter(Char) | pause(Tenths)
 
 pub fn Item.text(self) -> Text {
   match self {
     :letter(char) => "{char}"
+    :pause(tenths) => "({tenths / 10}.{tenths % 10})"
   }
 }
 
@@ -14,6 +19,13 @@ pub fn Item.text(self) -> Text {
 pub fn Item.width(self) -> Size {
   match self {
     :letter(char) => unicode.char_width(char)
+    :pause(tenths) => if tenths < 100 { 5 } else if tenths < 1000 { 6 } else { 7 }
+  }
+}
+
+test "a pause is as wide as its text" {
+  for tenths in 1..=max_tenths {
+    expect Item.pause(tenths).width() == Item.pause(tenths).text().size
   }
 }
 

@@ -16,10 +16,23 @@ pub fn show(edit app: App) {
     ui.canvas((edit frame) => draw_page(edit frame, app))
   })
 
-  ui.label(app.notice, style: Style { color: :yellow })
-  ui.label("^Q quit", style: Style { dim: true })
+  status_line(edit app)
+  ui.label("^P pause  ^Q quit", style: Style { dim: true })
   if ui.is_pressed(:char('q'), mods: :ctrl) { ui.quit() }
-  ui.on_event(event => app.handle(event))
+  if app.prompt is none { ui.on_event(event => app.handle(event)) }
+}
+
+fn status_line(edit app: App) {
+  edit prompt = app.prompt else return ui.label(app.notice, style: Style { color: :yellow })
+
+  var is_answered = false
+  ui.row(gap: 1, () => {
+    ui.label(prompt.question.wording, style: Style { bold: true })
+    is_answered = ui.text_input("answer", edit prompt.answer)
+  })
+
+  if is_answered { app.answer_prompt() }
+  if ui.is_pressed(:escape) { app.prompt = none }
 }
 
 fn draw_page(edit frame: Frame, app: App) {
@@ -27,6 +40,8 @@ fn draw_page(edit frame: Frame, app: App) {
     frame.put(0, y, app.page.label(row), Style { dim: true })
     for piece in app.page.pieces(row) { frame.put(piece.column, y, piece.text, Style {}) }
   }
+
+  if app.prompt is not none { return }
 
   // After a word that fills its row, the cursor would be just past the screen's edge.
   cursor = app.editor.cursor

@@ -11,6 +11,8 @@ const page_up = "\x1b[5~"
 const to_top = "\x1b[1;5H"
 const to_bottom = "\x1b[1;5F"
 const backspace = "\x7f"
+const escape = "\x1b"
+const pause = "\x10"
 const delete = "\x1b[3~"
 
 // An editor on a screen, at which a test can type.
@@ -75,4 +77,21 @@ test "a resize rewraps the words, and a window that's too narrow says so" {
   expect page_of(desk.press("")).lines().size == 1
   desk.session.resize((39, 12))
   expect desk.press("").text().contains("at least 40")
+}
+
+test "Ctrl-P notes a pause in tenths of a second" {
+  expect page_after("well{pause}5\ryes") == "1 well (0.5) yes"
+  expect page_after("well yes{left.repeat(4)}{pause}123\r") == "1 well (12.3) yes"
+  expect page_after("well{pause}5{escape}") == "1 well"
+}
+
+test "a pause that's out of range is refused" {
+  frame = frame_after("a{pause}{each("0", "10000", "-3", "0.5", "")}\r")
+  expect page_of(frame) == "1 a" and frame.text().contains("A pause is 1 to 9999")
+}
+
+test "a pause that's typed out is one thing, and other parentheses are words" {
+  expect page_after("a{each("(0.5)", "(.5)", "(999.9)")}{backspace}") == "1 a"
+  typed = each("(.)", "(5)", "(0.0)", "(0.55)", "(1000.0)", "(1.2.3)", "0.5)", "((laughs))")
+  expect page_after("{typed}{backspace})") == "1 {typed}"
 }
