@@ -1,13 +1,16 @@
 // The state of the interface, and what each key does to it.
+import unicode
 import extra/tui { Event }
-import ./editor { Editor }
+import ./editor { Editor, Refusal }
 import ./page { Page, Width }
-import ./transcript { Place, Tenths, Transcript }
+import ./transcript { Name, Place, Tenths, Transcript }
 
 const usual_width = 80
 
 pub table Question | wording: Str {
   pause            | "Pause, in tenths of a second:"
+  speaker          | "Who speaks this turn?"
+  rename           | "New name for this speaker:"
 }
 
 // A question on the status line, which takes the keys until it's answered or dismissed.
@@ -89,6 +92,8 @@ fn App.move_to_row(edit self, row: Int, column: Size) {
 fn App.open_prompt(edit self, event: Event) -> Bool {
   @prompt = match event {
     :key(:char('p'), :ctrl) => Prompt { question: :pause }
+    :key(:char('n'), :ctrl) => Prompt { question: :speaker }
+    :key(:char('r'), :ctrl) => Prompt { question: :rename }
     else => return false
   }
 
@@ -98,25 +103,26 @@ fn App.open_prompt(edit self, event: Event) -> Bool {
 // Closes the prompt, and acts on its answer.
 pub fn App.answer_prompt(edit self) {
   prompt = @prompt.take() else return
-  answer = prompt.answer.trim()
-  match prompt.question {
-    :pause => @add_pause(answer)
-  }
-
+  @act_on(prompt.question, unicode.trim(prompt.answer)) catch refusal { @notice = refusal.message }
   @rewrap(@page.width)
 }
 
-fn App.add_pause(edit self, answer: Str) {
-  if answer.to_int() is some(number) and Tenths.of(number) is some(tenths) {
-    @editor.add_pause(tenths)
-  } else {
-    @notice = "A pause is 1 to {transcript.max_tenths} tenths of a second."
+fn App.act_on(edit self, question: Question, answer: Str) {
+  match question {
+    :pause => @editor.add_pause(tenths_in(answer) else fail Refusal.bad_pause)
+    :speaker => @editor.choose_speaker(Name.of(answer) else fail Refusal.bad_name)
+    :rename => @editor.rename_speaker(Name.of(answer) else fail Refusal.bad_name)
   }
 }
+
+fn tenths_in(answer: Str) -> Tenths? { Tenths.of(try answer.to_int()) }
 
 fn App.edit_text(edit self, event: Event) -> Bool {
   match event {
     :key(:char(char), :plain) => @editor.type_char(char)
+    :key(:enter, :plain) => @editor.start_turn()
+    :key(:tab, :plain) => @editor.cycle_speaker(1)
+    :key(:tab, :shift) => @editor.cycle_speaker(-1)
     :key(:backspace, _) => @editor.delete_before()
     :key(:delete, _) => @editor.delete_after()
     else => return false

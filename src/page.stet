@@ -9,6 +9,9 @@ pub const min_width = 40
 pub const max_width = 1000
 pub type Width = Int where min_width <= it <= max_width
 
+// A longer name is shortened in the margin, to leave room for the words.
+const max_name_columns = 14
+
 // The items of one turn, from `from` up to `to`, that are on one line.
 pub data Row { line: Size, turn: Size, from: Size, to: Size }
 
@@ -20,15 +23,21 @@ pub type Page {
   pub readonly rows: List<Row>,
   // The columns to the left of the words.
   pub readonly margin: Size,
+  number_columns: Size,
+  names: List<Text>,
   strands: List<Strand>,
 }
 
 pub fn Page.new(transcript: Transcript, width: Width) -> Page {
-  margin = "{transcript.turns.size} ".size
+  names = transcript.speakers.map(name => unicode.truncate(name, max_name_columns))
+  number_columns = "{transcript.turns.size}".size
+  name_columns =
+    names.map(name => unicode.display_width(name)).max() else panic("a turn has a speaker")
+  margin = number_columns + " ".size + name_columns + ": ".size
   strands = layout.lay_out(transcript, TextWidth(width - margin))
   var rows = List<Row>()
   for turn, strand in strands { add_rows(edit rows, turn, strand) }
-  Page { width, rows, margin, strands }
+  Page { width, rows, margin, number_columns, names, strands }
 }
 
 // An empty turn has a row too, for the cursor.
@@ -44,9 +53,13 @@ fn add_rows(edit rows: List<Row>, turn: Size, strand: Strand) {
   rows.push(Row { line: strand.spots[from].line, turn, from, to: strand.next() })
 }
 
+pub fn Page.speaker_of(self, row: Row) -> Size { @strands[row.turn].turn.speaker }
+
 // What the margin of a row says.
 pub fn Page.label(self, row: Row) -> Text {
-  if row.from == 0 { "{row.turn + 1} ".pad_start(@margin) } else { "" }
+  if row.from > 0 { return "" }
+  number = "{row.turn + 1}".pad_start(@number_columns)
+  "{number} {@names[@speaker_of(row)]}:"
 }
 
 pub fn Page.column_of(self, place: Place) -> Size {

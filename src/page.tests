@@ -9,19 +9,19 @@ fn page_of(words: Str, width: Width) -> Page {
 
 test "a turn wraps between words" {
   words = "so could you tell me a little about how you came to live here"
-  expect page_of(words, 40).text() == """
-    1 so could you tell me a little about
-      how you came to live here
+  expect page_of(words, 45).text() == """
+    1 INT: so could you tell me a little about
+           how you came to live here
 
     """
-  expect page_of(words, 80).text() == "1 {words}\n"
+  expect page_of(words, 80).text() == "1 INT: {words}\n"
 }
 
 test "a word that no line can hold is broken at the margin" {
-  expect page_of("a {"m".repeat(40)}", 40).text() == "1 a {"m".repeat(36)}\n  mmmm\n"
+  expect page_of("a {"m".repeat(40)}", 45).text() == "1 INT: a {"m".repeat(36)}\n       mmmm\n"
 }
 
 test "wide letters take two columns, and accents none" {
-  expect page_of("話".repeat(20), 41).text() == "1 {"話".repeat(19)}\n  話\n"
-  expect page_of("e\u{301}".repeat(38), 40).rows.size == 1
+  expect page_of("話".repeat(20), 46).text() == "1 INT: {"話".repeat(19)}\n       話\n"
+  expect page_of("e\u{301}".repeat(38), 45).rows.size == 1
 }

@@ -1,8 +1,10 @@
 // What the screen shows.
 import extra/term_ui as ui
-import extra/tui { Frame, Style }
+import extra/tui { Color, Frame, Style }
 import ./app { App }
 import ./page
+
+const speaker_colors: [Color; 4] = [:cyan, :green, :magenta, :blue]
 
 // This runs again after every key or timer. Outside a handler it only fits the page to the screen,
 // which is safe to repeat.
@@ -17,9 +19,9 @@ pub fn show(edit app: App) {
   })
 
   status_line(edit app)
-  ui.label("^P pause  ^Q quit", style: Style { dim: true })
+  ui.label("Tab speaker  ^P pause  ^Q quit", style: Style { dim: true })
   if ui.is_pressed(:char('q'), mods: :ctrl) { ui.quit() }
-  if app.prompt is none { ui.on_event(event => app.handle(event)) }
+  if app.prompt is none { ui.intercept_keys(event => app.handle(event)) }
 }
 
 fn status_line(edit app: App) {
@@ -35,9 +37,13 @@ fn status_line(edit app: App) {
   if ui.is_pressed(:escape) { app.prompt = none }
 }
 
+fn speaker_style(speaker: Size) -> Style {
+  Style { color: speaker_colors[speaker % speaker_colors.size], bold: true }
+}
+
 fn draw_page(edit frame: Frame, app: App) {
   for y, row in app.page.rows[app.top_row..].first_items(frame.rows) {
-    frame.put(0, y, app.page.label(row), Style { dim: true })
+    frame.put(0, y, app.page.label(row), speaker_style(app.page.speaker_of(row)))
     for piece in app.page.pieces(row) { frame.put(piece.column, y, piece.text, Style {}) }
   }
 

@@ -12,6 +12,9 @@ const to_top = "\x1b[1;5H"
 const to_bottom = "\x1b[1;5F"
 const backspace = "\x7f"
 const escape = "\x1b"
+const back_tab = "\x1b[Z"
+const choose_speaker = "\x0e"
+const rename = "\x12"
 const pause = "\x10"
 const delete = "\x1b[3~"
 
@@ -38,35 +41,35 @@ fn page_of(frame: Frame) -> Text { frame.text().lines()[..frame.rows - 2].join("
 fn page_after(keys: Str) -> Text { page_of(frame_after(keys)) }
 
 test "words are typed and corrected at the cursor" {
-  expect page_after("so tel{backspace}ll mee{left}{left}{delete}{right}?") == "1 so tell me?"
-  expect page_after("{backspace}{delete}{left}{right}a") == "1 a"
+  expect page_after("so tel{backspace}ll mee{left}{left}{delete}{right}?") == "1 INT: so tell me?"
+  expect page_after("{backspace}{delete}{left}{right}a") == "1 INT: a"
 }
 
 test "a letter and its accent are passed and deleted together" {
-  expect frame_after("e\u{301}x{left}{left}").cursor == (2, 0)
-  expect page_after("ae\u{301}{backspace}") == "1 a"
+  expect frame_after("e\u{301}x{left}{left}").cursor == (7, 0)
+  expect page_after("ae\u{301}{backspace}") == "1 INT: a"
 }
 
 test "a character that would reorder the screen is refused" {
   expect frame_after("a\u{202e}").text().contains("Control characters")
-  expect page_after("a\u{202e}b") == "1 ab"
+  expect page_after("a\u{202e}b") == "1 INT: ab"
 }
 
 test "Up and Down keep their column across a shorter row" {
   var desk = Desk.new()
-  expect desk.press("{"a".repeat(30)} {"b".repeat(10)} {"c".repeat(30)}").cursor == (32, 2)
-  expect desk.press(up).cursor == (12, 1)
-  expect desk.press(up).cursor == (32, 0)
-  expect desk.press("{up}{home}{down}").cursor == (2, 1)
-  expect desk.press("{down}{down}{end}").cursor == (32, 2)
+  expect desk.press("{"a".repeat(30)} {"b".repeat(10)} {"c".repeat(30)}").cursor == (37, 2)
+  expect desk.press(up).cursor == (17, 1)
+  expect desk.press(up).cursor == (37, 0)
+  expect desk.press("{up}{home}{down}").cursor == (7, 1)
+  expect desk.press("{down}{down}{end}").cursor == (37, 2)
 }
 
 test "the screen follows the cursor through a long turn" {
   var desk = Desk.new(rows: 5)
   _ = desk.press("first {"word ".repeat(60)}last")
   expect page_of(desk.press("")).ends_with("last")
-  expect desk.press(page_up).cursor == (31, 0)
-  expect page_of(desk.press(to_top)).starts_with("1 first")
+  expect desk.press(page_up).cursor == (16, 0)
+  expect page_of(desk.press(to_top)).starts_with("1 INT: first")
   expect page_of(desk.press(to_bottom)).ends_with("last")
 }
 
@@ -80,18 +83,44 @@ test "a resize rewraps the words, and a window that's too narrow says so" {
 }
 
 test "Ctrl-P notes a pause in tenths of a second" {
-  expect page_after("well{pause}5\ryes") == "1 well (0.5) yes"
-  expect page_after("well yes{left.repeat(4)}{pause}123\r") == "1 well (12.3) yes"
-  expect page_after("well{pause}5{escape}") == "1 well"
+  expect page_after("well{pause}5\ryes") == "1 INT: well (0.5) yes"
+  expect page_after("well yes{left.repeat(4)}{pause}123\r") == "1 INT: well (12.3) yes"
+  expect page_after("well{pause}5{escape}") == "1 INT: well"
 }
 
 test "a pause that's out of range is refused" {
   frame = frame_after("a{pause}{each("0", "10000", "-3", "0.5", "")}\r")
-  expect page_of(frame) == "1 a" and frame.text().contains("A pause is 1 to 9999")
+  expect page_of(frame) == "1 INT: a" and frame.text().contains("A pause is 1 to 9999")
 }
 
 test "a pause that's typed out is one thing, and other parentheses are words" {
-  expect page_after("a{each("(0.5)", "(.5)", "(999.9)")}{backspace}") == "1 a"
+  expect page_after("a{each("(0.5)", "(.5)", "(999.9)")}{backspace}") == "1 INT: a"
   typed = each("(.)", "(5)", "(0.0)", "(0.55)", "(1000.0)", "(1.2.3)", "0.5)", "((laughs))")
-  expect page_after("{typed}{backspace})") == "1 {typed}"
+  expect page_after("{typed}{backspace})") == "1 INT: {typed}"
+}
+
+test "Enter starts the other speaker's turn, and Tab changes whose it is" {
+  expect page_after("hi\rhello\rwell") == "1 INT: hi\n2 RES: hello\n3 INT: well"
+  expect page_after("hi\r{each("\t", back_tab)}again") == "1 INT: hi\n2 INT: again"
+}
+
+test "a turn is split and joined without its words changing hands" {
+  expect page_after("onetwo{left.repeat(3)}\r") == "1 INT: one\n2 INT: two"
+  expect page_after("onetwo{left.repeat(3)}\r{backspace}-") == "1 INT: one-two"
+  expect page_after("one\r{backspace}!") == "1 INT: one!"
+  expect page_after("\rtwo{home}{backspace}") == "1 RES: two"
+
+  frame = frame_after("one\rtwo{home}{each(backspace, "\x1b[D\x1b[3~")}")
+  expect page_of(frame) == "1 INT: one\n2 RES: two" and frame.text().contains("Only one speaker's")
+}
+
+test "speakers are added and renamed" {
+  expect page_after("a\rb{choose_speaker}Zoë\r\rc{rename}Al\r") == "1 Al:  a\n2 Zoë: b\n3 Al:  c"
+  expect page_after("a{choose_speaker}res\r") == "1 RES: a"
+  expect frame_after("{rename}res\r").text().contains("Another speaker")
+  expect frame_after("{rename} \r").text().contains("A name needs")
+}
+
+test "a long name is shortened in the margin" {
+  expect page_after("a{rename}The second interviewer\r") == "1 The second in…: a"
 }
