@@ -3,7 +3,8 @@ import unicode
 import extra/tui { Event }
 import ./editor { Editor, Refusal }
 import ./page { Page, Width }
-import ./transcript { Name, Place, Tenths, Transcript }
+import ./transcript { Name, Transcript }
+import ./turn { Place, Tenths }
 
 const usual_width = 80
 

@@ -1,5 +1,6 @@
 // A transcript with a cursor in it, and the edits that the typist can make there.
-import ./transcript { Item, Name, Place, Tenths, Transcript }
+import ./transcript { Name, Transcript }
+import ./turn { Item, Place, Tenths }
 
 pub type Editor { pub readonly transcript: Transcript, pub readonly cursor: Place }
 
@@ -9,6 +10,7 @@ pub table Refusal | message: Str {
   two_speakers    | "Only one speaker's turns can be joined. Tab changes the speaker."
   bad_name        | "A name needs a visible character, and no control characters."
   bad_pause       | "A pause is 1 to 9999 tenths of a second."
+  circular        | "Refused: that would make a moment come before itself."
   name_taken      | "Another speaker has that name."
 }
 
@@ -147,15 +149,20 @@ fn Editor.speaker_after(self, steps: Int) -> Size {
   (@speaker() + steps).floor_mod(@transcript.speakers.size)
 }
 
-// Gives the turn to the speaker who is so many places further on in the list.
-pub fn Editor.cycle_speaker(edit self, steps: Int) {
-  @transcript.set_speaker(@cursor.turn, @speaker_after(steps))
+// Gives the turn to the next speaker in the list, or with a `direction` of -1 to the one before.
+pub fn Editor.cycle_speaker(edit self, direction: Int) {
+  // Skip anyone who couldn't have spoken this turn, so that the rest can still be reached.
+  for steps in 1..@transcript.speakers.size {
+    if @transcript.set_speaker(@cursor.turn, @speaker_after(steps * direction)) { return }
+  }
+
+  fail Refusal.circular
 }
 
 // Gives the turn to the speaker of this name, who may be new.
 pub fn Editor.choose_speaker(edit self, name: Name) {
   speaker = @transcript.find_or_add_speaker(name)
-  @transcript.set_speaker(@cursor.turn, speaker)
+  if not @transcript.set_speaker(@cursor.turn, speaker) { fail Refusal.circular }
 }
 
 // Renames the turn's speaker, in all of their turns.

@@ -2,7 +2,8 @@
 import unicode
 import ./layout
 import ./strand { Strand, TextWidth }
-import ./transcript { Place, Transcript }
+import ./transcript { Transcript }
+import ./turn { Place }
 
 // The supported widths, which include the margin.
 pub const min_width = 40

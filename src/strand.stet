@@ -1,6 +1,6 @@
 // One turn as it's being set into lines. A strand holds a position for each item and no text, so
 // whatever gaps it leaves can't get into the words.
-import ./transcript { Item, Turn }
+import ./turn { Item, Turn }
 
 // The columns that are left for words, beside the speakers' names.
 pub type TextWidth = Int where 8 <= it <= 1000

@@ -1,35 +1,8 @@
-// What was said. A transcript knows nothing about columns or rows, so it has no room for padding.
+// Who said what, and which points are linked. No edit can leave a moment before itself.
 import unicode
-
-// The length of a pause. The longest, "(999.9)", fits on the narrowest line.
-pub const max_tenths = 9999
-pub type Tenths = Int where 1 <= it <= max_tenths
-
-// One thing in a turn. Spaces and punctuation are letters too.
-pub type Item = letter(Char) | pause(Tenths)
-
-pub fn Item.text(self) -> Text {
-  match self {
-    :letter(char) => "{char}"
-    :pause(tenths) => "({tenths / 10}.{tenths % 10})"
-  }
-}
-
-// How many columns the item takes. An accent that joins the letter before it takes none.
-pub fn Item.width(self) -> Size {
-  match self {
-    :letter(char) => unicode.char_width(char)
-    :pause(tenths) => if tenths < 100 { 5 } else if tenths < 1000 { 6 } else { 7 }
-  }
-}
-
-test "a pause is as wide as its text" {
-  for tenths in 1..=max_tenths {
-    expect Item.pause(tenths).width() == Item.pause(tenths).text().size
-  }
-}
-
-pub fn Item.is_space(self) -> Bool { self is :letter(' ') }
+import ./chronology { can_be_ordered, is_in_order, order_survives }
+import ./timeline { MomentId, Times }
+import ./turn { Item, Place, Point, Turn }
 
 pub type Name = Text
   where is_name(it), "a name needs a visible character, and no control characters"
@@ -39,23 +12,50 @@ fn is_name(text: Str) -> Bool {
     and not text.char_list().any(char => char.is_unsafe_to_print())
 }
 
-// `speaker` is an index into the transcript's speakers.
-pub data Turn { speaker: Size, items: List<Item> = [] }
-
-pub fn Turn.text(self) -> Text { @items.map(item => item.text()).join("") }
-
-// The place just before an item of a turn, or at the turn's end.
-pub data Place { turn: Size, index: Size }
-
 // The turns are listed in the order that they begin. Each is Frozen so that a copy of the
 // transcript shares it.
-pub type Transcript { pub readonly speakers: List<Name>, pub readonly turns: List<Frozen<Turn>> }
+pub type Transcript {
+  pub readonly speakers: List<Name>,
+  pub readonly turns: List<Frozen<Turn>>,
+  pub readonly times: Frozen<Times>,
+}
   claim @turns.size > 0
   claim every turn in @turns { turn.speaker < @speakers.size }
+  // No moment comes before itself, since each has a time and every speaker's times only go up.
+  claim is_in_order(@turns, @times.value)
+  claim every _, time in @times.value { time < @times.value.size }
 
 // An interviewer and a respondent, who have yet to speak.
 pub fn Transcript.new() -> Transcript {
-  Transcript { speakers: ["INT", "RES"], turns: [Frozen.of(Turn { speaker: 0 })] }
+  Transcript {
+    speakers: ["INT", "RES"],
+    turns: [Frozen.of(Turn { speaker: 0 })],
+    times: Frozen.of(Times()),
+  }
+}
+
+// Returns none if the links make a moment come before itself.
+pub fn Transcript.of(take speakers: List<Name>, take turns: List<Frozen<Turn>>) -> Transcript? {
+  require turns.size > 0 and turns.all(turn => turn.speaker < speakers.size)
+  claim (result is not none) == can_be_ordered(old turns)
+  claim if result is some(made) { made.speakers == old speakers and made.turns == old turns }
+
+  times = try chronology.find_times(turns)
+  Transcript { speakers, turns, times: Frozen.of(times) }
+}
+
+// Makes these the transcript's turns, unless a moment would then come before itself.
+fn Transcript.adopt(edit self, take turns: List<Frozen<Turn>>) -> Bool {
+  require turns.size > 0 and turns.all(turn => turn.speaker < @speakers.size)
+  claim result == can_be_ordered(old turns)
+  claim if result {
+    @turns == old turns and @speakers == old @speakers
+  } else {
+    identical(self, old self)
+  }
+
+  self = Transcript.of(copy @speakers, turns) else return false
+  true
 }
 
 pub fn Transcript.speaker_of(self, turn: Size) -> Str { @speakers[@turns[turn].speaker] }
@@ -100,7 +100,7 @@ spec fn differs_only_in(
 }
 
 pub fn Transcript.insert(edit self, place: Place, item: Item) {
-  require @has(place)
+  require @has(place) and item is not :point(_)
   spec items = (old @turns)[place.turn].items
   claim differs_only_in(
     @turns,
@@ -110,6 +110,13 @@ pub fn Transcript.insert(edit self, place: Place, item: Item) {
   )
 
   @turns[place.turn].edit_value(turn => turn.items.insert(place.index, item))
+  proof order_survives(old @turns, @turns, @times.value, now => {
+    if now.turn == place.turn and now.index > place.index {
+      Place { ..now, index: now.index - 1 }
+    } else {
+      now
+    }
+  })
 }
 
 // Removes the item that follows `place`.
@@ -118,7 +125,20 @@ pub fn Transcript.remove(edit self, place: Place) {
   spec items = (old @turns)[place.turn].items
   claim differs_only_in(@turns, old @turns, place.turn, items.without(place.index))
 
-  @turns[place.turn].edit_value(turn => { _ = turn.items.remove(place.index) })
+  removed = @turns[place.turn].edit_value(turn => turn.items.remove(place.index))
+  spec size = Size(@turns[place.turn].items.size)
+  proof order_survives(old @turns, @turns, @times.value, now => {
+    if now.turn == place.turn and place.index <= now.index < size {
+      Place { ..now, index: now.index + 1 }
+    } else {
+      now
+    }
+  })
+
+  // The old times would still do, but the layout shouldn't depend on links that are gone.
+  if removed is :point(_) {
+    @times = Frozen.of(chronology.find_times(@turns) else panic("fewer points can't make a circle"))
+  }
 }
 
 // Ends a turn at `place`, and starts one for `speaker` with the items that followed. Words never
@@ -139,6 +159,16 @@ pub fn Transcript.split(edit self, place: Place, speaker: Size) {
   tail = Turn { speaker, items: whole.items[place.index..] }
   @turns[place.turn] = Frozen.of(head)
   @turns.insert(place.turn + 1, Frozen.of(tail))
+  spec size = Size(before[place.turn].items.size)
+  proof order_survives(before, @turns, @times.value, now => {
+    if now.turn <= place.turn {
+      now
+    } else if now.turn == place.turn + 1 and place.index + now.index < size {
+      Place { turn: place.turn, index: place.index + now.index }
+    } else {
+      Place { ..now, turn: now.turn - 1 }
+    }
+  })
 }
 
 // Whether a turn and the next can become one without any words changing hands.
@@ -171,12 +201,98 @@ pub fn Transcript.join(edit self, turn: Size) {
     joined.speaker = speaker
     joined.items.extend(second.items)
   })
+
+  spec seam = Size(before[turn].items.size)
+  spec count = Size(before.size)
+
+  proof order_survives(before, @turns, @times.value, now => {
+    if now.turn == turn and now.index >= seam and turn < count {
+      Place { turn: turn + 1, index: now.index - seam }
+    } else if turn < now.turn < count {
+      Place { ..now, turn: now.turn + 1 }
+    } else {
+      now
+    }
+  })
 }
 
-pub fn Transcript.set_speaker(edit self, turn: Size, speaker: Size) {
-  require turn < @turns.size and speaker < @speakers.size
-  claim @turns
-    == (old @turns).with_item_at(turn, Frozen.of(Turn { speaker, items: (old @turns)[turn].items }))
+spec fn with_turn(
+  turns: [Frozen<Turn>],
+  turn: Size,
+  speaker: Size,
+  items: [Item],
+) -> [Frozen<Turn>] {
+  turns.with_item_at(turn, Frozen.of(Turn { speaker, items }))
+}
 
-  @turns[turn].edit_value(given => given.speaker = speaker)
+// Returns false, and changes nothing, if a moment would then come before itself.
+pub fn Transcript.set_speaker(edit self, turn: Size, speaker: Size) -> Bool {
+  require turn < @turns.size and speaker < @speakers.size
+  spec wanted = with_turn(old @turns, turn, speaker, (old @turns)[turn].items)
+  claim result == can_be_ordered(wanted)
+  claim if result { @turns == wanted } else { identical(self, old self) }
+
+  var turns = @turns
+  turns[turn].edit_value(given => given.speaker = speaker)
+  @adopt(turns)
+}
+
+// Returns a moment that no point has.
+pub fn Transcript.unused_moment(self) -> MomentId {
+  claim not @times.has(result)
+
+  var moment = @times.size
+  while @times.has(moment) { moment += 1 }
+  moment
+}
+
+// Adds a point, which is linked to any others that have its moment. Returns false, and changes
+// nothing, if a moment would then come before itself.
+pub fn Transcript.add_point(edit self, place: Place, point: Point) -> Bool {
+  require @has(place)
+  spec before = (old @turns)[place.turn]
+  spec items = before.items[..place.index] + [Item.point(point)] + before.items[place.index..]
+  spec wanted = with_turn(old @turns, place.turn, before.speaker, items)
+  claim result == can_be_ordered(wanted)
+  claim if result { @turns == wanted } else { identical(self, old self) }
+
+  var turns = @turns
+  turns[place.turn].edit_value(turn => turn.items.insert(place.index, :point(point)))
+  @adopt(turns)
+}
+
+fn relabeled(item: Item, kept: MomentId, dropped: MomentId) -> Item {
+  if item is :point(point) and point.moment == dropped {
+    :point(Point { ..point, moment: kept })
+  } else {
+    item
+  }
+}
+
+// Returns the turns with the points of one moment moved to another.
+fn merged(turns: [Frozen<Turn>], kept: MomentId, dropped: MomentId) -> List<Frozen<Turn>> {
+  claim result.size == turns.size
+  claim every at, turn in result {
+    turn.speaker == turns[at].speaker
+      and turn.items == turns[at].items.map(item => relabeled(item, kept, dropped))
+  }
+
+  turns.map(turn => {
+    // Turns that don't change stay shared with earlier copies of the transcript.
+    if not turn.items.any(item => item.moment() == dropped) { return turn }
+    Frozen.of(Turn {
+      speaker: turn.speaker,
+      items: turn.items.map(item => relabeled(item, kept, dropped)),
+    })
+  })
+}
+
+// Links the points of two moments. Returns false, and changes nothing, if a moment would then come
+// before itself.
+pub fn Transcript.link(edit self, kept: MomentId, dropped: MomentId) -> Bool {
+  spec wanted = merged(old @turns, kept, dropped)
+  claim result == can_be_ordered(wanted)
+  claim if result { @turns == wanted } else { identical(self, old self) }
+
+  @adopt(merged(@turns, kept, dropped))
 }

@@ -1,0 +1,55 @@
+// What a turn is made of. It knows nothing about rows, so it has no room for padding.
+import unicode
+import ./timeline { MomentId }
+
+// The length of a pause. The longest, "(999.9)", fits on the narrowest line.
+pub const max_tenths = 9999
+pub type Tenths = Int where 1 <= it <= max_tenths
+
+pub table Edge | bracket: Str {
+  begins       | "["
+  ends         | "]"
+}
+
+// A point where an overlap begins or ends. Points that have the same moment are linked.
+pub data Point { moment: MomentId, edge: Edge }
+
+// One thing in a turn. Spaces and punctuation are letters too.
+pub type Item = letter(Char) | pause(Tenths) | point(Point)
+
+pub fn Item.text(self) -> Text {
+  match self {
+    :letter(char) => "{char}"
+    :pause(tenths) => "({tenths / 10}.{tenths % 10})"
+    :point(point) => point.edge.bracket
+  }
+}
+
+// How many columns the item takes. An accent that joins the letter before it takes none.
+pub fn Item.width(self) -> Size {
+  match self {
+    :letter(char) => unicode.char_width(char)
+    :pause(tenths) => if tenths < 100 { 5 } else if tenths < 1000 { 6 } else { 7 }
+    :point(_) => 1
+  }
+}
+
+test "a pause is as wide as its text" {
+  for tenths in 1..=max_tenths {
+    expect Item.pause(tenths).width() == Item.pause(tenths).text().size
+  }
+}
+
+pub fn Item.moment(self) -> MomentId? {
+  if self is :point(point) { point.moment } else { none }
+}
+
+pub fn Item.is_space(self) -> Bool { self is :letter(' ') }
+
+// `speaker` is an index into the transcript's speakers.
+pub data Turn { speaker: Size, items: List<Item> = [] }
+
+pub fn Turn.text(self) -> Text { @items.map(item => item.text()).join("") }
+
+// The place just before an item of a turn, or at the turn's end.
+pub data Place { turn: Size, index: Size }
