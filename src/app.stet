@@ -45,8 +45,8 @@ pub fn App.fit_screen(edit self, columns: Size, rows: Size) {
   if width != @page.width { @rewrap(width) }
 
   @screen_rows = rows
-  cursor_row = @page.row_of(@editor.cursor)
-  last_top = max(@page.rows.size - rows, 0)
+  cursor_row = @page.rows[@page.row_of(@editor.cursor)].y
+  last_top = max(@page.height() - rows, 0)
   @top_row = min(@top_row, last_top).clamp(cursor_row - rows + 1, cursor_row)
 }
 
@@ -67,13 +67,14 @@ pub fn App.handle(edit self, event: Event) -> Bool {
 fn App.move_cursor(edit self, event: Event) -> Bool {
   goal = @goal_column.take() else @page.column_of(@editor.cursor)
   row = @page.row_of(@editor.cursor)
+  y = @page.rows[row].y
   match event {
     :key(:left, :plain) => @editor.move_left()
     :key(:right, :plain) => @editor.move_right()
     :key(:up, :plain) => @move_to_row(row - 1, goal)
     :key(:down, :plain) => @move_to_row(row + 1, goal)
-    :key(:page_up, :plain) => @move_to_row(row - @screen_rows, goal)
-    :key(:page_down, :plain) => @move_to_row(row + @screen_rows, goal)
+    :key(:page_up, :plain) => @move_to_row(@page.row_from(y - @screen_rows), goal)
+    :key(:page_down, :plain) => @move_to_row(@page.row_from(y + @screen_rows), goal)
     :key(:home, :plain) => @editor.move_to(@page.place_at(row, 0))
     :key(:end, :plain) => @editor.move_to(@page.place_at(row, @page.width))
     :key(:home, :ctrl) => @editor.move_to(Place { turn: 0, index: 0 })

@@ -41,6 +41,28 @@ pub spec fn can_be_ordered(turns: [Frozen<Turn>]) -> Bool {
   any times: Times { is_in_order(turns, times) }
 }
 
+// What `is_in_order` means for one turn.
+pub spec fn rises(turn: Turn, times: Times) -> Bool {
+  every second, item in turn.items {
+    if item.moment() is some(later) {
+      times.has(later) and every first in 0..second {
+        if turn.items[first].moment() is some(earlier) { is_earlier(times, earlier, later) }
+      }
+    }
+  }
+}
+
+pub proof fn every_turn_rises(turns: [Frozen<Turn>], times: Times) {
+  require is_in_order(turns, times) and turns.size <= Size.largest()
+  claim every turn in turns { rises(turn.value, times) }
+
+  prove every at, turn in turns { rises(turn.value, times) } by {
+    prove every index, item in turn.items {
+      moment_at(turns, Place { turn: at, index }) == item.moment()
+    }
+  }
+}
+
 // An edit keeps the order if it only moves points along. `origin` says where each of them was.
 pub proof fn order_survives(
   before: [Frozen<Turn>],

@@ -38,7 +38,7 @@ pub fn Editor.move_to(edit self, place: Place) {
 
 // The cursor doesn't stop between a letter and its accents.
 fn Editor.is_inside_letter(self) -> Bool {
-  @cursor.index > 0 and @items().get(@cursor.index) is some(item) and item.width() == 0
+  @cursor.index > 0 and @items().get(@cursor.index) is some(item) and item.is_accent()
 }
 
 pub fn Editor.move_left(edit self) {
@@ -121,7 +121,7 @@ pub fn Editor.delete_after(edit self) {
   }
 
   @transcript.remove(@cursor)
-  while @items().get(@cursor.index) is some(item) and item.width() == 0 {
+  while @items().get(@cursor.index) is some(item) and item.is_accent() {
     @transcript.remove(@cursor)
   }
 }

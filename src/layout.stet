@@ -1,22 +1,288 @@
 // Decides where every item of every turn goes.
-import ./strand { Spot, Strand, TextWidth }
+//
+// The moments are taken in order of time. For each, the turns that share it are set as far as their
+// points, and all of those points go in the first spot that every one of the turns can reach.
+import ./chronology { every_turn_rises, moment_at, rises }
+import ./strand { Room, Spot, Strand, TextWidth, has_same_points }
+import ./timeline { Times }
 import ./transcript { Transcript }
+import ./turn { Item, Place }
 
 // Returns a strand for each turn.
 pub fn lay_out(transcript: Transcript, width: TextWidth) -> List<Strand> {
+  // Every item of every turn has a spot, and by Strand's claims none covers another.
   claim result.size == transcript.turns.size
-  claim every turn, strand in result {
-    strand.turn == transcript.turns[turn] and strand.width == width and strand.is_finished()
+  claim every at, strand in result {
+    strand.turn == transcript.turns[at] and strand.width == width and strand.is_finished()
   }
 
-  var strands = List<Strand>(), line = 0
-  for turn in transcript.turns {
-    var strand = Strand.new(turn, width)
-    strand.skip_to(Spot { line, column: 0 })
-    strand.flow()
-    line = strand.pen().line + 1
-    strands.push(strand)
+  // Linked points are on the same line, in the same column.
+  claim every first: Place {
+    every second: Place {
+      if moment_at(transcript.turns, first) is some(moment)
+          and moment_at(transcript.turns, second) == moment {
+        result[first.turn].spots[first.index] == result[second.turn].spots[second.index]
+      }
+    }
   }
 
-  strands
+  var setter = Setter.new(transcript, width)
+  setter.catch_up()
+  for time, turns in turns_by_time(transcript) {
+    invariant setter.transcript == transcript
+      and setter.width == width
+      and setter.anchors.size == time
+    invariant setter.is_caught_up()
+
+    setter.meet(turns)
+    setter.catch_up()
+  }
+
+  setter.strands
+}
+
+spec fn has_point_at(items: [Item], times: Times, time: Int) -> Bool {
+  any item in items {
+    item.moment() is some(moment) and times.get(moment) is some(own) and own == time
+  }
+}
+
+spec fn has_no_repeats(turns: [Size]) -> Bool {
+  every i in 0..turns.size {
+    every j in 0..i { turns[j] != turns[i] }
+  }
+}
+
+// Whether `turns` lists, once each, just the turns before `end` that have a point at this time.
+spec fn are_turns_at(turns: [Size], transcript: Transcript, time: Int, end: Int) -> Bool {
+  has_no_repeats(turns)
+    and (every at in turns { at < end })
+    and every at, turn in transcript.turns {
+      if at < end {
+        turns.has(at) == has_point_at(turn.items, transcript.times.value, time)
+      }
+    }
+}
+
+fn turns_by_time(transcript: Transcript) -> List<List<Size>> {
+  claim result.size == transcript.times.size
+  claim every time, turns in result { are_turns_at(turns, transcript, time, transcript.turns.size) }
+
+  var by_time = List.filled(transcript.times.size, List<Size>())
+  for at, turn in transcript.turns {
+    invariant every time, turns in by_time { are_turns_at(turns, transcript, time, at) }
+
+    proof every_turn_rises(transcript.turns, transcript.times.value)
+    spec before = by_time
+    for index, item in turn.items {
+      invariant by_time.size == before.size and every time, turns in by_time {
+        turns
+          == if has_point_at(turn.items[..index], transcript.times.value, time) {
+            before[time] + [at]
+          } else {
+            before[time]
+          }
+      }
+
+      if item.moment() is some(moment) { by_time[transcript.times[moment]].push(at) }
+    }
+  }
+
+  by_time
+}
+
+// Whether a strand has set just the points whose moments have anchors, each at its anchor.
+spec fn is_anchored(strand: Strand, times: Times, anchors: [Spot]) -> Bool {
+  every index, item in strand.turn.items {
+    if item.moment() is some(moment) {
+      times.has(moment)
+        and if times[moment] < anchors.size {
+          index < strand.next() and strand.spots[index] == anchors[times[moment]]
+        } else {
+          index >= strand.next()
+        }
+    }
+  }
+}
+
+// A layout that's under way. A passage is a run of turns that no link leads out of, and it shares
+// no line with another.
+type Setter {
+  transcript: Transcript,
+  width: TextWidth,
+  strands: List<Strand>,
+  // The spot of each moment that's been met, by its time.
+  anchors: List<Spot> = [],
+  // For each turn, the one before it by the same speaker.
+  own_previous: List<Size?>,
+  has_begun: List<Bool>,
+  // The turns before this one are finished.
+  current: Size = 0,
+  // No turn from this one on has begun.
+  frontier: Size = 0,
+  passage_line: Size = 0,
+  // The first line that's clear of the turns before `current`.
+  free_line: Size = 0,
+}
+  claim @strands.size == @transcript.turns.size
+  claim every at, strand in @strands {
+    strand.turn == @transcript.turns[at]
+      and strand.width == @width
+      and rises(strand.turn.value, @transcript.times.value)
+      and is_anchored(strand, @transcript.times.value, @anchors)
+      and (at >= @current or strand.is_finished())
+  }
+
+fn Setter.new(transcript: Transcript, width: TextWidth) -> Setter {
+  proof every_turn_rises(transcript.turns, transcript.times.value)
+  var own_previous = List<Size?>(), latest = Map<Size, Size>()
+  for at, turn in transcript.turns {
+    own_previous.push(latest.get(turn.speaker))
+    latest[turn.speaker] = at
+  }
+
+  strands = transcript.turns.map(turn => Strand.new(turn, width))
+  Setter { transcript, width, strands, own_previous, has_begun: List.filled(strands.size, false) }
+}
+
+spec fn Setter.is_caught_up(self) -> Bool {
+  @current >= @strands.size or @strands[@current].is_at_point()
+}
+
+spec fn has_same_anchors(after: Setter, before: Setter) -> Bool {
+  identical(after.transcript, before.transcript)
+    and after.width == before.width
+    and after.anchors == before.anchors
+}
+
+// Sets turns in their listed order, until one has to wait at a point.
+fn Setter.catch_up(edit self) {
+  claim has_same_anchors(self, old self) and @is_caught_up()
+
+  while @current < @strands.size {
+    invariant has_same_anchors(self, old self)
+
+    turn = @current
+    if turn >= @frontier { @passage_line = @free_line }
+    @begin(turn)
+    @strands[turn].flow()
+    if not @strands[turn].is_finished() { return }
+    @free_line = max(@free_line, @strands[turn].pen().line + 1)
+    @current += 1
+  }
+}
+
+// Finds where a turn starts, unless it has begun. It follows its speaker's earlier turns, and
+// starts no higher than the turn that's listed above it.
+fn Setter.begin(edit self, turn: Size) {
+  claim has_same_anchors(self, old self) and @current == old @current
+
+  var waiting = List<Size>(), earlier: Size? = turn
+  while earlier is some(at) and not @has_begun[at] {
+    waiting.push(at)
+    earlier = @own_previous[at]
+  }
+
+  while waiting.pop() is some(at) {
+    invariant has_same_anchors(self, old self) and @current == old @current
+
+    line_above = if at > 0 { @strands[at - 1].spots[0].line } else { 0 }
+    var start = Spot { line: max(@passage_line, line_above), column: 0 }
+    if @own_previous[at] is some(previous) { start = max(start, @strands[previous].pen()) }
+    @strands[at].skip_to(start)
+    @strands[at].flow()
+    @has_begun[at] = true
+    @frontier = max(@frontier, at + 1)
+  }
+}
+
+// Sets the points of the next moment, which these turns share.
+fn Setter.meet(edit self, turns: [Size]) {
+  proved require are_turns_at(turns, @transcript, @anchors.size, @strands.size)
+  claim identical(@transcript, old @transcript)
+    and @width == old @width
+    and @anchors.size == old @anchors.size + 1
+
+  for turn in turns {
+    invariant has_same_anchors(self, old self)
+
+    @begin(turn)
+  }
+
+  for done, turn in turns {
+    invariant has_same_anchors(self, old self)
+    invariant every other in turns[..done] { @strands[other].is_at_point() }
+
+    @strands[turn].flow()
+  }
+
+  anchor = anchor_for(@strands, turns, @width)
+  spec before = self
+  for done, turn in turns {
+    invariant has_same_anchors(self, before)
+      and @current == before.current
+      and @strands.size == before.strands.size
+    invariant every at, strand in @strands {
+      if turns[..done].has(at) {
+        strand.turn == before.strands[at].turn
+          and strand.width == @width
+          and strand.next() >= before.strands[at].next()
+          and is_anchored(strand, @transcript.times.value, @anchors + [anchor])
+      } else {
+        strand == before.strands[at]
+      }
+    }
+
+    @strands[turn].pin(anchor)
+    proof pin_anchors(
+      before.strands[turn],
+      @strands[turn],
+      @transcript.times.value,
+      @anchors,
+      anchor,
+    )
+    @strands[turn].flow()
+  }
+
+  @anchors.push(anchor)
+}
+
+// A turn that has a point at the next time is waiting at that very point.
+proof fn pin_anchors(before: Strand, after: Strand, times: Times, anchors: [Spot], anchor: Spot) {
+  require before.is_at_point()
+    and rises(before.turn.value, times)
+    and is_anchored(before, times, anchors)
+  require has_point_at(before.turn.items, times, anchors.size)
+  require has_same_points(after, before, before.next())
+    and after.next() == before.next() + 1
+    and after.spots[before.next()] == anchor
+  claim is_anchored(after, times, anchors + [anchor])
+}
+
+// Returns the first spot that all of these turns can reach, with as much room as can be had.
+fn anchor_for(strands: [Strand], turns: [Size], width: TextWidth) -> Spot {
+  claim result.column < width and every turn in turns { strands[turn].pen() <= result }
+
+  var earliest = Spot { line: 0, column: 0 }, room = Room {}
+  for turn in turns {
+    earliest = max(earliest, strands[turn].pen())
+    wanted = strands[turn].room_wanted()
+    room.word_before = max(room.word_before, wanted.word_before)
+    room.lead_in = max(room.lead_in, wanted.lead_in)
+    room.after = max(room.after, wanted.after)
+  }
+
+  (before, after) = if room.lead_in + room.after <= width {
+    (room.lead_in, room.after)
+  } else if room.word_before + room.after <= width {
+    (room.word_before, room.after)
+  } else {
+    (0, 1)
+  }
+
+  if earliest.column + after <= width {
+    Spot { line: earliest.line, column: max(earliest.column, before) }
+  } else {
+    Spot { line: earliest.line + 1, column: before }
+  }
 }

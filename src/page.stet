@@ -3,7 +3,7 @@ import unicode
 import ./layout
 import ./strand { Strand, TextWidth }
 import ./transcript { Transcript }
-import ./turn { Place }
+import ./turn { Item, Place }
 
 // The supported widths, which include the margin.
 pub const min_width = 40
@@ -13,11 +13,13 @@ pub type Width = Int where min_width <= it <= max_width
 // A longer name is shortened in the margin, to leave room for the words.
 const max_name_columns = 14
 
-// The items of one turn, from `from` up to `to`, that are on one line.
-pub data Row { line: Size, turn: Size, from: Size, to: Size }
+// The items of one turn, from `from` up to `to`, that are on one line. `y` counts the rows above
+// it, including blank ones.
+pub data Row { line: Size, turn: Size, from: Size, to: Size, y: Size = 0, is_named: Bool = true }
 
-// Items that follow one another with no padding between them.
-pub data Piece { column: Size, text: Text }
+// A point, a pause or a run of letters, which starts with the item `first`. `padding` is the gap
+// between it and the row's previous piece.
+pub data Piece { column: Size, padding: Size, first: Item, text: Text }
 
 pub type Page {
   pub readonly width: Width,
@@ -38,6 +40,8 @@ pub fn Page.new(transcript: Transcript, width: Width) -> Page {
   strands = layout.lay_out(transcript, TextWidth(width - margin))
   var rows = List<Row>()
   for turn, strand in strands { add_rows(edit rows, turn, strand) }
+  rows.sort_by_int(row => row.line)
+  space_out(edit rows)
   Page { width, rows, margin, number_columns, names, strands }
 }
 
@@ -54,13 +58,32 @@ fn add_rows(edit rows: List<Row>, turn: Size, strand: Strand) {
   rows.push(Row { line: strand.spots[from].line, turn, from, to: strand.next() })
 }
 
+// Rows that are to be read together are set off from the rest by blank rows.
+fn space_out(edit rows: List<Row>) {
+  for at in 1..rows.size {
+    above = rows[at - 1]
+    starts_line = rows[at].line != above.line
+    follows_group = at >= 2 and rows[at - 2].line == above.line
+    starts_group = rows.get(at + 1)?.line == rows[at].line
+    has_gap = starts_line and (follows_group or starts_group)
+    rows[at].y = above.y + if has_gap { 2 } else { 1 }
+    rows[at].is_named = has_gap or rows[at].turn != above.turn
+  }
+}
+
+// How many rows the page has, including blank ones.
+pub fn Page.height(self) -> Size { @rows[@rows.size - 1].y + 1 }
+
+// Returns the index of the first row that's at least this far down the page.
+pub fn Page.row_from(self, y: Int) -> Size { @rows.partition_point(row => row.y < y) }
+
 pub fn Page.speaker_of(self, row: Row) -> Size { @strands[row.turn].turn.speaker }
 
 // What the margin of a row says.
 pub fn Page.label(self, row: Row) -> Text {
-  if row.from > 0 { return "" }
-  number = "{row.turn + 1}".pad_start(@number_columns)
-  "{number} {@names[@speaker_of(row)]}:"
+  if not row.is_named { return "" }
+  number = if row.from == 0 { "{row.turn + 1}" } else { "" }
+  "{number.pad_start(@number_columns)} {@names[@speaker_of(row)]}:"
 }
 
 pub fn Page.column_of(self, place: Place) -> Size {
@@ -72,9 +95,16 @@ pub fn Page.pieces(self, row: Row) -> List<Piece> {
   var pieces = List<Piece>(), end = 0
   for index in row.from..row.to {
     column = @column_of(Place { turn: row.turn, index })
-    if pieces.is_empty() or column != end { pieces.push(Piece { column, text: "" }) }
-    pieces[pieces.size - 1].text.add(items[index].text())
-    end = column + items[index].width()
+    item = items[index]
+    padding = if index == row.from { 0 } else { column - end }
+    continues_run =
+      index > row.from and padding == 0 and item is :letter(_) and items[index - 1] is :letter(_)
+    if not continues_run {
+      pieces.push(Piece { column, padding, first: item, text: "" })
+    }
+
+    pieces[pieces.size - 1].text.add(item.text())
+    end = column + item.width()
   }
 
   pieces
@@ -82,7 +112,8 @@ pub fn Page.pieces(self, row: Row) -> List<Piece> {
 
 pub fn Page.text(self) -> Text {
   var text = ""
-  for row in @rows {
+  for at, row in @rows {
+    if at > 0 and row.y > @rows[at - 1].y + 1 { text.add("\n") }
     var line = @label(row)
     for piece in @pieces(row) { line = unicode.pad_end(line, piece.column) + piece.text }
     text.add("{line.trim_end()}\n")

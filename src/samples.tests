@@ -1,6 +1,7 @@
 // Builds transcripts for tests.
+import random
 import ./transcript { Name, Transcript }
-import ./turn { Edge, Item, Point, Tenths, Turn }
+import ./turn { Edge, Item, Place, Point, Tenths, Turn }
 
 const speakers: List<Name> = ["A", "B", "C", "D"]
 
@@ -30,4 +31,37 @@ pub fn try_transcript(lines: [Str]) -> Transcript? { Transcript.of(speakers, tur
 
 pub fn transcript_of(lines: [Str]) -> Transcript {
   try_transcript(lines) else panic("the sample has a circle")
+}
+
+const vocabulary: List<Text> = [
+  "a",
+  "so",
+  "well,",
+  "really",
+  "話す",
+  "cafe\u{301}",
+  "unbelievable",
+  "m".repeat(45),
+]
+
+// A few turns with pauses and odd words, and with as many links as would go in at random places.
+pub fn random_transcript(seed: u32) -> Transcript {
+  var rng = random.new(seed), turns = List<Frozen<Turn>>()
+  for _ in 0..=rng.below(6) {
+    words = List.filled_by(rng.below(14), _ => {
+      if rng.below(8) == 0 { "(5)" } else { vocabulary[rng.below(vocabulary.size)] }
+    })
+
+    turns.push(Frozen.of(Turn { speaker: rng.below(3), items: items_of(words.join(" ")) }))
+  }
+
+  var transcript = Transcript.of(speakers, turns) else panic("it has no links yet")
+  for _ in 0..rng.below(30) {
+    turn = rng.below(turns.size)
+    place = Place { turn, index: rng.below(transcript.turns[turn].items.size + 1) }
+    moment = rng.below(8)
+    _ = transcript.add_point(place, Point { moment, edge: Edge.all[moment % 2] })
+  }
+
+  transcript
 }

@@ -1,6 +1,6 @@
 // One turn as it's being set into lines. A strand holds a position for each item and no text, so
 // whatever gaps it leaves can't get into the words.
-import ./turn { Item, Turn }
+import ./turn { Item, Point, Turn }
 
 // The columns that are left for words, beside the speakers' names.
 pub type TextWidth = Int where 8 <= it <= 1000
@@ -29,6 +29,26 @@ pub type Strand {
     fits(@turn.items[index], @spots[index], @spots[index + 1], @width)
   }
 
+// Whether two strands of a turn have set the same points, in the same spots, before item `end`.
+pub spec fn has_same_points(after: Strand, before: Strand, end: Int) -> Bool {
+  after.turn == before.turn
+    and after.width == before.width
+    and after.spots.size >= before.spots.size
+    and every index, item in before.turn.items {
+      if index < end and item is :point(_) {
+        if index < before.next() {
+          after.spots[index] == before.spots[index]
+        } else {
+          index >= after.next()
+        }
+      }
+    }
+}
+
+pub spec fn keeps_points(after: Strand, before: Strand) -> Bool {
+  has_same_points(after, before, before.turn.items.size)
+}
+
 pub fn Strand.new(turn: Frozen<Turn>, width: TextWidth) -> Strand {
   Strand { turn, width, spots: [Spot { line: 0, column: 0 }] }
 }
@@ -40,8 +60,13 @@ pub fn Strand.pen(self) -> Spot { @spots[@spots.size - 1] }
 
 pub fn Strand.is_finished(self) -> Bool { @next() == @turn.items.size }
 
+pub fn Strand.is_at_point(self) -> Bool { @turn.items.get(@next()) is some(:point(_)) }
+
 // Moves the pen forward to `spot`, unless it's already past it.
 pub fn Strand.skip_to(edit self, spot: Spot) {
+  claim keeps_points(self, old self) and @next() == (old self).next()
+  claim @pen() == if (old self).pen() < spot { spot } else { (old self).pen() }
+
   if @pen() < spot { @spots[@spots.size - 1] = spot }
 }
 
@@ -78,15 +103,92 @@ fn Strand.set_next(edit self) {
   @spots.push(Spot { ..pen, column: pen.column + @turn.items[@next()].width() })
 }
 
-// Sets the rest of the turn, wrapping between words.
+// Sets items up to the next point or the turn's end, wrapping between words.
 pub fn Strand.flow(edit self) {
-  claim @turn == old @turn and @width == old @width and @is_finished()
+  claim keeps_points(self, old self) and (@is_finished() or @is_at_point())
 
-  while not @is_finished() {
+  while not @is_finished() and not @is_at_point() {
+    invariant keeps_points(self, old self)
+
     if @pen().column + @room_needed() > @width {
       @skip_to(Spot { line: @pen().line + 1, column: 0 })
     }
 
     @set_next()
+  }
+}
+
+// The columns that a strand would like to have on the line of its next point.
+pub data Room {
+  // For the start of the point's word.
+  word_before: Size = 0,
+  // For all that the turn says before its first point, or else the same as `word_before`.
+  lead_in: Size = 0,
+  // For the point and the rest of its word.
+  after: Size = 1,
+}
+
+pub fn Strand.room_wanted(self) -> Room {
+  items = @turn.items[..]
+  Room {
+    word_before: @columns_since(@word_start()),
+    lead_in: @columns_since(@lead_in_start()),
+    after: rest_of_word(items, @next()),
+  }
+}
+
+fn Strand.columns_since(self, start: Size) -> Size {
+  @turn.items[start..@next()].sum(item => item.width())
+}
+
+// Where the word that the next point cuts into starts. Padding goes there, so that it doesn't split
+// the word. That can't be done for a word with two points, nor is it before a ] that ends a word.
+fn Strand.word_start(self) -> Size {
+  claim result <= @next()
+
+  items = @turn.items[..]
+  is_inside_word = items.get(@next() + 1) is some(following) and following.is_speech()
+  if items[@next()] is :point(Point { edge: :ends, .. }) and not is_inside_word { return @next() }
+
+  stop =
+    items[..@next()].find_last_where(item => item.is_space() or item is :point(_)) else return 0
+  if items[stop].is_space() { stop + 1 } else { @next() }
+}
+
+// Whatever a turn says before its first point is best kept beside it, as in "well [no".
+fn Strand.lead_in_start(self) -> Size {
+  claim result <= @next()
+
+  has_earlier_point = @turn.items[..@next()].find_last_where(item => item is :point(_)) is not none
+  if has_earlier_point { @word_start() } else { 0 }
+}
+
+// Sets the next item, which is a point, at `anchor`. The words that lead up to it move along with
+// it if there's room.
+pub fn Strand.pin(edit self, anchor: Spot) {
+  proved require @is_at_point() and @pen() <= anchor and anchor.column < @width
+  spec point = (old self).next()
+  claim has_same_points(self, old self, point) and @next() == point + 1 and @spots[point] == anchor
+
+  @skip_to(anchor)
+  if @columns_since(@lead_in_start()) <= anchor.column {
+    @close_up(@lead_in_start())
+  } else if @columns_since(@word_start()) <= anchor.column {
+    @close_up(@word_start())
+  }
+
+  @set_next()
+}
+
+// Moves the items from `start` on to the right, so that they end at the pen.
+fn Strand.close_up(edit self, start: Size) {
+  proved require @pen().column <= @width
+  claim keeps_points(self, old self) and @next() == (old self).next() and @pen() == (old self).pen()
+
+  for index in reverse start..@next() {
+    item = @turn.items[index]
+    if item is :point(_) { panic("a lead-in has no points") }
+    following = @spots[index + 1]
+    @spots[index] = Spot { line: following.line, column: following.column - item.width() }
   }
 }

@@ -28,6 +28,8 @@ pub fn Item.text(self) -> Text {
 // How many columns the item takes. An accent that joins the letter before it takes none.
 pub fn Item.width(self) -> Size {
   match self {
+    // This one turns a narrow symbol into a wide emoji, so it keeps a column for that.
+    :letter('\u{fe0f}') => 1
     :letter(char) => unicode.char_width(char)
     :pause(tenths) => if tenths < 100 { 5 } else if tenths < 1000 { 6 } else { 7 }
     :point(_) => 1
@@ -43,6 +45,14 @@ test "a pause is as wide as its text" {
 pub fn Item.moment(self) -> MomentId? {
   if self is :point(point) { point.moment } else { none }
 }
+
+// Whether the item is something that was said, and not spacing, punctuation or a mark.
+pub fn Item.is_speech(self) -> Bool {
+  self is :letter(char) and (unicode.is_letter(char) or unicode.is_digit(char))
+}
+
+// Whether the item joins the letter before it.
+pub fn Item.is_accent(self) -> Bool { self is :letter(char) and unicode.char_width(char) == 0 }
 
 pub fn Item.is_space(self) -> Bool { self is :letter(' ') }
 

@@ -42,7 +42,8 @@ fn speaker_style(speaker: Size) -> Style {
 }
 
 fn draw_page(edit frame: Frame, app: App) {
-  for y, row in app.page.rows[app.top_row..].first_items(frame.rows) {
+  for row in app.page.rows[app.page.row_from(app.top_row)..].first_items(frame.rows) {
+    y = row.y - app.top_row
     frame.put(0, y, app.page.label(row), speaker_style(app.page.speaker_of(row)))
     for piece in app.page.pieces(row) { frame.put(piece.column, y, piece.text, Style {}) }
   }
@@ -52,5 +53,5 @@ fn draw_page(edit frame: Frame, app: App) {
   // After a word that fills its row, the cursor would be just past the screen's edge.
   cursor = app.editor.cursor
   column = min(app.page.column_of(cursor), frame.columns - 1)
-  frame.cursor = (column, app.page.row_of(cursor) - app.top_row)
+  frame.cursor = (column, app.page.rows[app.page.row_of(cursor)].y - app.top_row)
 }
