@@ -4,7 +4,7 @@ import extra/tui { Event }
 import ./editor { Editor, Refusal }
 import ./page { Page, Width }
 import ./transcript { Name, Transcript }
-import ./turn { Place, Tenths }
+import ./turn { Bracket, Place, Tenths }
 
 const usual_width = 80
 
@@ -21,6 +21,7 @@ pub type App {
   pub readonly editor: Editor,
   // The editor's transcript as the screen shows it.
   pub readonly page: Frozen<Page>,
+  pub readonly unlinked: List<Bracket>,
   // The first of the page's rows that's on the screen, and how many the screen can hold.
   pub readonly top_row: Size = 0,
   screen_rows: Size = 1,
@@ -32,10 +33,20 @@ pub type App {
 }
 
 pub fn App.new(take transcript: Transcript) -> App {
-  App { page: Frozen.of(Page.new(transcript, usual_width)), editor: Editor.new(transcript) }
+  App {
+    page: Frozen.of(Page.new(transcript, usual_width)),
+    unlinked: transcript.unlinked(),
+    editor: Editor.new(transcript),
+  }
 }
 
 fn App.rewrap(edit self, width: Width) { @page = Frozen.of(Page.new(@editor.transcript, width)) }
+
+// Brings what's shown up to date after an edit.
+fn App.refresh(edit self) {
+  @rewrap(@page.width)
+  @unlinked = @editor.transcript.unlinked()
+}
 
 // Wraps the page to fit a screen of this size, and scrolls it to the cursor.
 pub fn App.fit_screen(edit self, columns: Size, rows: Size) {
@@ -60,7 +71,7 @@ pub fn App.handle(edit self, event: Event) -> Bool {
     return true
   }
 
-  if is_edit { @rewrap(@page.width) }
+  if is_edit { @refresh() }
   is_edit
 }
 
@@ -106,7 +117,7 @@ fn App.open_prompt(edit self, event: Event) -> Bool {
 pub fn App.answer_prompt(edit self) {
   prompt = @prompt.take() else return
   @act_on(prompt.question, unicode.trim(prompt.answer)) catch refusal { @notice = refusal.message }
-  @rewrap(@page.width)
+  @refresh()
 }
 
 fn App.act_on(edit self, question: Question, answer: Str) {
@@ -122,6 +133,8 @@ fn tenths_in(answer: Str) -> Tenths? { Tenths.of(try answer.to_int()) }
 fn App.edit_text(edit self, event: Event) -> Bool {
   match event {
     :key(:char(char), :plain) => @editor.type_char(char)
+    :paste(text) => @editor.paste(text)
+    :key(:escape, :plain) => @editor.cancel_link()
     :key(:enter, :plain) => @editor.start_turn()
     :key(:tab, :plain) => @editor.cycle_speaker(1)
     :key(:tab, :shift) => @editor.cycle_speaker(-1)

@@ -1,8 +1,13 @@
 // A transcript with a cursor in it, and the edits that the typist can make there.
 import ./transcript { Name, Transcript }
-import ./turn { Item, Place, Tenths }
+import ./turn { Bracket, Edge, Item, Place, Point, Tenths }
 
-pub type Editor { pub readonly transcript: Transcript, pub readonly cursor: Place }
+pub type Editor {
+  pub readonly transcript: Transcript,
+  pub readonly cursor: Place,
+  // A point that the typist has picked, for the next bracket of its kind to be linked to.
+  pub readonly picked: Point? = none,
+}
 
 // An edit that fails with one of these has changed nothing.
 pub table Refusal | message: Str {
@@ -10,7 +15,7 @@ pub table Refusal | message: Str {
   two_speakers    | "Only one speaker's turns can be joined. Tab changes the speaker."
   bad_name        | "A name needs a visible character, and no control characters."
   bad_pause       | "A pause is 1 to 9999 tenths of a second."
-  circular        | "Refused: that would make a moment come before itself."
+  circular        | "No: a moment would come before itself."
   name_taken      | "Another speaker has that name."
 }
 
@@ -72,6 +77,8 @@ fn Editor.insert(edit self, item: Item) {
 // Typing a pause as it's written, such as (0.5), makes a pause and not five letters.
 pub fn Editor.type_char(edit self, char: Char) {
   if char.is_unsafe_to_print() { fail Refusal.unprintable }
+  if char == '[' { return @type_bracket(:begins) }
+  if char == ']' { return @type_bracket(:ends) }
   if char == ')' and unclosed_pause(@items()[..@cursor.index]) is some((start, tenths)) {
     while @cursor.index > start {
       @cursor.index -= 1
@@ -82,6 +89,20 @@ pub fn Editor.type_char(edit self, char: Char) {
   }
 
   @insert(:letter(char))
+}
+
+// Types each character, or none of them if one is refused.
+pub fn Editor.paste(edit self, text: Str) {
+  var draft = copy self
+  for char in text.replace("\r\n", "\n").chars {
+    match char {
+      '\r' | '\n' => draft.start_turn()
+      '\t' => draft.type_char(' ')
+      else => draft.type_char(char)
+    }
+  }
+
+  self = draft
 }
 
 // If the items end in something like "(0.5", returns where that starts and the pause that it
@@ -120,6 +141,7 @@ pub fn Editor.delete_after(edit self) {
     return
   }
 
+  if @items()[@cursor.index] is :point(_) { @picked = none }
   @transcript.remove(@cursor)
   while @items().get(@cursor.index) is some(item) and item.is_accent() {
     @transcript.remove(@cursor)
@@ -168,4 +190,56 @@ pub fn Editor.choose_speaker(edit self, name: Name) {
 // Renames the turn's speaker, in all of their turns.
 pub fn Editor.rename_speaker(edit self, name: Name) {
   if not @transcript.rename(@speaker(), name) { fail Refusal.name_taken }
+}
+
+// Adds a point, linked to its partner if it has one. Beside a bracket of the same kind, this adds
+// nothing, and links that one instead, or picks it if there's no partner yet.
+fn Editor.type_bracket(edit self, edge: Edge) {
+  partner = @partner(edge)
+  if @point_beside_cursor(edge) is some(here) {
+    other = partner else return @pick(here)
+    if not @transcript.link(other.moment, here.moment) { fail Refusal.circular }
+  } else {
+    point = partner else Point { moment: @transcript.unused_moment(), edge }
+    if not @transcript.add_point(@cursor, point) { fail Refusal.circular }
+    @cursor.index += 1
+  }
+
+  if partner is not none { @picked = none }
+}
+
+fn Editor.pick(edit self, point: Point) { @picked = point }
+
+fn Editor.point_beside_cursor(self, edge: Edge) -> Point? {
+  for index in [@cursor.index - 1, @cursor.index] {
+    if @items().get(index) is some(:point(point)) and point.edge == edge { return point }
+  }
+
+  none
+}
+
+// Returns the point that a bracket typed now would be linked to. Unless one was picked, that's the
+// first of its kind that's waiting in the nearest turn of another speaker.
+fn Editor.partner(self, edge: Edge) -> Point? {
+  if @picked is some(point) and point.edge == edge { return point }
+
+  waiting = @transcript.unlinked().filter(bracket => {
+    bracket.point.edge == edge and @transcript.turns[bracket.place.turn].speaker != @speaker()
+  })
+
+  @nearest(waiting)?.point
+}
+
+// Of brackets in their listed order, returns the first in the turn that's nearest to the cursor.
+pub fn Editor.nearest(self, brackets: [Bracket]) -> Bracket? {
+  brackets.min_by(bracket => (bracket.place.turn - @cursor.turn).abs())
+}
+
+// Lets go of the picked point, or else removes the nearest bracket that's waiting for a link.
+pub fn Editor.cancel_link(edit self) {
+  if @picked.take() is not none { return }
+
+  place = @nearest(@transcript.unlinked())?.place else return
+  @transcript.remove(place)
+  if place.turn == @cursor.turn and place.index < @cursor.index { @cursor.index -= 1 }
 }

@@ -2,7 +2,7 @@
 import unicode
 import ./chronology { can_be_ordered, is_in_order, order_survives }
 import ./timeline { MomentId, Times }
-import ./turn { Item, Place, Point, Turn }
+import ./turn { Bracket, Item, Place, Point, Turn }
 
 pub type Name = Text
   where is_name(it), "a name needs a visible character, and no control characters"
@@ -235,6 +235,26 @@ pub fn Transcript.set_speaker(edit self, turn: Size, speaker: Size) -> Bool {
   var turns = @turns
   turns[turn].edit_value(given => given.speaker = speaker)
   @adopt(turns)
+}
+
+// Returns the brackets of each moment. Both are in the order that they're listed.
+pub fn Transcript.brackets(self) -> Map<MomentId, List<Bracket>> {
+  var brackets = Map<MomentId, List<Bracket>>()
+  for at, turn in @turns {
+    for index, item in turn.items {
+      if item is :point(point) {
+        brackets.get_or_insert(point.moment, [])
+          .push(Bracket { place: Place { turn: at, index }, point })
+      }
+    }
+  }
+
+  brackets
+}
+
+// Returns the brackets that aren't linked to any other, in the order that they're listed.
+pub fn Transcript.unlinked(self) -> List<Bracket> {
+  @brackets().filter_map((_, shared) => if shared is [only] { only } else { none })
 }
 
 // Returns a moment that no point has.

@@ -63,3 +63,6 @@ pub fn Turn.text(self) -> Text { @items.map(item => item.text()).join("") }
 
 // The place just before an item of a turn, or at the turn's end.
 pub data Place { turn: Size, index: Size }
+
+// A point, and the place just before it.
+pub data Bracket { place: Place, point: Point }

@@ -3,6 +3,7 @@ import extra/term_ui as ui
 import extra/tui { Color, Frame, Style }
 import ./app { App }
 import ./page
+import ./turn { Item }
 
 const speaker_colors: [Color; 4] = [:cyan, :green, :magenta, :blue]
 
@@ -19,13 +20,13 @@ pub fn show(edit app: App) {
   })
 
   status_line(edit app)
-  ui.label("Tab speaker  ^P pause  ^Q quit", style: Style { dim: true })
+  ui.label("[ ] overlap  Tab speaker  ^P pause  ^Q quit", style: Style { dim: true })
   if ui.is_pressed(:char('q'), mods: :ctrl) { ui.quit() }
   if app.prompt is none { ui.intercept_keys(event => app.handle(event)) }
 }
 
 fn status_line(edit app: App) {
-  edit prompt = app.prompt else return ui.label(app.notice, style: Style { color: :yellow })
+  edit prompt = app.prompt else return ui.label(status(app), style: Style { color: :yellow })
 
   var is_answered = false
   ui.row(gap: 1, () => {
@@ -37,6 +38,28 @@ fn status_line(edit app: App) {
   if ui.is_pressed(:escape) { app.prompt = none }
 }
 
+fn status(app: App) -> Text {
+  if not app.notice.is_empty() { return app.notice }
+  if app.editor.picked is some(point) {
+    return "Type {point.edge.bracket} in another speaker's turn to link it here. Esc cancels."
+  }
+
+  waiting = app.editor.nearest(app.unlinked) else return ""
+  bracket = waiting.point.edge.bracket
+  "Turn {waiting.place.turn + 1} has a {bracket} waiting for another speaker's {bracket}. Esc removes it."
+}
+
+fn item_style(item: Item, app: App) -> Style {
+  match item {
+    :letter(_) => Style {}
+    :pause(_) => Style { italic: true, color: :magenta }
+    :point(point) => {
+      is_waiting = app.editor.picked == point or app.unlinked.any(bracket => bracket.point == point)
+      Style { color: :yellow, bold: true, reverse: is_waiting }
+    }
+  }
+}
+
 fn speaker_style(speaker: Size) -> Style {
   Style { color: speaker_colors[speaker % speaker_colors.size], bold: true }
 }
@@ -45,7 +68,11 @@ fn draw_page(edit frame: Frame, app: App) {
   for row in app.page.rows[app.page.row_from(app.top_row)..].first_items(frame.rows) {
     y = row.y - app.top_row
     frame.put(0, y, app.page.label(row), speaker_style(app.page.speaker_of(row)))
-    for piece in app.page.pieces(row) { frame.put(piece.column, y, piece.text, Style {}) }
+    for piece in app.page.pieces(row) {
+      // Dots tell padding from the spaces that were typed.
+      frame.put(piece.column - piece.padding, y, "·".repeat(piece.padding), Style { dim: true })
+      frame.put(piece.column, y, piece.text, item_style(piece.first, app))
+    }
   }
 
   if app.prompt is not none { return }

@@ -124,3 +124,51 @@ test "speakers are added and renamed" {
 test "a long name is shortened in the margin" {
   expect page_after("a{rename}The second interviewer\r") == "1 The second in…: a"
 }
+
+const shop = "to the [shop] today\r[oh really]"
+
+test "brackets are linked as they're typed, and stay aligned through a correction" {
+  expect page_after(shop) == "1 INT: to the [shop·····] today\n2 RES:        [oh really]"
+  expect page_after("{shop}{to_top}back ")
+    == "1 INT: back to the [shop·····] today\n2 RES:             [oh really]"
+}
+
+test "a bracket waits, highlighted, until another speaker's is typed" {
+  frame = frame_after("a [b [c")
+  expect ui.highlighted_text(frame).count("[") == 2
+  expect frame.text().contains("Turn 1 has a [ waiting")
+  expect ui.highlighted_text(frame_after(shop)).is_blank()
+  expect page_after("a [b{escape}") == "1 INT: a b"
+}
+
+test "several waiting brackets are linked in order" {
+  expect page_after("[a] b [c]\r[x]\r\t[y]") == "1 INT: [a] b [c]\n2 RES: [x]\n3 RES:       [y]"
+}
+
+test "a link is moved by deleting one bracket and typing it elsewhere" {
+  expect page_after("a [b c\r[x{to_top}{right}{right}{delete}{right}{right}[")
+    == "1 INT: a b [c\n2 RES:     [x"
+}
+
+test "a third speaker joins an overlap, from either end" {
+  two = "a [b\r[x\r{choose_speaker}OBS\r"
+  three = "1 INT: a [b\n2 RES:   [x\n3 OBS:   [y"
+  expect page_after("{two}{to_top}{right}{right}[{to_bottom}[y") == three
+  expect page_after("{two}[y{to_top}{right}{right}[") == three
+}
+
+test "a link that crosses another is refused" {
+  frame = frame_after("[a] b\r[x]{to_top}{end}[{down}{home}y{left}[")
+  expect frame.text().contains("come before itself")
+  expect page_of(frame) == "1 INT:  [a] b[\n2 RES: y[x]"
+}
+
+test "Tab doesn't give a turn to the speaker that it overlaps" {
+  expect frame_after("{shop}\t").text().contains("come before itself")
+  expect page_after("{shop}{choose_speaker}OBS\r\t").contains("2 RES")
+}
+
+test "a paste is typed whole or not at all" {
+  expect page_after("\x1b[200~a\t[b\r\n[c\x1b[201~") == "1 INT: a [b\n2 RES:   [c"
+  expect page_after("a\x1b[200~b\x07c\x1b[201~") == "1 INT: a"
+}
