@@ -2,6 +2,7 @@
 import unicode
 import extra/tui { Event }
 import ./editor { Editor, Refusal }
+import ./history { History }
 import ./page { Page, Width }
 import ./transcript { Name, Transcript }
 import ./turn { Bracket, Place, Tenths }
@@ -27,6 +28,9 @@ pub type App {
   screen_rows: Size = 1,
   // The column that Up and Down aim for, which they remember across shorter rows.
   goal_column: Size? = none,
+  history: History = History.new(),
+  // A word is undone all at once, so its later letters aren't steps of their own.
+  is_typing_word: Bool = false,
   pub prompt: Prompt? = none,
   // What the last key has to report, such as why it was refused.
   pub notice: Text = "",
@@ -64,15 +68,35 @@ pub fn App.fit_screen(edit self, columns: Size, rows: Size) {
 // Returns false if the event means nothing to the editor.
 pub fn App.handle(edit self, event: Event) -> Bool {
   @notice.clear()
-  if @move_cursor(event) or @open_prompt(event) { return true }
+  was_typing_word = replace(edit @is_typing_word, false)
+  if @move_cursor(event) or @open_prompt(event) or @travel(event) { return true }
 
+  before = @editor
   is_edit = @edit_text(event) catch refusal {
     @notice = refusal.message
     return true
   }
 
-  if is_edit { @refresh() }
+  @is_typing_word = event is :key(:char(char), :plain) and unicode.is_letter(char)
+  if was_typing_word and @is_typing_word { @refresh() } else { @finish_step(before) }
   is_edit
+}
+
+fn App.finish_step(edit self, take before: Editor) {
+  if before.transcript == @editor.transcript { return }
+  @history.record(before)
+  @refresh()
+}
+
+fn App.travel(edit self, event: Event) -> Bool {
+  match event {
+    :key(:char('z'), :ctrl) => @history.undo(edit @editor)
+    :key(:char('y'), :ctrl) => @history.redo(edit @editor)
+    else => return false
+  }
+
+  @refresh()
+  true
 }
 
 fn App.move_cursor(edit self, event: Event) -> Bool {
@@ -116,8 +140,9 @@ fn App.open_prompt(edit self, event: Event) -> Bool {
 // Closes the prompt, and acts on its answer.
 pub fn App.answer_prompt(edit self) {
   prompt = @prompt.take() else return
+  before = @editor
   @act_on(prompt.question, unicode.trim(prompt.answer)) catch refusal { @notice = refusal.message }
-  @refresh()
+  @finish_step(before)
 }
 
 fn App.act_on(edit self, question: Question, answer: Str) {

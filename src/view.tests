@@ -15,6 +15,8 @@ const escape = "\x1b"
 const back_tab = "\x1b[Z"
 const choose_speaker = "\x0e"
 const rename = "\x12"
+const undo = "\x1a"
+const redo = "\x19"
 const pause = "\x10"
 const delete = "\x1b[3~"
 
@@ -171,4 +173,58 @@ test "Tab doesn't give a turn to the speaker that it overlaps" {
 test "a paste is typed whole or not at all" {
   expect page_after("\x1b[200~a\t[b\r\n[c\x1b[201~") == "1 INT: a [b\n2 RES:   [c"
   expect page_after("a\x1b[200~b\x07c\x1b[201~") == "1 INT: a"
+}
+
+test "undo takes back a word or a link at a time, and redo restores it" {
+  expect page_after("one two{undo}") == "1 INT: one"
+  expect page_after("one two{undo.repeat(5)}{redo}!") == "1 INT: one!"
+  expect page_after("{shop}{backspace}{undo}") == page_after(shop)
+  expect page_after("a{rename}Al\r{undo}") == "1 INT: a"
+  expect page_after("one{undo}two{redo}") == "1 INT: two"
+}
+
+// Enough of the keys to reach every edit.
+table Press     | keys: Str {
+  letter        | "x"
+  word          | "somewhat "
+  wide          | "話"
+  accent        | "\u{301}"
+  begin         | "["
+  finish        | "]"
+  timed         | "(0.5)"
+  asked_pause   | "\x1012\r"
+  enter         | "\r"
+  tab           | "\t"
+  third_speaker | "\x0eOBS\r"
+  backspace     | "\x7f"
+  delete        | "\x1b[3~"
+  escape        | "\x1b"
+  left          | "\x1b[D"
+  right         | "\x1b[C"
+  up            | "\x1b[A"
+  down          | "\x1b[B"
+  home          | "\x1b[H"
+  end           | "\x1b[F"
+  page_down     | "\x1b[6~"
+  undo          | "\x1a"
+  redo          | "\x19"
+}
+
+test "whatever is typed, the cursor is on screen and a refusal changes nothing" (
+  presses: List<Press>,
+) {
+  var desk = Desk.new(rows: 6)
+  _ = desk.press("{shop}\rand [then]\r[so]")
+  for press in presses.first_items(40) {
+    before = copy desk.app.editor
+    frame = desk.press(press.keys)
+    editor = desk.app.editor
+    expect editor.transcript.has(editor.cursor)
+    expect frame.cursor is some((column, row)) and 0 <= column < 40 and 0 <= row < 4
+    expect desk.app.page.text() == page.Page.new(editor.transcript, 40).text()
+    expect desk.app.notice.is_empty() or editor == before
+  }
+
+  _ = desk.press(undo.repeat(200))
+  expect desk.app.editor.transcript == Transcript.new()
 }
