@@ -1,18 +1,18 @@
 // The state of the interface, and what each key does to it.
 import unicode
 import extra/tui { Event }
+import ./document { Document }
 import ./editor { Editor, Refusal }
 import ./history { History }
 import ./page { Page, Width }
-import ./transcript { Name, Transcript }
+import ./transcript { Name }
 import ./turn { Bracket, Place, Tenths }
-
-const usual_width = 80
 
 pub table Question | wording: Str {
   pause            | "Pause, in tenths of a second:"
   speaker          | "Who speaks this turn?"
   rename           | "New name for this speaker:"
+  width            | "Width, in columns:"
 }
 
 // A question on the status line, which takes the keys until it's answered or dismissed.
@@ -20,6 +20,8 @@ pub data Prompt { question: Question, answer: Text = "" }
 
 pub type App {
   pub readonly editor: Editor,
+  // The width that the typist has chosen. A narrower screen is wrapped to its own.
+  width: Width,
   // The editor's transcript as the screen shows it.
   pub readonly page: Frozen<Page>,
   pub readonly unlinked: List<Bracket>,
@@ -36,13 +38,16 @@ pub type App {
   pub notice: Text = "",
 }
 
-pub fn App.new(take transcript: Transcript) -> App {
+pub fn App.new(document: Document) -> App {
   App {
-    page: Frozen.of(Page.new(transcript, usual_width)),
-    unlinked: transcript.unlinked(),
-    editor: Editor.new(transcript),
+    editor: Editor.new(document.transcript),
+    width: document.width,
+    page: Frozen.of(Page.new(document.transcript, document.width)),
+    unlinked: document.transcript.unlinked(),
   }
 }
+
+pub fn App.document(self) -> Document { Document { transcript: @editor.transcript, width: @width } }
 
 fn App.rewrap(edit self, width: Width) { @page = Frozen.of(Page.new(@editor.transcript, width)) }
 
@@ -56,7 +61,7 @@ fn App.refresh(edit self) {
 pub fn App.fit_screen(edit self, columns: Size, rows: Size) {
   require columns >= page.min_width and rows > 0
 
-  width = Width(min(usual_width, columns))
+  width = Width(min(@width, columns))
   if width != @page.width { @rewrap(width) }
 
   @screen_rows = rows
@@ -131,6 +136,7 @@ fn App.open_prompt(edit self, event: Event) -> Bool {
     :key(:char('p'), :ctrl) => Prompt { question: :pause }
     :key(:char('n'), :ctrl) => Prompt { question: :speaker }
     :key(:char('r'), :ctrl) => Prompt { question: :rename }
+    :key(:char('w'), :ctrl) => Prompt { question: :width }
     else => return false
   }
 
@@ -150,8 +156,11 @@ fn App.act_on(edit self, question: Question, answer: Str) {
     :pause => @editor.add_pause(tenths_in(answer) else fail Refusal.bad_pause)
     :speaker => @editor.choose_speaker(Name.of(answer) else fail Refusal.bad_name)
     :rename => @editor.rename_speaker(Name.of(answer) else fail Refusal.bad_name)
+    :width => @width = width_in(answer) else fail Refusal.bad_width
   }
 }
+
+fn width_in(answer: Str) -> Width? { Width.of(try answer.to_int()) }
 
 fn tenths_in(answer: Str) -> Tenths? { Tenths.of(try answer.to_int()) }
 

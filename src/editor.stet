@@ -16,6 +16,7 @@ pub table Refusal | message: Str {
   bad_name        | "A name needs a visible character, and no control characters."
   bad_pause       | "A pause is 1 to 9999 tenths of a second."
   circular        | "No: a moment would come before itself."
+  bad_width       | "The width is 40 to 1000 columns."
   name_taken      | "Another speaker has that name."
 }
 
@@ -111,7 +112,7 @@ fn unclosed_pause(items: [Item]) -> (Size, Tenths)? {
   start = try items.find_last_where(item => item is not :letter('0'..='9' | '.'))
   if items[start] is not :letter('(') { return none }
 
-  typed = items[start + 1..].map(item => item.text()).join("")
+  typed = turn.text_of(items[start + 1..])
   (seconds, some(tenth)) = typed.cut('.') else return none
   if tenth.size != 1 { return none }
   (start, try Tenths.of(try (seconds + tenth).to_int()))

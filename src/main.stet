@@ -7,7 +7,7 @@ import screen_io { ScreenIo }
 import terminal
 import extra/term_ui as ui
 import ./app { App }
-import ./transcript { Transcript }
+import ./document { Document }
 import ./view
 
 // Transcribes a conversation, keeping overlapping talk aligned.
@@ -31,7 +31,7 @@ fn run_on_screen(edit app: App) -> ui.Ending {
 
 fn main() -> u8 {
   _ = cli.read<Options>("transcriber") catch e { return cli.report(e) }
-  var app = App.new(Transcript.new())
+  var app = App.new(Document.new())
   ending = run_on_screen(edit app) catch e {
     return io.report(1, "transcriber: can't use the terminal: {e}")
   }

@@ -161,7 +161,7 @@ test "a reader finds every word as typed, and linked brackets above one another"
   var anchors = Map<Int, (Int, Int)>()
   for at, turn in transcript.turns {
     reading = readings[at]
-    typed = turn.text()
+    typed = turn.items.map(item => item.text()).join("")
     expect reading.speaker == transcript.speaker_of(at)
     expect reading.rows.join("").replace(" ", "") == typed.replace(" ", "")
 

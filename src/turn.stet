@@ -59,7 +59,7 @@ pub fn Item.is_space(self) -> Bool { self is :letter(' ') }
 // `speaker` is an index into the transcript's speakers.
 pub data Turn { speaker: Size, items: List<Item> = [] }
 
-pub fn Turn.text(self) -> Text { @items.map(item => item.text()).join("") }
+pub fn text_of(items: [Item]) -> Text { items.map(item => item.text()).join("") }
 
 // The place just before an item of a turn, or at the turn's end.
 pub data Place { turn: Size, index: Size }

@@ -1,4 +1,5 @@
 // A Session runs the view with no terminal.
+import ./document { Document }
 import ./transcript { Transcript }
 
 const left = "\x1b[D"
@@ -17,6 +18,7 @@ const choose_speaker = "\x0e"
 const rename = "\x12"
 const undo = "\x1a"
 const redo = "\x19"
+const set_width = "\x17"
 const pause = "\x10"
 const delete = "\x1b[3~"
 
@@ -24,7 +26,7 @@ const delete = "\x1b[3~"
 type Desk { app: App, session: ui.Session }
 
 fn Desk.new(columns: Int = 40, rows: Int = 12) -> Desk {
-  Desk { app: App.new(Transcript.new()), session: ui.Session.new((columns, rows)) }
+  Desk { app: App.new(Document.new()), session: ui.Session.new((columns, rows)) }
 }
 
 fn Desk.press(edit self, keys: Str) -> Frame {
@@ -227,4 +229,20 @@ test "whatever is typed, the cursor is on screen and a refusal changes nothing" 
 
   _ = desk.press(undo.repeat(200))
   expect desk.app.editor.transcript == Transcript.new()
+}
+
+test "Ctrl-W rewraps the page, and leaves the words alone" {
+  var desk = Desk.new(columns: 100)
+  expect page_of(desk.press("{"word ".repeat(8)}{shop}")).lines().size == 2
+  typed = copy desk.app.editor.transcript
+  expect page_of(desk.press("{set_width}40\r")) == """
+    1 INT: word word word word word word
+
+      INT: word word to the [shop·····]
+    2 RES:                  [oh really]
+
+      INT: today
+    """
+  expect desk.press("{set_width}{each(39, 1001)}\r").text().contains("40 to 1000")
+  expect desk.app.document() == Document { transcript: typed, width: 40 }
 }

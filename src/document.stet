@@ -1,0 +1,81 @@
+// What's kept between sessions, and the JSON that it's kept as. The file has no padding in it.
+import json { Json }
+import unicode
+import ./page { Width }
+import ./timeline { MomentId }
+import ./transcript { Name, Transcript }
+import ./turn { Item, Point, Tenths, Turn }
+
+pub data Document { transcript: Transcript, width: Width = 80 }
+
+pub fn Document.new() -> Document { Document { transcript: Transcript.new() } }
+
+type Words = Text where are_words(it), "words can't have brackets or control characters"
+
+fn are_words(text: Str) -> Bool {
+  not text.char_list().any(char => char is '[' | ']' or char.is_unsafe_to_print())
+}
+
+// Brackets that have the same number are linked.
+type Part = words(Words) | pause(Tenths) | begins(MomentId) | ends(MomentId)
+data SavedTurn { speaker: Text, parts: List<Part> }
+
+data Saved { width: Width, speakers: List<Name>, turns: List<SavedTurn> }
+  where speakers.size >= 2 and turns.size > 0, "it needs two speakers and a turn"
+
+Saved is Json { is_saved = true }
+
+pub data Unreadable { reason: LogLine }
+
+pub fn Document.encode(self) -> Text {
+  turns = @transcript.turns.map(turn => {
+    SavedTurn { speaker: @transcript.speakers[turn.speaker], parts: parts_of(turn.items) }
+  })
+
+  json.pretty(json.encode(Saved { width: @width, speakers: @transcript.speakers, turns })) + "\n"
+}
+
+fn parts_of(items: [Item]) -> List<Part> {
+  var parts = List<Part>()
+  for run in items.chunks_by(item => item is :letter(_)) {
+    if run[0] is :letter(_) { parts.push(:words(Words(turn.text_of(run)))) }
+    for item in run {
+      match item {
+        :letter(_) => {}
+        :pause(tenths) => parts.push(:pause(tenths))
+        :point(Point { moment, edge: :begins }) => parts.push(:begins(moment))
+        :point(Point { moment, edge: :ends }) => parts.push(:ends(moment))
+      }
+    }
+  }
+
+  parts
+}
+
+fn items_of(part: Part) -> List<Item> {
+  match part {
+    :words(words) => words.char_list().map(char => Item.letter(char))
+    :pause(tenths) => [:pause(tenths)]
+    :begins(moment) => [:point(Point { moment, edge: :begins })]
+    :ends(moment) => [:point(Point { moment, edge: :ends })]
+  }
+}
+
+pub fn Document.decode(bytes: [u8]) -> Document {
+  saved = json.decode_saved<Saved>(bytes) catch e { fail Unreadable { reason: "{e}" } }
+  speakers = Map.of_pairs(List.filled_by(saved.speakers.size, at => (Text(saved.speakers[at]), at)))
+  if Set.of(saved.speakers.map(name => unicode.name_key(name))).size < saved.speakers.size {
+    fail Unreadable { reason: "two speakers have the same name" }
+  }
+
+  var turns = List<Frozen<Turn>>()
+  for at, saved_turn in saved.turns {
+    speaker = speakers.get(saved_turn.speaker)
+      else fail Unreadable { reason: "the speaker of turn {at + 1} isn't listed" }
+    turns.push(Frozen.of(Turn { speaker, items: saved_turn.parts.flat_map(items_of) }))
+  }
+
+  transcript = Transcript.of(saved.speakers, turns)
+    else fail Unreadable { reason: "its links make a moment come before itself" }
+  Document { transcript, width: saved.width }
+}

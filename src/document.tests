@@ -1,0 +1,39 @@
+import ./samples { random_transcript, transcript_of }
+
+const sample = `{"width":60,"speakers":["A","B","C","D"],"turns":[`
+  + `{"speaker":"A","parts":[{"words":"so "},{"begins":1},{"words":"yes"},{"ends":2}]},`
+  + `{"speaker":"B","parts":[{"begins":1},{"pause":5},{"ends":2}]}]}`
+
+test "the file holds words, pauses and links, and no padding" {
+  document = Document { transcript: transcript_of(["A: so [1yes]2", "B: [1(5)]2"]), width: 60 }
+  expect document.encode() == json.pretty(sample) + "\n"
+  expect Document.decode(sample) == document
+}
+
+test "a document reads back as it was" (seed: u32, width: Width) {
+  document = Document { transcript: random_transcript(seed), width }
+  expect Document.decode(document.encode()) == document
+}
+
+fn complaint(from: Str, to: Str) -> Text {
+  _ = Document.decode(sample.replace(from, to)) catch e { return "{e.reason}" }
+  "it was accepted"
+}
+
+test "a file that breaks a rule is refused, with the reason" {
+  expect complaint(`{"ends":2}]}]`, `{"ends":1}]}]`).contains("come before itself")
+  expect complaint(`"speaker":"B"`, `"speaker":"E"`).contains("turn 2 isn't listed")
+  expect complaint(`"C"`, `"a"`).contains("same name")
+  expect complaint(`"C"`, `" "`).contains("a name needs")
+  expect complaint(`"yes"`, each(`"y[s"`, `"y\u001bs"`)).contains("words can't have")
+  expect complaint(`"pause":5`, `"pause":0`).contains("pause")
+  expect complaint(`"width":60`, `"width":39`).contains("width")
+  expect complaint(`"width":60`, `"width":60,"from_a_later_version":1`).contains("newer one")
+}
+
+test "a damaged file is refused or can be shown" (position: u16, byte: u8) {
+  var bytes = copy sample.bytes
+  bytes[position % bytes.size] = byte
+  document = Document.decode(bytes) catch _ { return }
+  _ = page.Page.new(document.transcript, document.width).text()
+}
