@@ -36,6 +36,8 @@ pub type App {
   pub prompt: Prompt? = none,
   // What the last key has to report, such as why it was refused.
   pub notice: Text = "",
+  // Why the last save failed. It stays on the screen until one succeeds.
+  pub save_problem: Text? = none,
 }
 
 pub fn App.new(document: Document) -> App {

@@ -1,38 +1,115 @@
-// These tests run the real main on a fake terminal. Time is simulated, so waiting takes no time.
-import sockets { FakeSignals }
-import system { FakeEnv, FakeLog, FakeStdin, FakeStdout }
-import unix { FakeTerminal }
+// These tests run the real main on a simulated machine, where waiting takes no time.
+import tasks
+import extra/tui
+import server/scenarios {
+  HostProcess, becomes_true, main_host, read_file, run_command, start_command, write_file,
+}
+import ./turn
 
-with Env = FakeEnv.new(),
-  Log = FakeLog.new(),
-  Signals = FakeSignals.new(),
-  Stdin = FakeStdin { input: [], stays_open: true },
-  Stdout, Console = FakeStdout.new(),
-  Terminal = FakeTerminal.new()
+const quit = "\x11"
 
-test "Ctrl-Q quits, and the terminal is put back" {
-  // If the key were lost, the program would rightly keep running.
-  run_as_written()
-  Stdin.after(1s, "hello")
-  Stdin.after(2s, "\x11")
-  expect main() == 0 and Terminal.mode is :normal
-  expect Stdout.out.contains("hello")
+fn on_machine(scene: fn()) { scenarios.run(main, autostart: false, scene) }
+
+fn screen(editor: HostProcess) -> Text {
+  var pane = tui.Pane.new(80, 24, 0)
+  _ = pane.push(editor.terminal_output().bytes)
+  pane.frame(0).text()
 }
 
-test "Ctrl-C isn't a success" {
-  run_as_written()
-  Stdin.after(1s, "\x03")
-  expect main() == 130
+// Types the keys, and waits for the screen to show the text.
+fn press(editor: HostProcess, keys: Str, expected: Str) {
+  editor.type_text(keys)
+  expect becomes_true(5s, () => screen(editor).contains(expected))
 }
 
-test "the terminal is put back after SIGTERM" {
-  run_as_written()  // If the signal were lost, the program would rightly keep running.
-  Signals.after(1s, :term)
-  _ = main()
-  expect Terminal.mode is :normal and Signals.exit_signal == :term
+fn start(arguments: Str = "talk.json") -> HostProcess {
+  editor = start_command(arguments, has_terminal: true)
+  press(editor, "", "quit")
+  editor
 }
 
-test "it says so if there's no terminal" {
-  Terminal.attached = false
-  expect main() == 1 and Log.lines.any(line => line.contains("can't use the terminal"))
+fn close(editor: HostProcess) -> Int? {
+  editor.type_text(quit)
+  editor.wait_for_exit(10s)
+}
+
+// The turns that a file holds, with a / between them.
+fn words_in(name: Str) -> Text? {
+  saved = Document.decode(try read_file(name)) catch _ { return "(unreadable)" }
+  saved.transcript.turns.map(each_turn => turn.text_of(each_turn.items)).join("/")
+}
+
+test "a conversation is there when the typist comes back" with scenarios {
+  on_machine(() => {
+    first = start()
+    press(first, "so [then\r[yes", "RES:    [yes")
+    expect close(first) == 0 and words_in("talk.json") == "so [then/[yes"
+    press(start(), " indeed", "RES:    [yes indeed")
+  })
+}
+
+test "work is saved however the editor is stopped" with scenarios {
+  on_machine(() => {
+    editor = start()
+    press(editor, "hello", "hello")
+    match each("ctrl-c", "term", "hangup", "kill") {
+      "ctrl-c" => {
+        editor.type_text("\x03")
+        expect editor.wait_for_exit(10s) == 130
+      }
+      "term" => editor.signal(:term)
+      "hangup" => editor.signal(:hup)
+      else => {
+        _ = tasks.sleep(2s)
+        editor.signal(:kill)
+      }
+    }
+
+    _ = editor.wait_for_exit(10s)
+    expect words_in("talk.json") == "hello"
+  })
+}
+
+test "two editors on one file lose neither's work" with scenarios {
+  on_machine(() => {
+    (first, second) = (start(), start())
+    press(first, "mine", "mine")
+    expect becomes_true(5s, () => words_in("talk.json") == "mine")
+    press(second, "yours", "Not saved: another program has changed the file")
+    expect close(second) == 1 and close(first) == 0
+    rescued = second.stderr().trim().cut_last(' ').1 else ""
+    expect words_in("talk.json") == "mine" and words_in(rescued) == "yours"
+  })
+}
+
+test "a full disk is shown, and saving resumes when there's room" with scenarios {
+  on_machine(() => {
+    editor = start()
+    main_host().edit_disk(disk => disk.free_bytes = 0)
+    press(editor, "hello", "Not saved")
+    main_host().edit_disk(disk => disk.free_bytes = 1 << 20)
+    expect becomes_true(5s, () => not screen(editor).contains("Not saved"))
+    expect words_in("talk.json") == "hello"
+  })
+}
+
+test "work that can't be saved anywhere is printed" with scenarios {
+  on_machine(() => {
+    editor = start()
+    main_host().edit_disk(disk => disk.free_bytes = 0)
+    press(editor, "hello", "Not saved")
+    expect close(editor) == 1 and editor.terminal_output().contains(`"words": "hello"`)
+  })
+}
+
+test "a file that isn't a transcript is left alone" with scenarios {
+  on_machine(() => {
+    write_file("list", "eggs")
+    expect start_command("list", has_terminal: true).wait_for_exit(10s) == 1
+    expect run_command("list").stderr.contains("isn't a transcript") and read_file("list") == "eggs"
+  })
+}
+
+test "it says so if there's no terminal" with scenarios {
+  on_machine(() => expect run_command("talk.json").stderr.contains("can't use the terminal"))
 }

@@ -19,6 +19,10 @@ pub fn show(edit app: App) {
     ui.canvas((edit frame) => draw_page(edit frame, app))
   })
 
+  if app.save_problem is some(problem) {
+    ui.text("Not saved: {problem}", style: Style { color: :red, bold: true })
+  }
+
   status_line(edit app)
   ui.label("[ ] overlap  Tab speaker  ^P pause  ^Q quit", style: Style { dim: true })
   if ui.is_pressed(:char('q'), mods: :ctrl) { ui.quit() }

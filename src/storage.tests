@@ -1,0 +1,28 @@
+import system { FakeDisk }
+import ./samples { transcript_of }
+
+with Fs, Disk, FileInfo, FileControl = FakeDisk.new()
+
+fn saying(words: Str) -> Document { Document { transcript: transcript_of(["A: {words}"]) } }
+
+test "a save that fails at any step doesn't stop the next" {
+  var storage = Storage.open("talk")
+  Fs.failing_changes = [each(0..16)]
+  storage.save("talk", saying("one")) catch _ {}
+  storage.save("talk", saying("two")) catch _ {}
+  Fs.failing_changes = []
+
+  // Undo may have gone back to what was saved before the failure.
+  last = saying(each("one", "three"))
+  storage.save("talk", last)
+  expect Storage.open("talk").saved == last
+}
+
+test "a power cut leaves the old conversation or the new one" {
+  var storage = Storage.open("talk")
+  storage.save("talk", saying("one"))
+  Disk.power_loss_after = each(0..10)
+  storage.save("talk", saying("two")) catch _ {}
+  Disk.restart(each(0..10))
+  expect [saying("one"), saying("two")].has(Storage.open("talk").saved)
+}
