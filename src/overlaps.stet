@@ -1,0 +1,135 @@
+// Finds who came in on whom, and who gave way. This reads the turns and never their layout, so the
+// width can't affect it.
+import ./timeline { MomentId }
+import ./transcript { Transcript }
+import ./turn { Bracket, Item, Place }
+
+// Two turns that are spoken at once. `incoming` interrupts `holder`, unless they start together.
+pub data Overlap {
+  holder: Size,
+  incoming: Size,
+  starts_together: Bool,
+  gave_way: Side?,
+  // Its end isn't linked, so `gave_way` goes by how much each speaker says.
+  is_estimate: Bool,
+}
+
+pub type Side = holder | incoming
+
+// How firmly a speaker has the floor on one side of a point, from least to most.
+type Hold = silent | pausing | talking
+
+type Brackets = Map<MomentId, List<Bracket>>
+
+// Returns the overlaps in the order of their first brackets.
+pub fn find(transcript: Transcript) -> List<Overlap> {
+  brackets = transcript.brackets()
+  var overlaps = List<Overlap>()
+  for _, linked in brackets {
+    for at, second in linked {
+      for first in linked[..at] {
+        if not is_onset(transcript, first, second, linked) { continue }
+        if overlap_from(transcript, brackets, first.place, second.place) is some(overlap) {
+          overlaps.push(overlap)
+        }
+      }
+    }
+  }
+
+  overlaps
+}
+
+// Whether an overlap between these two begins here. It doesn't if both are in mid-flow, and their
+// brackets only mark where someone else comes in.
+fn is_onset(transcript: Transcript, first: Bracket, second: Bracket, linked: [Bracket]) -> Bool {
+  if first.point.edge is :ends or second.point.edge is :ends { return false }
+
+  hold_before(transcript, first.place) is not :talking
+    or hold_before(transcript, second.place) is not :talking
+    or linked.all(bracket => hold_before(transcript, bracket.place) is :talking)
+}
+
+// Returns none if either speaker says nothing in it. `first` is in the turn that's listed first.
+fn overlap_from(
+  transcript: Transcript,
+  brackets: Brackets,
+  first: Place,
+  second: Place,
+) -> Overlap? {
+  // Whoever has the weaker hold is coming in, and if they're level, whoever began later.
+  (first_hold, second_hold) = (hold_before(transcript, first), hold_before(transcript, second))
+  (holder, incoming) = if Int(first_hold) < Int(second_hold) {
+    (second, first)
+  } else {
+    (first, second)
+  }
+
+  limit = find_limit(transcript, brackets, holder, incoming)
+  held = items_between(transcript, holder, limit?.holder)
+  added = items_between(transcript, incoming, limit?.incoming)
+  if not held.any(item => item.is_speech()) or not added.any(item => item.is_speech()) {
+    return none
+  }
+
+  is_estimate = limit?.is_end != true
+  gave_way = if limit is some(end) and end.is_end {
+    weaker(Int(hold_after(transcript, end.holder)), Int(hold_after(transcript, end.incoming)))
+  } else {
+    weaker(letters_before_pause(held), letters_before_pause(added))
+  }
+
+  starts_together = first_hold is :silent and second_hold is :silent
+  Overlap { holder: holder.turn, incoming: incoming.turn, starts_together, gave_way, is_estimate }
+}
+
+fn weaker(holder: Int, incoming: Int) -> Side? {
+  if holder < incoming { :holder } else if incoming < holder { :incoming } else { none }
+}
+
+// Where an overlap is linked as ending, or else where the same two turns begin another.
+data Limit { holder: Place, incoming: Place, is_end: Bool }
+
+fn find_limit(
+  transcript: Transcript,
+  brackets: Brackets,
+  holder: Place,
+  incoming: Place,
+) -> Limit? {
+  for item in items_between(transcript, incoming, none) {
+    linked = brackets[item.moment() else continue]
+    theirs = linked.first_where(bracket => bracket.place.turn == holder.turn) else continue
+    ours = linked.first_where(bracket => bracket.place.turn == incoming.turn)
+      else panic("a point has a bracket")
+    is_end = theirs.point.edge is :ends and ours.point.edge is :ends
+    if is_end or is_onset(transcript, theirs, ours, linked) {
+      return Limit { holder: theirs.place, incoming: ours.place, is_end }
+    }
+  }
+
+  none
+}
+
+// The items after one point, up to another or else to the turn's end.
+fn items_between(transcript: Transcript, from: Place, to: Place?) -> [Item] {
+  items = transcript.turns[from.turn].items[..]
+  items[from.index + 1..(to?.index else items.size)]
+}
+
+fn is_heard(item: Item) -> Bool { item.is_speech() or item is :pause(_) }
+
+fn hold_before(transcript: Transcript, place: Place) -> Hold {
+  items = transcript.turns[place.turn].items[..place.index]
+  if not items.any(item => item.is_speech()) { return :silent }
+  if items.last_where(is_heard) is some(:pause(_)) { :pausing } else { :talking }
+}
+
+fn hold_after(transcript: Transcript, place: Place) -> Hold {
+  items = items_between(transcript, place, none)
+  if not items.any(item => item.is_speech()) { return :silent }
+  if items.first_where(is_heard) is some(:pause(_)) { :pausing } else { :talking }
+}
+
+fn letters_before_pause(items: [Item]) -> Int {
+  end = items.find_where(item => item is :pause(_)) else items.size
+  items[..end].count(item => item.is_speech())
+}

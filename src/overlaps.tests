@@ -1,0 +1,80 @@
+import ./samples { random_transcript, transcript_of }
+
+// Describes each overlap as "B>A, A yields", for B interrupting A, or as "A=B" for a joint start.
+fn found(lines: [Str]) -> List<Text> {
+  transcript = transcript_of(lines)
+  find(transcript).map(overlap => {
+    (holder, incoming) =
+      (transcript.speaker_of(overlap.holder), transcript.speaker_of(overlap.incoming))
+    start = if overlap.starts_together { "{holder}={incoming}" } else { "{incoming}>{holder}" }
+    outcome = match overlap.gave_way {
+      some(:holder) => holder
+      some(:incoming) => incoming
+      none => "nobody"
+    }
+
+    "{start}, {outcome} yields{if overlap.is_estimate { "?" } else { "" }}"
+  })
+}
+
+test "whoever stops at the end of an overlap, while the other goes on, gives way" {
+  expect found(["A: I was [1going to-]2.", "B: [1no]2 listen"]) == ["B>A, A yields"]
+  expect found(["A: I was [1go]2ing", "B: [1but surely]2"]) == ["B>A, B yields"]
+  expect found(["A: I [1was]2 (5) yes", "B: [1no]2 listen"]) == ["B>A, A yields"]
+  expect found(["A: I [1was]2 (5) yes", "B: [1no]2"]) == ["B>A, B yields"]
+}
+
+test "nobody gives way if both stop or both go on" {
+  expect found(["A: I [1was]2", "B: [1no]2 (5)"]) == ["B>A, nobody yields"]
+  expect found(["A: I [1was]2 going", "B: [1no]2 wait"]) == ["B>A, nobody yields"]
+}
+
+test "with no linked end, whoever says less before a pause gives way" {
+  expect found(["A: I [1was", "B: [1no listen"]) == ["B>A, A yields?"]
+  expect found(["A: I [1was (5) going to say", "B: [1no listen"]) == ["B>A, A yields?"]
+  expect found(["A: I [1was]2", "B: [1but"]) == ["B>A, nobody yields?"]
+}
+
+test "the one who comes in interrupts, whichever is listed first" {
+  expect found(["B: (5) [1no]2", "A: I [1was]2 going"]) == ["B>A, B yields"]
+  expect found(["A: so (5) [1then]2", "B: I [1was]2 going"]) == ["A>B, A yields"]
+  expect found(["A: I [1was]2 going", "B: well [1no]2"]) == ["B>A, B yields"]
+}
+
+test "starting together isn't an interruption" {
+  expect found(["A: [1so]2", "B: [1I]2 think"]) == ["A=B, A yields"]
+}
+
+test "a link with no talk on one side, and a bracket with no link, aren't overlaps" {
+  expect found(["A: done[1", "B: [1right"]).is_empty()
+  expect found(["A: so [1(5)]2 yes", "B: [1mm]2"]).is_empty()
+  expect found(["A: so [1then", "B: [2no"]).is_empty()
+}
+
+test "two overlaps between the same turns are counted apart" {
+  expect found(["A: I [1was]2 going [3to]4", "B: [1mm]2 [3wait]4 now"])
+    == ["B>A, nobody yields", "B>A, A yields"]
+  expect found(["A: I [1was going [3to]4", "B: [1mm [3wait]4 now"])
+    == ["B>A, B yields?", "B>A, A yields"]
+}
+
+test "a third speaker interrupts both, whose own overlap is counted once" {
+  expect found(["A: I [1was [2go]3ing", "B: [1no [2wait]3", "C: [2hush]3"])
+    == ["B>A, B yields", "C>A, C yields", "C>B, nobody yields"]
+}
+
+test "nobody interrupts themselves, and no link is counted twice for a pair" (seed: u32) {
+  transcript = random_transcript(seed)
+  overlaps = find(transcript)
+  for overlap in overlaps {
+    expect transcript.speaker_of(overlap.holder) != transcript.speaker_of(overlap.incoming)
+    pair = Set.of([overlap.holder, overlap.incoming])
+    links = transcript.turns[overlap.holder].items.count(item => {
+      item is :point(point)
+        and point.edge is :begins
+        and transcript.turns[overlap.incoming].items.has(item)
+    })
+
+    expect overlaps.count(other => Set.of([other.holder, other.incoming]) == pair) <= links
+  }
+}
