@@ -2,6 +2,6 @@ stet 55 sha384:26ddffcae810c9e652173bd82c143449b901fbec22662ef3d37be99e9c436ea6b
 
 // All that this program may access. If its code needs more, stet check says what to add.
 limits src/main.stet
-  // The working folder takes a rescued copy of work that can't be saved.
-  may edit $1, .
+  // The working folder takes an export that has no --out, and a copy of work that can't be saved.
+  may edit args, .
   only src/main, src/storage may use files

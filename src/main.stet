@@ -1,4 +1,4 @@
-// transcriber FILE
+// transcriber FILE [--out OUT] [--print]
 //
 // Edits the conversation in FILE on the terminal, and saves it there as it changes.
 import cli
@@ -8,13 +8,18 @@ import terminal
 import extra/term_ui as ui
 import ./app { App }
 import ./document { Document }
+import ./report
 import ./storage { Storage }
 import ./view
 
 // Transcribes a conversation, keeping overlapping talk aligned.
-data Options { file: cli.File }
+data Options {
+  file: cli.File,
+  out: cli.File?,  // where Ctrl-E exports to, in place of FILE's name with .txt, in this folder
+  print: Bool,     // print the export, and don't open the editor
+}
 
-Options is cli.Cli { file as "FILE" }
+Options is cli.Cli { file as "FILE", out as "--out OUT" }
 
 const save_interval = 1s
 
@@ -59,14 +64,41 @@ fn rescue(file: cli.File, work: Document) -> LogLine {
   "your work is in {name}"
 }
 
-fn edit_on_screen(file: cli.File) -> ui.Ending {
+// Returns what to tell the typist.
+fn export(options: Options, work: Document) -> Text {
+  path: Path = if options.out is some(out) { out.path() } else { "./{name_of(options.file)}.txt" }
+  if io.is_within(path, options.file.path()) {
+    return "Not exported, since that would replace the conversation's own file."
+  }
+
+  io.save(path, report.full_text(work))
+  "Exported to {path.display()}"
+}
+
+fn export_on_request(options: Options, edit app: App) {
+  if ui.is_pressed(:char('e'), mods: :ctrl) {
+    app.notice = export(options, app.document()) catch e { "Not exported: {e}" }
+  }
+}
+
+fn print_export(file: cli.File) {
+  storage = open(file)
+  if storage.is_new() { fail Failure { message: "{file} doesn't exist" } }
+  io.write_stdout(report.full_text(storage.saved)) catch e {
+    fail Failure { message: "can't print: {e}" }
+  }
+}
+
+fn edit_on_screen(options: Options) -> ui.Ending {
+  file = options.file
   storage = open(file)
   var state = State { app: App.new(storage.saved), storage }
   (ending, received) = terminal.full_screen(time_to_stop, screen => with ScreenIo = screen.io() {
     // With the mouse off, the terminal's own selection can copy from the page.
-    options = ui.Options { uses_mouse: false }
-    ui.run(edit state, options, (edit draft, edit provider) => with ui.View = edit provider {
+    screen_options = ui.Options { uses_mouse: false }
+    ui.run(edit state, screen_options, (edit draft, edit provider) => with ui.View = edit provider {
       view.show(edit draft.app)
+      export_on_request(options, edit draft.app)
       autosave(file, edit draft)
     })
   }) catch e {
@@ -84,14 +116,19 @@ fn edit_on_screen(file: cli.File) -> ui.Ending {
   ending
 }
 
-fn main() -> u8 {
-  options = cli.read<Options>("transcriber") catch e { return cli.report(e) }
-  ending = edit_on_screen(options.file) catch failure {
-    return io.report(1, "transcriber: {failure.message}")
+fn run(options: Options) -> u8 {
+  if options.print {
+    print_export(options.file)
+    return 0
   }
 
-  match ending {
+  match edit_on_screen(options) {
     :quit => 0
     :interrupted => 130  // as a shell reports Ctrl-C
   }
+}
+
+fn main() -> u8 {
+  options = cli.read<Options>("transcriber") catch e { return cli.report(e) }
+  run(options) catch failure { io.report(1, "transcriber: {failure.message}") }
 }

@@ -113,3 +113,40 @@ test "a file that isn't a transcript is left alone" with scenarios {
 test "it says so if there's no terminal" with scenarios {
   on_machine(() => expect run_command("talk.json").stderr.contains("can't use the terminal"))
 }
+
+const export_key = "\x05"
+
+test "Ctrl-E and --print give the same export" with scenarios {
+  on_machine(() => {
+    (option, name) = each(("", "talk.json.txt"), (" --out notes", "notes"))
+    editor = start("talk.json{option}")
+    press(editor, "so [then]\r[no] wait{export_key}", "Exported to")
+    expect close(editor) == 0
+
+    printed = run_command("talk.json --print").stdout
+    expect printed.starts_with("1 INT: so [then]\n2 RES:    [no  ] wait\n")
+    expect printed.contains("INT gave way") and read_file(name) == printed
+  })
+}
+
+test "an export never replaces the conversation" with scenarios {
+  on_machine(() => {
+    editor = start("talk.json --out ./talk.json")
+    press(editor, "hello", "hello")
+    _ = tasks.sleep(each(0s, 2s))
+    press(editor, export_key, "Not exported")
+    expect close(editor) == 0 and words_in("talk.json") == "hello"
+  })
+}
+
+test "an export that fails says so, and the editor carries on" with scenarios {
+  on_machine(() => {
+    editor = start("talk.json --out missing/notes")
+    press(editor, export_key, "Not exported")
+    press(editor, "hello", "hello")
+  })
+}
+
+test "--print refuses a file that isn't there" with scenarios {
+  on_machine(() => expect run_command("talk.json --print").exit_code == 1)
+}

@@ -16,6 +16,13 @@ pub data Overlap {
 
 pub type Side = holder | incoming
 
+pub fn Overlap.yielding_turn(self) -> Size? {
+  match try @gave_way {
+    :holder => @holder
+    :incoming => @incoming
+  }
+}
+
 // How firmly a speaker has the floor on one side of a point, from least to most.
 type Hold = silent | pausing | talking
 

@@ -26,6 +26,8 @@ pub fn Storage.open(path: Path) -> Storage {
   Storage { saved: Document.decode(bytes), seen: Frozen.of(bytes) }
 }
 
+pub fn Storage.is_new(self) -> Bool { @seen is none }
+
 pub fn Storage.holds(self, document: Document) -> Bool { @saved == document and @in_doubt is none }
 
 pub fn Storage.save(edit self, path: Path, document: Document) {

@@ -24,7 +24,7 @@ pub fn show(edit app: App) {
   }
 
   status_line(edit app)
-  ui.label("[ ] overlap  Tab speaker  ^P pause  ^Q quit", style: Style { dim: true })
+  ui.label("[ ] overlap  Tab speaker  ^P pause  ^E export  ^Q quit", style: Style { dim: true })
   if ui.is_pressed(:char('q'), mods: :ctrl) { ui.quit() }
   if app.prompt is none { ui.intercept_keys(event => app.handle(event)) }
 }
