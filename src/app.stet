@@ -5,6 +5,7 @@ import ./document { Document }
 import ./editor { Editor, Refusal }
 import ./history { History }
 import ./page { Page, Width }
+import ./report
 import ./transcript { Name }
 import ./turn { Bracket, Place, Tenths }
 
@@ -17,6 +18,9 @@ pub table Question | wording: Str {
 
 // A question on the status line, which takes the keys until it's answered or dismissed.
 pub data Prompt { question: Question, answer: Text = "" }
+
+// Something to read, which covers the page until it's closed.
+pub type Sheet = help | counts(Text)
 
 pub type App {
   pub readonly editor: Editor,
@@ -34,6 +38,7 @@ pub type App {
   // A word is undone all at once, so its later letters aren't steps of their own.
   is_typing_word: Bool = false,
   pub prompt: Prompt? = none,
+  pub sheet: Sheet? = none,
   // What the last key has to report, such as why it was refused.
   pub notice: Text = "",
   // Why the last save failed. It stays on the screen until one succeeds.
@@ -76,7 +81,9 @@ pub fn App.fit_screen(edit self, columns: Size, rows: Size) {
 pub fn App.handle(edit self, event: Event) -> Bool {
   @notice.clear()
   was_typing_word = replace(edit @is_typing_word, false)
-  if @move_cursor(event) or @open_prompt(event) or @travel(event) { return true }
+  if @move_cursor(event) or @open_prompt(event) or @open_sheet(event) or @travel(event) {
+    return true
+  }
 
   before = @editor
   is_edit = @edit_text(event) catch refusal {
@@ -132,6 +139,19 @@ fn App.move_to_row(edit self, row: Int, column: Size) {
   @editor.move_to(@page.place_at(row.clamp(0, @page.rows.size - 1), column))
   @goal_column = column
 }
+
+fn App.open_sheet(edit self, event: Event) -> Bool {
+  @sheet = match event {
+    :key(:char('g'), :ctrl) | :key(:function(1), _) => :help
+    :key(:char('t'), :ctrl) => :counts(report.counts(@editor.transcript))
+    else => return false
+  }
+
+  true
+}
+
+// Whether keys go to the transcript.
+pub fn App.is_editing(self) -> Bool { @prompt is none and @sheet is none }
 
 fn App.open_prompt(edit self, event: Event) -> Bool {
   @prompt = match event {

@@ -7,9 +7,55 @@ import ./turn { Item }
 
 const speaker_colors: [Color; 4] = [:cyan, :green, :magenta, :blue]
 
+const usual_keys = "^G help  ^Q quit  [ ] overlap  Tab speaker  ^P pause  ^T counts  ^E export"
+
+const help = """
+  LINKING OVERLAPS
+  Type [ where an overlap begins, and again at the same moment in the other speaker's turn. Type ] in both turns where it ends. A highlighted bracket is waiting for its partner.
+
+  To move a link, delete one bracket and type it elsewhere. To add a third speaker, type a bracket beside a linked one, and then in their turn. Dots are padding, and aren't part of the words.
+
+  KEYS
+  Enter   next turn, or split this one
+  Tab     change this turn's speaker
+  Ctrl-N  name this turn's speaker
+  Ctrl-R  rename a speaker everywhere
+  Ctrl-P  pause, or type it as (0.5)
+  Esc     remove a waiting bracket
+  Ctrl-Z  undo
+  Ctrl-Y  redo
+  Ctrl-W  set the width
+  Ctrl-T  show the counts
+  Ctrl-E  export
+  Ctrl-Q  quit
+
+  Your work is saved as you type.
+  """
+
 // This runs again after every key or timer. Outside a handler it only fits the page to the screen,
 // which is safe to repeat.
 pub fn show(edit app: App) {
+  match app.sheet {
+    none => page_area(edit app)
+    some(:help) => sheet(help)
+    some(:counts(counts)) => sheet(counts)
+  }
+
+  if app.save_problem is some(problem) {
+    ui.text("Not saved: {problem}", style: Style { color: :red, bold: true })
+  }
+
+  status_line(edit app)
+  ui.label(if app.sheet is none { usual_keys } else { "Esc back  ↑↓ scroll" }, style: Style {
+    dim: true,
+  })
+
+  if ui.is_pressed(:char('q'), mods: :ctrl) { ui.quit() }
+  if app.is_editing() { ui.intercept_keys(event => app.handle(event)) }
+  if app.sheet is not none and ui.is_pressed(:escape) { app.sheet = none }
+}
+
+fn page_area(edit app: App) {
   ui.with_size((columns, rows) => {
     if columns < page.min_width or rows == 0 {
       return ui.text("Make the window at least {page.min_width} columns wide.")
@@ -18,16 +64,9 @@ pub fn show(edit app: App) {
     app.fit_screen(columns, rows)
     ui.canvas((edit frame) => draw_page(edit frame, app))
   })
-
-  if app.save_problem is some(problem) {
-    ui.text("Not saved: {problem}", style: Style { color: :red, bold: true })
-  }
-
-  status_line(edit app)
-  ui.label("[ ] overlap  Tab speaker  ^P pause  ^E export  ^Q quit", style: Style { dim: true })
-  if ui.is_pressed(:char('q'), mods: :ctrl) { ui.quit() }
-  if app.prompt is none { ui.intercept_keys(event => app.handle(event)) }
 }
+
+fn sheet(text: Str) { ui.scroll("sheet", () => ui.text(text)) }
 
 fn status_line(edit app: App) {
   edit prompt = app.prompt else return ui.label(status(app), style: Style { color: :yellow })

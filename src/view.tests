@@ -246,3 +246,12 @@ test "Ctrl-W rewraps the page, and leaves the words alone" {
   expect desk.press("{set_width}{each(39, 1001)}\r").text().contains("40 to 1000")
   expect desk.app.document() == Document { transcript: typed, width: 40 }
 }
+
+test "the help and the counts cover the page, and take no typing" {
+  var desk = Desk.new(columns: 80, rows: 24)
+  page_before = page_of(desk.press(shop))
+  expect desk.press("\x07x").text().contains("LINKING OVERLAPS")
+  expect page_of(desk.press(escape)) == page_before
+  expect desk.press("\x14x").text().contains("RES  INT       1")
+  expect page_of(desk.press(escape)) == page_before
+}
