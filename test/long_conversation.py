@@ -1,0 +1,68 @@
+#!/usr/bin/env python3
+# Runs the built program on about ten hours of talk, in which every turn overlaps the next.
+import fcntl, json, os, pty, select, struct, subprocess, termios, time
+
+PROGRAM = os.environ["PROGRAM"]
+TURNS = 10_000
+WORDS = "and so after all of that we moved down to the coast "
+
+
+def turn(at):
+    parts = [{"words": WORDS}]
+    if at > 0:
+        parts = [{"begins": 2 * at}, {"words": "well no"}, {"ends": 2 * at + 1}, {"words": " "}] + parts
+    if at < TURNS - 1:
+        parts += [{"begins": 2 * at + 2}, {"words": "where"}, {"ends": 2 * at + 3}]
+    return {"speaker": "AB"[at % 2], "parts": parts}
+
+
+def write(width):
+    with open("long.json", "w") as file:
+        json.dump({"width": width, "speakers": ["A", "B"], "turns": [turn(at) for at in range(TURNS)]}, file)
+
+
+def export():
+    return subprocess.run([PROGRAM, "long.json", "--print"], check=True, capture_output=True, text=True).stdout
+
+
+def check_export(width):
+    write(width)
+    page, counts = export().split("WHO INTERRUPTED WHOM")
+    assert counts.count("interrupted A") + counts.count("interrupted B") == TURNS - 1
+    assert page.count("[") == page.count("]") == 2 * (TURNS - 1)
+    for group in page.split("\n\n"):
+        rows = group.split("\n")
+        assert max(map(len, rows)) <= width
+        brackets = [(column, char) for row in rows for column, char in enumerate(row) if char in "[]"]
+        assert all(brackets.count(bracket) == 2 for bracket in brackets), group
+
+
+def wait_for(terminal, text):
+    output = b""
+    while text.encode() not in output:
+        assert select.select([terminal], [], [], 60)[0], f"it didn't show {text}"
+        output += os.read(terminal, 1 << 16)
+
+
+def check_editor():
+    write(80)
+    terminal, child_end = pty.openpty()
+    fcntl.ioctl(terminal, termios.TIOCSWINSZ, struct.pack("HHHH", 24, 80, 0, 0))
+    editor = subprocess.Popen([PROGRAM, "long.json"], stdin=child_end, stdout=child_end)
+    try:
+        wait_for(terminal, "quit")
+        keys = "\ryes I [see\r[good\x05"
+        started = time.monotonic()
+        os.write(terminal, keys.encode())
+        wait_for(terminal, "Exported")
+        print(f"{1000 * (time.monotonic() - started) / len(keys):.0f} ms a key")
+        os.write(terminal, b"\x11")
+        assert editor.wait(60) == 0
+    finally:
+        editor.kill()
+    assert "10001 A: yes I [see\n10002 B:       [good\n" in export()
+
+
+for width in (40, 73, 1000):
+    check_export(width)
+check_editor()
