@@ -40,6 +40,7 @@ pub fn Editor.move_to(edit self, place: Place) {
   require @transcript.has(place)
 
   @cursor = place
+  while @is_inside_letter() { @cursor.index -= 1 }
 }
 
 // The cursor doesn't stop between a letter and its accents.

@@ -255,3 +255,9 @@ test "the help and the counts cover the page, and take no typing" {
   expect desk.press("\x14x").text().contains("RES  INT       1")
   expect page_of(desk.press(escape)) == page_before
 }
+
+test "End doesn't stop between a letter and its accent where a long word is broken" {
+  var desk = Desk.new()
+  _ = desk.press("{"e\u{301}".repeat(40)}{up}{end}")
+  expect desk.app.editor.cursor.index == 64
+}
