@@ -8,6 +8,7 @@ pub type Editor {
   // A point that the typist has picked, for the next bracket of its kind to be linked to.
   pub readonly picked: Point? = none,
 }
+  claim @transcript.has(@cursor)
 
 // An edit that fails with one of these has changed nothing.
 pub table Refusal | message: Str {
@@ -22,9 +23,8 @@ pub table Refusal | message: Str {
 
 // The cursor starts at the end, where the typist left off.
 pub fn Editor.new(take transcript: Transcript) -> Editor {
-  var editor = Editor { transcript, cursor: Place { turn: 0, index: 0 } }
-  editor.cursor = editor.end_of(editor.transcript.turns.size - 1)
-  editor
+  last = transcript.turns.size - 1
+  Editor { cursor: Place { turn: last, index: transcript.turns[last].items.size }, transcript }
 }
 
 // The items of the turn that the cursor is in.
@@ -78,6 +78,8 @@ fn Editor.insert(edit self, item: Item) {
 
 // Typing a pause as it's written, such as (0.5), makes a pause and not five letters.
 pub fn Editor.type_char(edit self, char: Char) {
+  claim if fails { identical(self, old self) }
+
   if char.is_unsafe_to_print() { fail Refusal.unprintable }
   if char == '[' { return @type_bracket(:begins) }
   if char == ']' { return @type_bracket(:ends) }
@@ -95,6 +97,8 @@ pub fn Editor.type_char(edit self, char: Char) {
 
 // Types each character, or none of them if one is refused.
 pub fn Editor.paste(edit self, text: Str) {
+  claim if fails { identical(self, old self) }
+
   var draft = copy self
   for char in text.replace("\r\n", "\n").chars {
     match char {
@@ -127,6 +131,8 @@ pub fn Editor.add_pause(edit self, tenths: Tenths) {
 }
 
 pub fn Editor.delete_before(edit self) {
+  claim if fails { identical(self, old self) }
+
   if @cursor.index == 0 {
     if @cursor.turn > 0 { @join_with_next(@cursor.turn - 1) }
     return
@@ -138,6 +144,8 @@ pub fn Editor.delete_before(edit self) {
 
 // A letter's accents go with it.
 pub fn Editor.delete_after(edit self) {
+  claim if fails { identical(self, old self) }
+
   if @cursor.index == @items().size {
     if @cursor.turn + 1 < @transcript.turns.size { @join_with_next(@cursor.turn) }
     return
@@ -151,6 +159,8 @@ pub fn Editor.delete_after(edit self) {
 }
 
 fn Editor.join_with_next(edit self, turn: Size) {
+  claim if fails { identical(self, old self) }
+
   if not @transcript.can_join(turn) { fail Refusal.two_speakers }
   @cursor = @end_of(turn)
   @transcript.join(turn)
@@ -175,6 +185,8 @@ fn Editor.speaker_after(self, steps: Int) -> Size {
 
 // Gives the turn to the next speaker in the list, or with a `direction` of -1 to the one before.
 pub fn Editor.cycle_speaker(edit self, direction: Int) {
+  claim if fails { identical(self, old self) }
+
   // Skip anyone who couldn't have spoken this turn, so that the rest can still be reached.
   for steps in 1..@transcript.speakers.size {
     if @transcript.set_speaker(@cursor.turn, @speaker_after(steps * direction)) { return }
@@ -191,12 +203,16 @@ pub fn Editor.choose_speaker(edit self, name: Name) {
 
 // Renames the turn's speaker, in all of their turns.
 pub fn Editor.rename_speaker(edit self, name: Name) {
+  claim if fails { identical(self, old self) }
+
   if not @transcript.rename(@speaker(), name) { fail Refusal.name_taken }
 }
 
 // Adds a point, linked to its partner if it has one. Beside a bracket of the same kind, this adds
 // nothing, and links that one instead, or picks it if there's no partner yet.
 fn Editor.type_bracket(edit self, edge: Edge) {
+  claim if fails { identical(self, old self) }
+
   partner = @partner(edge)
   if @point_beside_cursor(edge) is some(here) {
     other = partner else return @pick(here)

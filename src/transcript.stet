@@ -1,6 +1,6 @@
 // Who said what, and which points are linked. No edit can leave a moment before itself.
 import unicode
-import ./chronology { can_be_ordered, is_in_order, order_survives }
+import ./chronology { can_be_ordered, is_in_order, is_listed_before, moment_at, order_survives }
 import ./timeline { MomentId, Times }
 import ./turn { Bracket, Item, Place, Point, Turn }
 
@@ -25,6 +25,32 @@ pub type Transcript {
   claim is_in_order(@turns, @times.value)
   claim every _, time in @times.value { time < @times.value.size }
 
+// Nobody is shown talking over themselves.
+pub proof fn links_join_different_speakers(transcript: Transcript, first: Place, second: Place) {
+  require first != second and moment_at(transcript.turns, first) is not none
+  require moment_at(transcript.turns, first) == moment_at(transcript.turns, second)
+  claim transcript.turns[first.turn].speaker != transcript.turns[second.turn].speaker
+}
+
+// Two speakers never pass the same two moments in opposite orders.
+pub proof fn links_never_cross(
+  transcript: Transcript,
+  ours: (Place, Place),
+  theirs: (Place, Place),
+) {
+  spec turns = transcript.turns
+
+  require moment_at(turns, ours.0) is not none
+    and moment_at(turns, ours.0) == moment_at(turns, theirs.0)
+  require moment_at(turns, ours.1) is not none
+    and moment_at(turns, ours.1) == moment_at(turns, theirs.1)
+  require turns[ours.0.turn].speaker == turns[ours.1.turn].speaker
+  require turns[theirs.0.turn].speaker == turns[theirs.1.turn].speaker
+
+  claim is_listed_before(ours.0, ours.1.turn, ours.1.index)
+    == is_listed_before(theirs.0, theirs.1.turn, theirs.1.index)
+}
+
 // An interviewer and a respondent, who have yet to speak.
 pub fn Transcript.new() -> Transcript {
   Transcript {
@@ -46,7 +72,7 @@ pub fn Transcript.of(take speakers: List<Name>, take turns: List<Frozen<Turn>>) 
 
 // Makes these the transcript's turns, unless a moment would then come before itself.
 fn Transcript.adopt(edit self, take turns: List<Frozen<Turn>>) -> Bool {
-  require turns.size > 0 and turns.all(turn => turn.speaker < @speakers.size)
+  proved require turns.size > 0 and every turn in turns { turn.speaker < @speakers.size }
   claim result == can_be_ordered(old turns)
   claim if result {
     @turns == old turns and @speakers == old @speakers
@@ -294,7 +320,14 @@ fn merged(turns: [Frozen<Turn>], kept: MomentId, dropped: MomentId) -> List<Froz
   claim result.size == turns.size
   claim every at, turn in result {
     turn.speaker == turns[at].speaker
-      and turn.items == turns[at].items.map(item => relabeled(item, kept, dropped))
+      and turn.items.size == turns[at].items.size
+      and every index, item in turns[at].items {
+        if item is :point(point) and point.moment == dropped {
+          turn.items[index] == :point(Point { moment: kept, edge: point.edge })
+        } else {
+          turn.items[index] == item
+        }
+      }
   }
 
   turns.map(turn => {
