@@ -71,9 +71,9 @@ pub fn Editor.move_right(edit self) {
   while @is_inside_letter() { @cursor.index += 1 }
 }
 
-fn Editor.insert(edit self, item: Item) {
-  @transcript.insert(@cursor, item)
-  @cursor.index += 1
+fn Editor.insert(edit self, items: [Item]) {
+  @transcript.insert(@cursor, items)
+  @cursor.index += items.size
 }
 
 // Typing a pause as it's written, such as (0.5), makes a pause and not five letters.
@@ -89,10 +89,10 @@ pub fn Editor.type_char(edit self, char: Char) {
       @transcript.remove(@cursor)
     }
 
-    return @insert(:pause(tenths))
+    return @insert([:pause(tenths)])
   }
 
-  @insert(:letter(char))
+  @insert([:letter(char)])
 }
 
 // Types each character, or none of them if one is refused.
@@ -100,15 +100,25 @@ pub fn Editor.paste(edit self, text: Str) {
   claim if fails { identical(self, old self) }
 
   var draft = copy self
-  for char in text.replace("\r\n", "\n").chars {
-    match char {
-      '\r' | '\n' => draft.start_turn()
-      '\t' => draft.type_char(' ')
-      else => draft.type_char(char)
+  chars = text.replace("\r\n", "\n").replace("\t", " ").char_list()
+  for run in chars.chunks_by(is_plain) {
+    // Each edit copies its turn, so a long run goes in at once.
+    if is_plain(run[0]) {
+      draft.insert(run.map(char => Item.letter(char)))
+      continue
+    }
+
+    for char in run {
+      if char is '\r' | '\n' { draft.start_turn() } else { draft.type_char(char) }
     }
   }
 
   self = draft
+}
+
+// Whether typing this character never does more than add it.
+fn is_plain(char: Char) -> Bool {
+  char is not '[' | ']' | ')' and not char.is_unsafe_to_print()
 }
 
 // If the items end in something like "(0.5", returns where that starts and the pause that it
@@ -125,9 +135,9 @@ fn unclosed_pause(items: [Item]) -> (Size, Tenths)? {
 
 // Adds a pause, with spaces to set it off from the words on either side.
 pub fn Editor.add_pause(edit self, tenths: Tenths) {
-  if @cursor.index > 0 and not @items()[@cursor.index - 1].is_space() { @insert(:letter(' ')) }
-  @insert(:pause(tenths))
-  if @items().get(@cursor.index) == :letter(' ') { @move_right() } else { @insert(:letter(' ')) }
+  if @cursor.index > 0 and not @items()[@cursor.index - 1].is_space() { @insert([:letter(' ')]) }
+  @insert([:pause(tenths)])
+  if @items().get(@cursor.index) == :letter(' ') { @move_right() } else { @insert([:letter(' ')]) }
 }
 
 pub fn Editor.delete_before(edit self) {

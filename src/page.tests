@@ -2,10 +2,7 @@ import ./samples { random_transcript, transcript_of }
 
 fn page_of(words: Str, width: Width) -> Page {
   var transcript = Transcript.new()
-  for index, char in words.char_list() {
-    transcript.insert(Place { turn: 0, index }, :letter(char))
-  }
-
+  transcript.insert(Place { turn: 0, index: 0 }, words.char_list().map(char => Item.letter(char)))
   Page.new(transcript, width)
 }
 

@@ -125,20 +125,26 @@ spec fn differs_only_in(
     and every other in 0..before.size { other == turn or after[other] == before[other] }
 }
 
-pub fn Transcript.insert(edit self, place: Place, item: Item) {
-  require @has(place) and item is not :point(_)
+pub fn Transcript.insert(edit self, place: Place, added: [Item]) {
+  require @has(place) and added.all(item => item is not :point(_))
   spec items = (old @turns)[place.turn].items
   claim differs_only_in(
     @turns,
     old @turns,
     place.turn,
-    items[..place.index] + [item] + items[place.index..],
+    items[..place.index] + added + items[place.index..],
   )
 
-  @turns[place.turn].edit_value(turn => turn.items.insert(place.index, item))
+  @turns[place.turn].edit_value(turn => {
+    rest = turn.items.split_off(place.index)
+    turn.items.extend(added)
+    turn.items.append(rest)
+  })
+
+  spec count = Size(added.size)
   proof order_survives(old @turns, @turns, @times.value, now => {
-    if now.turn == place.turn and now.index > place.index {
-      Place { ..now, index: now.index - 1 }
+    if now.turn == place.turn and now.index >= place.index + count {
+      Place { ..now, index: now.index - count }
     } else {
       now
     }

@@ -261,3 +261,11 @@ test "End doesn't stop between a letter and its accent where a long word is brok
   _ = desk.press("{"e\u{301}".repeat(40)}{up}{end}")
   expect desk.app.editor.cursor.index == 64
 }
+
+test "a paste does what typing its text would" {
+  text = "so (0.5) [then] ((laughs))\r[no] x"
+  var typed = Desk.new(), pasted = Desk.new()
+  _ = typed.press("ab{left}{text}")
+  _ = pasted.press("ab{left}\x1b[200~{text}\x1b[201~")
+  expect pasted.app.editor == typed.app.editor
+}
