@@ -2,8 +2,12 @@
 
 ## Open questions
 - **Is "mm hm" an interruption?** The brief doesn't tell listening noises from attempts to take the
-  floor, so every overlap that the typist links is counted.
+  floor, so every linked overlap is counted, and so is one with a comment such as ((laughs)). The
+  export lists each with its turns, for a researcher to discount.
 - **What is giving way?** It's taken to be falling silent first, while the other speaker carries on.
+  A speaker who simply finishes their sentence under an overlap counts as giving way.
+- **Does the order of turns bind different speakers?** It's taken not to, so a link may show that a
+  turn began before the one that's listed above it.
 
 ## Rules that must always hold
 1. Points that I've linked stand in the same column of the same group of rows, at any supported
@@ -13,3 +17,43 @@
 4. A correction changes only what I corrected, and a refused one changes nothing.
 5. Each interruption is counted once, for the right pair of speakers, whatever the width.
 6. What I typed is there when I come back, and a file that can't be read is never overwritten.
+
+## Other rules
+Typing
+- A new bracket is linked to the one that was picked, or else to the first of its kind that's waiting
+  in the nearest turn of another speaker. Square brackets can't be typed as plain text.
+- Enter at a turn's end chooses the last other person who spoke. Tab skips any speaker for whom the
+  turn's links would be impossible.
+- Turns are joined only if they have one speaker, or one of them is empty.
+- A pause is 0.1 to 999.9 seconds, and belongs to a turn.
+- A paste is typed as if by hand, with a new turn at each line break. If any of it is refused, all is.
+- Control characters and marks that change the direction of text are refused.
+- Names that differ only in case are one speaker. The first two are INT and RES.
+- Undo goes back 1,000 steps, and a word is one step. It doesn't cover the width or earlier sessions.
+
+The page
+- The width starts at 80, and is saved with the file. A narrower window is wrapped to fit, which
+  doesn't affect the export. The tables of counts aren't wrapped in the export.
+- Padding goes before a word that a bracket cuts into. It falls inside a word only if that has two
+  brackets, as in `[sh  ]op`, or if the linked words can't all fit on one line.
+- A word that's too long for a line is broken without a hyphen.
+- The margin shortens a name to 14 columns, so names should differ before that.
+- Text is laid out from left to right.
+
+Counts
+- Talk is letters and digits. A link counts only if both speakers talk after it and before its `]`.
+- The interrupter is whoever starts their turn at the `[`, or else resumes there after a pause, or
+  else has the later turn. Two who both start there make a joint start, and not an interruption.
+- Someone who comes in on two speakers interrupts both.
+- At the `]`, ending a turn gives way to pausing, and both give way to talking on. If the two speakers
+  do the same, neither gave way.
+- With no linked `]`, whoever has fewer letters before their next pause gave way, and the export
+  calls that an estimate.
+
+Files
+- Changes are saved within a second, and on leaving, even by Ctrl-C or a signal. A new file isn't
+  created until something has changed.
+- A file that another program has changed isn't overwritten. The screen says so, as for any failed save.
+- If the last save fails, the work goes to FILE.rescued-TIME in the working folder, or else is printed,
+  and the program exits with 1.
+- An export replaces the one before it, but never the conversation's own file.
