@@ -89,21 +89,6 @@ pub proof fn order_survives(
   }
 
   claim is_in_order(after, times)
-
-  prove every second: Place {
-    if moment_at(after, second) is some(later) {
-      times.has(later) and every first: Place {
-        if is_listed_before(first, second.turn, second.index)
-            and moment_at(after, first) is some(earlier)
-            and after[first.turn].speaker == after[second.turn].speaker {
-          is_listed_before(origin(first), origin(second).turn, origin(second).index)
-            and is_earlier(times, earlier, later)
-        }
-      }
-    }
-  } by {
-    prove moment_at(before, origin(second)) == moment_at(after, second)
-  }
 }
 
 pub fn find_times(turns: [Frozen<Turn>]) -> Times? {
@@ -136,11 +121,6 @@ fn precedence_in(turns: [Frozen<Turn>]) -> Precedence {
 
   var precedence = Precedence(), latest = Map<Size, Place>()
   for at, turn in turns {
-    invariant has_latest(latest, turns, at, 0)
-    invariant every times: Times {
-      respects(times, precedence) == is_in_order_until(turns, times, at, 0)
-    }
-
     for index, item in turn.items {
       invariant has_latest(latest, turns, at, index)
       invariant every times: Times {

@@ -160,8 +160,6 @@ fn Setter.catch_up(edit self) {
   claim has_same_anchors(self, old self) and @is_caught_up()
 
   while @current < @strands.size {
-    invariant has_same_anchors(self, old self)
-
     turn = @current
     if turn >= @frontier { @passage_line = @free_line }
     @begin(turn)
@@ -184,8 +182,6 @@ fn Setter.begin(edit self, turn: Size) {
   }
 
   while waiting.pop() is some(at) {
-    invariant has_same_anchors(self, old self) and @current == old @current
-
     line_above = if at > 0 { @strands[at - 1].spots[0].line } else { 0 }
     var start = Spot { line: max(@passage_line, line_above), column: 0 }
     if @own_previous[at] is some(previous) { start = max(start, @strands[previous].pen()) }
@@ -203,14 +199,9 @@ fn Setter.meet(edit self, turns: [Size]) {
     and @width == old @width
     and @anchors.size == old @anchors.size + 1
 
-  for turn in turns {
-    invariant has_same_anchors(self, old self)
-
-    @begin(turn)
-  }
+  for turn in turns { @begin(turn) }
 
   for done, turn in turns {
-    invariant has_same_anchors(self, old self)
     invariant every other in turns[..done] { @strands[other].is_at_point() }
 
     @strands[turn].flow()
@@ -219,9 +210,6 @@ fn Setter.meet(edit self, turns: [Size]) {
   anchor = anchor_for(@strands, turns, @width)
   spec before = self
   for done, turn in turns {
-    invariant has_same_anchors(self, before)
-      and @current == before.current
-      and @strands.size == before.strands.size
     invariant every at, strand in @strands {
       if turns[..done].has(at) {
         strand.turn == before.strands[at].turn

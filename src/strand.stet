@@ -108,8 +108,6 @@ pub fn Strand.flow(edit self) {
   claim keeps_points(self, old self) and (@is_finished() or @is_at_point())
 
   while not @is_finished() and not @is_at_point() {
-    invariant keeps_points(self, old self)
-
     if @pen().column + @room_needed() > @width {
       @skip_to(Spot { line: @pen().line + 1, column: 0 })
     }

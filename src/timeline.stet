@@ -32,7 +32,6 @@ pub fn put_in_order(precedence: Precedence) -> Times? {
 
   var times = Times()
   for moment, _ in precedence {
-    invariant is_sound(times, precedence)
     invariant every other, _ in precedence { _rest.has(other) or times.has(other) }
 
     if not times.has(moment) and not give_time(edit times, moment, precedence) { return none }
