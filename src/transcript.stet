@@ -93,6 +93,11 @@ pub fn Transcript.find_speaker(self, name: Str) -> Size? {
 // Returns the speaker who has this name, who is added if there's none.
 pub fn Transcript.find_or_add_speaker(edit self, name: Name) -> Size {
   claim @turns == old @turns and result < @speakers.size
+  claim if (old self).find_speaker(name) is some(known) {
+    result == known and identical(self, old self)
+  } else {
+    result == old @speakers.size and @speakers == old @speakers + [name]
+  }
 
   if @find_speaker(name) is some(speaker) { return speaker }
   @speakers.push(name)
@@ -102,6 +107,12 @@ pub fn Transcript.find_or_add_speaker(edit self, name: Name) -> Size {
 // Returns false if another speaker has the name.
 pub fn Transcript.rename(edit self, speaker: Size, name: Name) -> Bool {
   claim @turns == old @turns
+  claim result == (((old self).find_speaker(name) else speaker) == speaker)
+  claim if result {
+    @speakers == (old @speakers).with_item_at(speaker, name)
+  } else {
+    identical(self, old self)
+  }
 
   if @find_speaker(name) is some(other) and other != speaker { return false }
   @speakers[speaker] = name
@@ -128,6 +139,7 @@ spec fn differs_only_in(
 pub fn Transcript.insert(edit self, place: Place, added: [Item]) {
   require @has(place) and added.all(item => item is not :point(_))
   spec items = (old @turns)[place.turn].items
+  claim @speakers == old @speakers
   claim differs_only_in(
     @turns,
     old @turns,
@@ -155,6 +167,7 @@ pub fn Transcript.insert(edit self, place: Place, added: [Item]) {
 pub fn Transcript.remove(edit self, place: Place) {
   require place.turn < @turns.size and place.index < @turns[place.turn].items.size
   spec items = (old @turns)[place.turn].items
+  claim @speakers == old @speakers
   claim differs_only_in(@turns, old @turns, place.turn, items.without(place.index))
 
   removed = @turns[place.turn].edit_value(turn => turn.items.remove(place.index))
@@ -179,10 +192,11 @@ pub fn Transcript.split(edit self, place: Place, speaker: Size) {
   require @has(place) and speaker < @speakers.size
   require speaker == @turns[place.turn].speaker or place.index == @turns[place.turn].items.size
   spec before = old @turns
-  claim @turns.size == before.size + 1
+  claim @speakers == old @speakers and @turns.size == before.size + 1
   claim @turns[..place.turn] == before[..place.turn]
     and @turns[place.turn + 2..] == before[place.turn + 1..]
-  claim @turns[place.turn].items + @turns[place.turn + 1].items == before[place.turn].items
+  claim @turns[place.turn].items == before[place.turn].items[..place.index]
+    and @turns[place.turn + 1].items == before[place.turn].items[place.index..]
   claim @turns[place.turn].speaker == before[place.turn].speaker
     and @turns[place.turn + 1].speaker == speaker
 
@@ -214,7 +228,7 @@ pub fn Transcript.can_join(self, turn: Size) -> Bool {
 pub fn Transcript.join(edit self, turn: Size) {
   require @can_join(turn)
   spec before = old @turns
-  claim @turns.size == before.size - 1
+  claim @speakers == old @speakers and @turns.size == before.size - 1
   claim @turns[..turn] == before[..turn] and @turns[turn + 1..] == before[turn + 2..]
   claim @turns[turn].items == before[turn].items + before[turn + 1].items
   claim every part in turn..=turn + 1 {
@@ -261,7 +275,7 @@ spec fn with_turn(
 pub fn Transcript.set_speaker(edit self, turn: Size, speaker: Size) -> Bool {
   require turn < @turns.size and speaker < @speakers.size
   spec wanted = with_turn(old @turns, turn, speaker, (old @turns)[turn].items)
-  claim result == can_be_ordered(wanted)
+  claim @speakers == old @speakers and result == can_be_ordered(wanted)
   claim if result { @turns == wanted } else { identical(self, old self) }
 
   var turns = @turns
@@ -305,7 +319,7 @@ pub fn Transcript.add_point(edit self, place: Place, point: Point) -> Bool {
   spec before = (old @turns)[place.turn]
   spec items = before.items[..place.index] + [Item.point(point)] + before.items[place.index..]
   spec wanted = with_turn(old @turns, place.turn, before.speaker, items)
-  claim result == can_be_ordered(wanted)
+  claim @speakers == old @speakers and result == can_be_ordered(wanted)
   claim if result { @turns == wanted } else { identical(self, old self) }
 
   var turns = @turns
@@ -350,7 +364,7 @@ fn merged(turns: [Frozen<Turn>], kept: MomentId, dropped: MomentId) -> List<Froz
 // before itself.
 pub fn Transcript.link(edit self, kept: MomentId, dropped: MomentId) -> Bool {
   spec wanted = merged(old @turns, kept, dropped)
-  claim result == can_be_ordered(wanted)
+  claim @speakers == old @speakers and result == can_be_ordered(wanted)
   claim if result { @turns == wanted } else { identical(self, old self) }
 
   @adopt(merged(@turns, kept, dropped))
