@@ -1,5 +1,5 @@
 // A transcript with a cursor in it, and the edits that the typist can make there.
-import ./transcript { Name, Transcript }
+import ./transcript { Name, Transcript, differs_only_in }
 import ./turn { Bracket, Edge, Item, Place, Point, Tenths }
 
 pub type Editor {
@@ -71,6 +71,28 @@ pub fn Editor.move_right(edit self) {
   while @is_inside_letter() { @cursor.index += 1 }
 }
 
+// Whether the only change to the transcript is that `added` has replaced these items of the turn
+// that the cursor was in.
+spec fn has_replaced(after: Editor, before: Editor, from: Int, to: Int, added: [Item]) -> Bool {
+  items = before.items()
+  0 <= from <= to <= items.size
+    and after.transcript.speakers == before.transcript.speakers
+    and differs_only_in(
+      after.transcript.turns,
+      before.transcript.turns,
+      before.cursor.turn,
+      items[..from] + added + items[to..],
+    )
+}
+
+// Whether the only change is that the item at `index` is gone, with some accents that followed it.
+spec fn has_removed_one(after: Editor, before: Editor, index: Int) -> Bool {
+  end = index + before.items().size - after.items().size
+  index < end
+    and has_replaced(after, before, index, end, [])
+    and every at in index + 1..end { before.items()[at].is_accent() }
+}
+
 fn Editor.insert(edit self, items: [Item]) {
   @transcript.insert(@cursor, items)
   @cursor.index += items.size
@@ -78,13 +100,25 @@ fn Editor.insert(edit self, items: [Item]) {
 
 // Typing a pause as it's written, such as (0.5), makes a pause and not five letters.
 pub fn Editor.type_char(edit self, char: Char) {
+  spec index = (old @cursor).index
   claim if fails { identical(self, old self) }
+  claim if char is not '[' | ']' and not char.is_unsafe_to_print() {
+    succeeds
+      and if char == ')' and unclosed_pause((old self).items()[..index]) is some((start, tenths)) {
+        has_replaced(self, old self, start, index, [:pause(tenths)])
+      } else {
+        has_replaced(self, old self, index, index, [:letter(char)])
+      }
+  }
 
   if char.is_unsafe_to_print() { fail Refusal.unprintable }
   if char == '[' { return @type_bracket(:begins) }
   if char == ']' { return @type_bracket(:ends) }
   if char == ')' and unclosed_pause(@items()[..@cursor.index]) is some((start, tenths)) {
     while @cursor.index > start {
+      invariant @cursor.turn == (old @cursor).turn and @cursor.index >= start
+      invariant has_replaced(self, old self, @cursor.index, index, [])
+
       @cursor.index -= 1
       @transcript.remove(@cursor)
     }
@@ -124,6 +158,11 @@ fn is_plain(char: Char) -> Bool {
 // If the items end in something like "(0.5", returns where that starts and the pause that it
 // spells.
 fn unclosed_pause(items: [Item]) -> (Size, Tenths)? {
+  claim if result is some((opening, _)) {
+    items.get(opening) == :letter('(')
+      and every item in items[opening + 1..] { item is :letter('0'..='9' | '.') }
+  }
+
   start = try items.find_last_where(item => item is not :letter('0'..='9' | '.'))
   if items[start] is not :letter('(') { return none }
 
@@ -141,7 +180,15 @@ pub fn Editor.add_pause(edit self, tenths: Tenths) {
 }
 
 pub fn Editor.delete_before(edit self) {
+  spec items = (old self).items()
+  spec index = (old @cursor).index
   claim if fails { identical(self, old self) }
+  claim if index > 0 {
+    succeeds
+      and @cursor.index < index
+      and has_removed_one(self, old self, @cursor.index)
+      and @items().size - @cursor.index <= items.size - index
+  }
 
   if @cursor.index == 0 {
     if @cursor.turn > 0 { @join_with_next(@cursor.turn - 1) }
@@ -154,7 +201,15 @@ pub fn Editor.delete_before(edit self) {
 
 // A letter's accents go with it.
 pub fn Editor.delete_after(edit self) {
+  spec items = (old self).items()
+  spec index = (old @cursor).index
   claim if fails { identical(self, old self) }
+  claim if index < items.size {
+    succeeds
+      and @cursor == old @cursor
+      and has_removed_one(self, old self, index)
+      and not (@items().get(index) is some(item) and item.is_accent())
+  }
 
   if @cursor.index == @items().size {
     if @cursor.turn + 1 < @transcript.turns.size { @join_with_next(@cursor.turn) }
@@ -164,6 +219,8 @@ pub fn Editor.delete_after(edit self) {
   if @items()[@cursor.index] is :point(_) { @picked = none }
   @transcript.remove(@cursor)
   while @items().get(@cursor.index) is some(item) and item.is_accent() {
+    invariant @cursor == old @cursor and has_removed_one(self, old self, index)
+
     @transcript.remove(@cursor)
   }
 }
@@ -178,6 +235,11 @@ fn Editor.join_with_next(edit self, turn: Size) {
 
 // At the end of a turn, this starts someone else's. Elsewhere it splits the turn in two.
 pub fn Editor.start_turn(edit self) {
+  spec cut = old @cursor
+  spec rest = (old self).items()[cut.index..]
+  claim @cursor == Place { turn: cut.turn + 1, index: 0 } and @items() == rest
+  claim rest.is_empty() or @speaker() == (old self).speaker()
+
   speaker = if @cursor.index == @items().size { @likely_next_speaker() } else { @speaker() }
   @transcript.split(@cursor, speaker)
   @cursor = Place { turn: @cursor.turn + 1, index: 0 }
@@ -207,6 +269,9 @@ pub fn Editor.cycle_speaker(edit self, direction: Int) {
 
 // Gives the turn to the speaker of this name, who may be new.
 pub fn Editor.choose_speaker(edit self, name: Name) {
+  claim if fails { identical(self, old self) }
+  claim if (old @transcript).find_speaker(name) is none { succeeds }
+
   speaker = @transcript.find_or_add_speaker(name)
   if not @transcript.set_speaker(@cursor.turn, speaker) { fail Refusal.circular }
 }

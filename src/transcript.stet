@@ -124,7 +124,7 @@ pub fn Transcript.has(self, place: Place) -> Bool {
 }
 
 // Whether `after` is `before`, but for one turn that now has these items.
-spec fn differs_only_in(
+pub spec fn differs_only_in(
   after: [Frozen<Turn>],
   before: [Frozen<Turn>],
   turn: Size,
