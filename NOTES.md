@@ -53,6 +53,7 @@ Counts
 Files
 - Changes are saved within a second, and on leaving, even by Ctrl-C or a signal. A new file isn't
   created until something has changed.
+- A file that links a `[` to a `]` is refused, as is one whose links make a moment come before itself.
 - A file that another program has changed isn't overwritten. The screen says so, as for any failed save.
 - If the last save fails, the work goes to FILE.rescued-TIME in the working folder, or else is printed,
   and the program exits with 1.

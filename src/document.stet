@@ -3,7 +3,7 @@ import json { Json }
 import unicode
 import ./page { Width }
 import ./timeline { MomentId }
-import ./transcript { Name, Transcript }
+import ./transcript { Name, Transcript, find_unlike_link }
 import ./turn { Item, Point, Tenths, Turn }
 
 pub data Document { transcript: Transcript, width: Width = 80 }
@@ -73,6 +73,10 @@ pub fn Document.decode(bytes: [u8]) -> Document {
     speaker = speakers.get(saved_turn.speaker)
       else fail Unreadable { reason: "the speaker of turn {at + 1} isn't listed" }
     turns.push(Frozen.of(Turn { speaker, items: saved_turn.parts.flat_map(items_of) }))
+  }
+
+  if find_unlike_link(turns) is some(at) {
+    fail Unreadable { reason: "a [ is linked to a ] in turn {at + 1}" }
   }
 
   transcript = Transcript.of(saved.speakers, turns)

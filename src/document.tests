@@ -21,7 +21,9 @@ fn complaint(from: Str, to: Str) -> Text {
 }
 
 test "a file that breaks a rule is refused, with the reason" {
-  expect complaint(`{"ends":2}]}]`, `{"ends":1}]}]`).contains("come before itself")
+  expect complaint(`{"ends":2}]}]`, `{"begins":1}]}]`).contains("come before itself")
+  expect complaint(`{"ends":2}]}]`, `{"ends":1}]}]`).contains("[ is linked to a ] in turn 2")
+  expect complaint(`{"ends":2}]}]`, `{"begins":2}]}]`).contains("[ is linked to a ] in turn 2")
   expect complaint(`"speaker":"B"`, `"speaker":"E"`).contains("turn 2 isn't listed")
   expect complaint(`"C"`, `"a"`).contains("same name")
   expect complaint(`"C"`, `" "`).contains("a name needs")

@@ -1,5 +1,5 @@
 // A transcript with a cursor in it, and the edits that the typist can make there.
-import ./transcript { Name, Transcript, differs_only_in }
+import ./transcript { Name, Transcript, differs_only_in, has_point }
 import ./turn { Bracket, Edge, Item, Place, Point, Tenths }
 
 pub type Editor {
@@ -9,6 +9,7 @@ pub type Editor {
   pub readonly picked: Point? = none,
 }
   claim @transcript.has(@cursor)
+  claim if @picked is some(point) { has_point(@transcript.turns, point) }
 
 // An edit that fails with one of these has changed nothing.
 pub table Refusal | message: Str {
@@ -301,7 +302,11 @@ fn Editor.type_bracket(edit self, edge: Edge) {
   if partner is not none { @picked = none }
 }
 
-fn Editor.pick(edit self, point: Point) { @picked = point }
+fn Editor.pick(edit self, point: Point) {
+  proved require has_point(@transcript.turns, point)
+
+  @picked = point
+}
 
 fn Editor.point_beside_cursor(self, edge: Edge) -> Point? {
   for index in [@cursor.index - 1, @cursor.index] {
@@ -314,6 +319,8 @@ fn Editor.point_beside_cursor(self, edge: Edge) -> Point? {
 // Returns the point that a bracket typed now would be linked to. Unless one was picked, that's the
 // first of its kind that's waiting in the nearest turn of another speaker.
 fn Editor.partner(self, edge: Edge) -> Point? {
+  claim if result is some(point) { point.edge == edge and has_point(@transcript.turns, point) }
+
   if @picked is some(point) and point.edge == edge { return point }
 
   waiting = @transcript.unlinked().filter(bracket => {

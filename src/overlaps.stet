@@ -1,7 +1,6 @@
 // Finds who came in on whom, and who gave way. This reads the turns and never their layout, so the
 // width can't affect it.
-import ./timeline { MomentId }
-import ./transcript { Transcript }
+import ./transcript { Brackets, Transcript }
 import ./turn { Bracket, Item, Place }
 
 // Two turns that are spoken at once. `incoming` interrupts `holder`, unless they start together.
@@ -25,8 +24,6 @@ pub fn Overlap.yielding_turn(self) -> Size? {
 
 // How firmly a speaker has the floor on one side of a point, from least to most.
 type Hold = silent | pausing | talking
-
-type Brackets = Map<MomentId, List<Bracket>>
 
 // Returns the overlaps in the order of their first brackets.
 pub fn find(transcript: Transcript) -> List<Overlap> {

@@ -2,7 +2,7 @@
 import unicode
 import ./chronology { can_be_ordered, is_in_order, is_listed_before, moment_at, order_survives }
 import ./timeline { MomentId, Times }
-import ./turn { Bracket, Item, Place, Point, Turn }
+import ./turn { Bracket, Edge, Item, Place, Point, Turn }
 
 pub type Name = Text
   where is_name(it), "a name needs a visible character, and no control characters"
@@ -24,6 +24,48 @@ pub type Transcript {
   // No moment comes before itself, since each has a time and every speaker's times only go up.
   claim is_in_order(@turns, @times.value)
   claim every _, time in @times.value { time < @times.value.size }
+  claim links_are_alike(@turns)
+
+pub spec fn has_point(turns: [Frozen<Turn>], point: Point) -> Bool {
+  any turn in turns { turn.items.has(:point(point)) }
+}
+
+// Whether a point can be added without linking a [ to a ].
+pub spec fn suits(turns: [Frozen<Turn>], point: Point) -> Bool {
+  every other: Point {
+    if has_point(turns, other) and other.moment == point.moment { other == point }
+  }
+}
+
+// Whether no [ is linked to a ].
+pub spec fn links_are_alike(turns: [Frozen<Turn>]) -> Bool {
+  every point: Point {
+    if has_point(turns, point) { suits(turns, point) }
+  }
+}
+
+// Returns a turn that has a bracket which is linked to one of the other kind.
+pub fn find_unlike_link(turns: [Frozen<Turn>]) -> Size? {
+  claim (result is none) == links_are_alike(turns)
+
+  var edges = Map<MomentId, Edge>()
+  for at, turn in turns {
+    for index, item in turn.items {
+      invariant every point: Point {
+        (edges.get(point.moment) == point.edge)
+          == (has_point(turns[..at], point) or turn.items[..index].has(:point(point)))
+      }
+
+      :point(point) = item else continue
+      if edges.put(point.moment, point.edge) is some(edge) and edge != point.edge {
+        prove has_point(turns, point) and has_point(turns, Point { ..point, edge })
+        return at
+      }
+    }
+  }
+
+  none
+}
 
 // Nobody is shown talking over themselves.
 pub proof fn links_join_different_speakers(transcript: Transcript, first: Place, second: Place) {
@@ -63,6 +105,7 @@ pub fn Transcript.new() -> Transcript {
 // Returns none if the links make a moment come before itself.
 pub fn Transcript.of(take speakers: List<Name>, take turns: List<Frozen<Turn>>) -> Transcript? {
   require turns.size > 0 and turns.all(turn => turn.speaker < speakers.size)
+  proved require links_are_alike(turns)
   claim (result is not none) == can_be_ordered(old turns)
   claim if result is some(made) { made.speakers == old speakers and made.turns == old turns }
 
@@ -73,6 +116,7 @@ pub fn Transcript.of(take speakers: List<Name>, take turns: List<Frozen<Turn>>) 
 // Makes these the transcript's turns, unless a moment would then come before itself.
 fn Transcript.adopt(edit self, take turns: List<Frozen<Turn>>) -> Bool {
   proved require turns.size > 0 and every turn in turns { turn.speaker < @speakers.size }
+  proved require links_are_alike(turns)
   claim result == can_be_ordered(old turns)
   claim if result {
     @turns == old turns and @speakers == old @speakers
@@ -283,11 +327,46 @@ pub fn Transcript.set_speaker(edit self, turn: Size, speaker: Size) -> Bool {
   @adopt(turns)
 }
 
+pub type Brackets = Map<MomentId, List<Bracket>>
+
+pub spec fn has_bracket(turns: [Frozen<Turn>], bracket: Bracket) -> Bool {
+  place = bracket.place
+  place.turn < turns.size and turns[place.turn].items.get(place.index) == :point(bracket.point)
+}
+
+// Whether `brackets` has just those that are listed before one item, in order, under their moments.
+pub spec fn has_brackets_until(
+  brackets: Brackets,
+  turns: [Frozen<Turn>],
+  turn: Int,
+  index: Int,
+) -> Bool {
+  (every moment, linked in brackets {
+    every at, bracket in linked {
+      bracket.point.moment == moment
+        and has_bracket(turns, bracket)
+        and is_listed_before(bracket.place, turn, index)
+        and every earlier in 0..at {
+          is_listed_before(linked[earlier].place, bracket.place.turn, bracket.place.index)
+        }
+    }
+  })
+    and every bracket: Bracket {
+      if has_bracket(turns, bracket) and is_listed_before(bracket.place, turn, index) {
+        brackets.get(bracket.point.moment) is some(linked) and linked.has(bracket)
+      }
+    }
+}
+
 // Returns the brackets of each moment. Both are in the order that they're listed.
-pub fn Transcript.brackets(self) -> Map<MomentId, List<Bracket>> {
-  var brackets = Map<MomentId, List<Bracket>>()
+pub fn Transcript.brackets(self) -> Brackets {
+  claim has_brackets_until(result, @turns, @turns.size, 0)
+
+  var brackets = Brackets()
   for at, turn in @turns {
     for index, item in turn.items {
+      invariant has_brackets_until(brackets, @turns, at, index)
+
       if item is :point(point) {
         brackets.get_or_insert(point.moment, [])
           .push(Bracket { place: Place { turn: at, index }, point })
@@ -300,13 +379,19 @@ pub fn Transcript.brackets(self) -> Map<MomentId, List<Bracket>> {
 
 // Returns the brackets that aren't linked to any other, in the order that they're listed.
 pub fn Transcript.unlinked(self) -> List<Bracket> {
+  claim every bracket in result { has_bracket(@turns, bracket) }
+
   @brackets().filter_map((_, shared) => if shared is [only] { only } else { none })
 }
 
 // Returns a moment that no point has.
 pub fn Transcript.unused_moment(self) -> MomentId {
   claim not @times.has(result)
+  claim every point: Point {
+    if has_point(@turns, point) { point.moment != result }
+  }
 
+  proof chronology.every_turn_rises(@turns, @times.value)
   var moment = @times.size
   while @times.has(moment) { moment += 1 }
   moment
@@ -316,6 +401,7 @@ pub fn Transcript.unused_moment(self) -> MomentId {
 // nothing, if a moment would then come before itself.
 pub fn Transcript.add_point(edit self, place: Place, point: Point) -> Bool {
   require @has(place)
+  proved require suits(@turns, point)
   spec before = (old @turns)[place.turn]
   spec items = before.items[..place.index] + [Item.point(point)] + before.items[place.index..]
   spec wanted = with_turn(old @turns, place.turn, before.speaker, items)
@@ -363,6 +449,12 @@ fn merged(turns: [Frozen<Turn>], kept: MomentId, dropped: MomentId) -> List<Froz
 // Links the points of two moments. Returns false, and changes nothing, if a moment would then come
 // before itself.
 pub fn Transcript.link(edit self, kept: MomentId, dropped: MomentId) -> Bool {
+  proved require every edge: Edge {
+    if has_point(@turns, Point { moment: dropped, edge }) {
+      suits(@turns, Point { moment: kept, edge })
+    }
+  }
+
   spec wanted = merged(old @turns, kept, dropped)
   claim @speakers == old @speakers and result == can_be_ordered(wanted)
   claim if result { @turns == wanted } else { identical(self, old self) }

@@ -225,6 +225,7 @@ test "whatever is typed, the cursor is on screen and a refusal changes nothing" 
     expect frame.cursor is some((column, row)) and 0 <= column < 40 and 0 <= row < 4
     expect desk.app.page.text() == page.Page.new(editor.transcript, 40).text()
     expect desk.app.notice.is_empty() or editor == before
+    expect Document.decode(desk.app.document().encode()).encode() == desk.app.document().encode()
   }
 
   _ = desk.press(undo.repeat(200))
