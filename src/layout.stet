@@ -3,7 +3,7 @@
 // The moments are taken in order of time. For each, the turns that share it are set as far as their
 // points, and all of those points go in the first spot that every one of the turns can reach.
 import ./chronology { every_turn_rises, moment_at, rises }
-import ./strand { Room, Spot, Strand, TextWidth, has_same_points }
+import ./strand { Room, Spot, Strand, TextWidth, has_same_points, line_after, too_many_lines }
 import ./timeline { Times }
 import ./transcript { Transcript }
 import ./turn { Item, Place }
@@ -25,6 +25,9 @@ pub fn lay_out(transcript: Transcript, width: TextWidth) -> List<Strand> {
       }
     }
   }
+
+  claim never panics except [too_many_lines]
+  claim terminates
 
   var setter = Setter.new(transcript, width)
   setter.catch_up()
@@ -125,6 +128,10 @@ type Setter {
   free_line: Size = 0,
 }
   claim @strands.size == @transcript.turns.size
+  claim @has_begun.size == @strands.size and @own_previous.size == @strands.size
+  claim every at, previous in @own_previous {
+    if previous is some(turn) { turn < at }
+  }
   claim every at, strand in @strands {
     strand.turn == @transcript.turns[at]
       and strand.width == @width
@@ -165,7 +172,7 @@ fn Setter.catch_up(edit self) {
     @begin(turn)
     @strands[turn].flow()
     if not @strands[turn].is_finished() { return }
-    @free_line = max(@free_line, @strands[turn].pen().line + 1)
+    @free_line = max(@free_line, line_after(@strands[turn].pen().line))
     @current += 1
   }
 }
@@ -173,10 +180,13 @@ fn Setter.catch_up(edit self) {
 // Finds where a turn starts, unless it has begun. It follows its speaker's earlier turns, and
 // starts no higher than the turn that's listed above it.
 fn Setter.begin(edit self, turn: Size) {
+  proved require turn < @strands.size
   claim has_same_anchors(self, old self) and @current == old @current
 
   var waiting = List<Size>(), earlier: Size? = turn
   while earlier is some(at) and not @has_begun[at] {
+    decreases if earlier is some(next) { next + 1 } else { 0 }
+
     waiting.push(at)
     earlier = @own_previous[at]
   }
@@ -249,6 +259,7 @@ proof fn pin_anchors(before: Strand, after: Strand, times: Times, anchors: [Spot
 
 // Returns the first spot that all of these turns can reach, with as much room as can be had.
 fn anchor_for(strands: [Strand], turns: [Size], width: TextWidth) -> Spot {
+  proved require every turn in turns { turn < strands.size and strands[turn].is_at_point() }
   claim result.column < width and every turn in turns { strands[turn].pen() <= result }
 
   var earliest = Spot { line: 0, column: 0 }, room = Room {}
@@ -271,6 +282,6 @@ fn anchor_for(strands: [Strand], turns: [Size], width: TextWidth) -> Spot {
   if earliest.column + after <= width {
     Spot { line: earliest.line, column: max(earliest.column, before) }
   } else {
-    Spot { line: earliest.line + 1, column: before }
+    Spot { line: line_after(earliest.line), column: before }
   }
 }

@@ -10,6 +10,11 @@ pub data Spot { line: Size, column: Size }
 
 pub Spot is Ordered
 
+pub fn line_after(line: Size) -> Size { Size.of(line + 1) else too_many_lines() }
+
+// It would take 2^56 lines to get here.
+pub fn too_many_lines() -> never { panic("the layout has too many lines") }
+
 // Whether an item at `spot` is inside the right margin, and is over by `next`.
 pub spec fn fits(item: Item, spot: Spot, next: Spot, width: Int) -> Bool {
   end = spot.column + item.width()
@@ -105,11 +110,13 @@ fn Strand.set_next(edit self) {
 
 // Sets items up to the next point or the turn's end, wrapping between words.
 pub fn Strand.flow(edit self) {
+  claim never panics except [too_many_lines]
+  claim terminates
   claim keeps_points(self, old self) and (@is_finished() or @is_at_point())
 
   while not @is_finished() and not @is_at_point() {
     if @pen().column + @room_needed() > @width {
-      @skip_to(Spot { line: @pen().line + 1, column: 0 })
+      @skip_to(Spot { line: line_after(@pen().line), column: 0 })
     }
 
     @set_next()
@@ -127,6 +134,8 @@ pub data Room {
 }
 
 pub fn Strand.room_wanted(self) -> Room {
+  proved require @is_at_point()
+
   items = @turn.items[..]
   Room {
     word_before: @columns_since(@word_start()),
@@ -136,13 +145,20 @@ pub fn Strand.room_wanted(self) -> Room {
 }
 
 fn Strand.columns_since(self, start: Size) -> Size {
+  proved require start <= @next()
+
   @turn.items[start..@next()].sum(item => item.width())
+}
+
+spec fn Strand.has_no_point_since(self, start: Int) -> Bool {
+  0 <= start <= @next() and every index in start..@next() { @turn.items[index] is not :point(_) }
 }
 
 // Where the word that the next point cuts into starts. Padding goes there, so that it doesn't split
 // the word. That can't be done for a word with two points, nor is it before a ] that ends a word.
 fn Strand.word_start(self) -> Size {
-  claim result <= @next()
+  proved require @is_at_point()
+  claim @has_no_point_since(result)
 
   items = @turn.items[..]
   is_inside_word = items.get(@next() + 1) is some(following) and following.is_speech()
@@ -155,7 +171,8 @@ fn Strand.word_start(self) -> Size {
 
 // Whatever a turn says before its first point is best kept beside it, as in "well [no".
 fn Strand.lead_in_start(self) -> Size {
-  claim result <= @next()
+  proved require @is_at_point()
+  claim @has_no_point_since(result)
 
   has_earlier_point = @turn.items[..@next()].find_last_where(item => item is :point(_)) is not none
   if has_earlier_point { @word_start() } else { 0 }
@@ -180,10 +197,13 @@ pub fn Strand.pin(edit self, anchor: Spot) {
 
 // Moves the items from `start` on to the right, so that they end at the pen.
 fn Strand.close_up(edit self, start: Size) {
-  proved require @pen().column <= @width
+  proved require @has_no_point_since(start) and @columns_since(start) <= @pen().column <= @width
+  claim never panics
   claim keeps_points(self, old self) and @next() == (old self).next() and @pen() == (old self).pen()
 
   for index in reverse start..@next() {
+    invariant @turn.items[start..index].sum(item => item.width()) <= @spots[index].column
+
     item = @turn.items[index]
     if item is :point(_) { panic("a lead-in has no points") }
     following = @spots[index + 1]
