@@ -6,7 +6,9 @@ import ./chronology { every_turn_rises, moment_at, rises }
 import ./strand { Room, Spot, Strand, TextWidth, has_same_points, line_after, too_many_lines }
 import ./timeline { Times }
 import ./transcript { Transcript }
-import ./turn { Item, Place }
+import ./turn { Item, Place, Turn }
+
+part layout_order
 
 // Returns a strand for each turn.
 pub fn lay_out(transcript: Transcript, width: TextWidth) -> List<Strand> {
@@ -22,6 +24,17 @@ pub fn lay_out(transcript: Transcript, width: TextWidth) -> List<Strand> {
       if moment_at(transcript.turns, first) is some(moment)
           and moment_at(transcript.turns, second) == moment {
         result[first.turn].spots[first.index] == result[second.turn].spots[second.index]
+      }
+    }
+  }
+
+  // All of a speaker's turn comes before any of their later ones.
+  claim every later, strand in result {
+    every earlier in 0..later {
+      if transcript.turns[earlier].speaker == transcript.turns[later].speaker {
+        every spot in result[earlier].spots {
+          every other in strand.spots { spot <= other }
+        }
       }
     }
   }
@@ -128,10 +141,10 @@ type Setter {
   free_line: Size = 0,
 }
   claim @strands.size == @transcript.turns.size
-  claim @has_begun.size == @strands.size and @own_previous.size == @strands.size
-  claim every at, previous in @own_previous {
-    if previous is some(turn) { turn < at }
-  }
+  claim @own_previous.size == @strands.size
+  claim lists_own_previous(@own_previous, @transcript.turns)
+  claim are_in_sequence(@strands, @has_begun)
+  claim every at in 0..@current { at < @strands.size and @has_begun[at] }
   claim every at, strand in @strands {
     strand.turn == @transcript.turns[at]
       and strand.width == @width
@@ -144,6 +157,15 @@ fn Setter.new(transcript: Transcript, width: TextWidth) -> Setter {
   proof every_turn_rises(transcript.turns, transcript.times.value)
   var own_previous = List<Size?>(), latest = Map<Size, Size>()
   for at, turn in transcript.turns {
+    invariant own_previous.size == at and lists_own_previous(own_previous, transcript.turns)
+    invariant every speaker, last in latest {
+      last < at and transcript.turns[last].speaker == speaker
+    }
+
+    invariant every earlier in 0..at {
+      latest.get(transcript.turns[earlier].speaker) is some(last) and earlier <= last
+    }
+
     own_previous.push(latest.get(turn.speaker))
     latest[turn.speaker] = at
   }
@@ -180,18 +202,36 @@ fn Setter.catch_up(edit self) {
 // Finds where a turn starts, unless it has begun. It follows its speaker's earlier turns, and
 // starts no higher than the turn that's listed above it.
 fn Setter.begin(edit self, turn: Size) {
-  proved require turn < @strands.size
+  proved require @can_begin(turn)
+  claim @has_begun[turn] and every at, has_begun in old @has_begun {
+    if has_begun { @has_begun[at] }
+  }
+
   claim has_same_anchors(self, old self) and @current == old @current
 
   var waiting = List<Size>(), earlier: Size? = turn
   while earlier is some(at) and not @has_begun[at] {
     decreases if earlier is some(next) { next + 1 } else { 0 }
+    invariant is_chain(waiting, turn, @own_previous, @has_begun)
+    invariant earlier == if waiting.last() is some(last) { @own_previous[last] } else { turn }
+    invariant every other in waiting { @can_begin(other) }
+    invariant every other in waiting { earlier is none or (earlier is some(next) and next < other) }
 
     waiting.push(at)
     earlier = @own_previous[at]
   }
 
   while waiting.pop() is some(at) {
+    invariant is_chain(waiting, turn, @own_previous, @has_begun)
+    invariant every other in waiting { @can_begin(other) }
+    invariant if waiting.last() is some(last) {
+      if @own_previous[last] is some(previous) { @has_begun[previous] }
+    } else {
+      @has_begun[turn]
+    }
+
+    invariant are_in_sequence(@strands, @has_begun)
+
     line_above = if at > 0 { @strands[at - 1].spots[0].line } else { 0 }
     var start = Spot { line: max(@passage_line, line_above), column: 0 }
     if @own_previous[at] is some(previous) { start = max(start, @strands[previous].pen()) }
@@ -209,10 +249,16 @@ fn Setter.meet(edit self, turns: [Size]) {
     and @width == old @width
     and @anchors.size == old @anchors.size + 1
 
-  for turn in turns { @begin(turn) }
+  prove every turn in turns { @can_begin(turn) } by { earlier_points_are_met(self, turn) }
+  for done, turn in turns {
+    invariant every other in turns[..done] { @has_begun[other] }
+
+    @begin(turn)
+  }
 
   for done, turn in turns {
     invariant every other in turns[..done] { @strands[other].is_at_point() }
+    invariant are_in_sequence(@strands, @has_begun)
 
     @strands[turn].flow()
   }
@@ -225,6 +271,8 @@ fn Setter.meet(edit self, turns: [Size]) {
         strand.turn == before.strands[at].turn
           and strand.width == @width
           and strand.next() >= before.strands[at].next()
+          and strand.spots[0] >= before.strands[at].spots[0]
+          and (strand.is_finished() or strand.is_at_point())
           and is_anchored(strand, @transcript.times.value, @anchors + [anchor])
       } else {
         strand == before.strands[at]

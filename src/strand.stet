@@ -33,12 +33,14 @@ pub type Strand {
   claim every index in 0..@spots.size - 1 {
     fits(@turn.items[index], @spots[index], @spots[index + 1], @width)
   }
+  claim every spot in @spots { @spots[0] <= spot and spot <= @spots[@spots.size - 1] }
 
 // Whether two strands of a turn have set the same points, in the same spots, before item `end`.
 pub spec fn has_same_points(after: Strand, before: Strand, end: Int) -> Bool {
   after.turn == before.turn
     and after.width == before.width
     and after.spots.size >= before.spots.size
+    and after.spots[0] >= before.spots[0]
     and every index, item in before.turn.items {
       if index < end and item is :point(_) {
         if index < before.next() {
@@ -112,6 +114,7 @@ fn Strand.set_next(edit self) {
 pub fn Strand.flow(edit self) {
   claim never panics except [too_many_lines]
   claim terminates
+  claim if (old self).is_finished() { self == old self }
   claim keeps_points(self, old self) and (@is_finished() or @is_at_point())
 
   while not @is_finished() and not @is_at_point() {
