@@ -37,6 +37,8 @@ The page
 - Padding goes before a word that a bracket cuts into. It falls inside a word only if that has two
   brackets, as in `[sh  ]op`, or if the linked words can't all fit on one line.
 - A word that's too long for a line is broken without a hyphen.
+- An emoji that's made of several, such as one with a skin tone, is given the columns of them all.
+  Those that it doesn't use follow its word, or come before a bracket or pause inside that word.
 - The margin shortens a name to 14 columns, so names should differ before that.
 - Text is laid out from left to right.
 

@@ -92,17 +92,25 @@ pub fn Page.column_of(self, place: Place) -> Size {
 
 pub fn Page.pieces(self, row: Row) -> List<Piece> {
   items = @strands[row.turn].turn.items[..]
-  var pieces = List<Piece>(), end = 0
+  var pieces = List<Piece>(), end = 0, has_joined_emoji = false
   for index in row.from..row.to {
     column = @column_of(Place { turn: row.turn, index })
     item = items[index]
     padding = if index == row.from { 0 } else { column - end }
-    continues_run =
-      index > row.from and padding == 0 and item is :letter(_) and items[index - 1] is :letter(_)
+
+    // A joined emoji leaves columns to spare. Its run ends with its word, so that they come there
+    // and not inside some later word.
+    continues_run = index > row.from
+      and padding == 0
+      and item is :letter(_)
+      and items[index - 1] is :letter(_)
+      and not (has_joined_emoji and item.is_space())
     if not continues_run {
       pieces.push(Piece { column, padding, first: item, text: "" })
+      has_joined_emoji = false
     }
 
+    if item.joins_emoji() { has_joined_emoji = true }
     pieces[pieces.size - 1].text.add(item.text())
     end = column + item.width()
   }

@@ -1,4 +1,5 @@
-import ./samples { random_transcript, transcript_of }
+import ./reader { expect_page_shows }
+import ./samples { random_conversation, random_transcript, transcript_of }
 
 fn page_of(words: Str, width: Width) -> Page {
   var transcript = Transcript.new()
@@ -116,34 +117,12 @@ test "points stay aligned after wide letters, accents and emoji" {
   }
 }
 
-// What a reader of the printed page finds for one turn. A bracket is at a column of a group of
-// rows.
-data Reading { speaker: Text, rows: List<Text> = [], brackets: List<(Int, Int)> = [] }
-
-// Reads a page of fewer than ten turns, whose speakers have one letter each.
-fn read_back(text: Str) -> Map<Int, Reading> {
-  var turns = Map<Int, Reading>(), latest = Map<Text, Int>(), group = 0, speaker = ""
-  for row in text.lines() {
-    if row.is_empty() {
-      group += 1
-      continue
-    }
-
-    if row[2] != ' ' { speaker = row[2..3] }
-    if row[..1].to_int() is some(number) { latest[speaker] = number - 1 }
-    edit turn = turns.get_or_insert(latest[speaker], Reading { speaker })
-    turn.rows.push(row.trim_end()[min(5, row.size)..])
-    for at, byte in row.bytes {
-      if byte is '[' | ']' {
-        turn.brackets.push((group, unicode.display_width(row[..at])))
-      }
-    }
-  }
-
-  turns
+test "the columns that a joined emoji doesn't use come after it, and not inside a later word" {
+  emoji = each("👍🏽", "👩\u{200d}💻")
+  expect text_of(["A: {emoji} sho[1pping", "B: [1no"])
+    == "1 A: {emoji}   sho[pping\n2 B:         [no\n"
+  expect text_of(["A: {emoji} so(5)"]) == "1 A: {emoji}   so(0.5)\n"
 }
-
-fn is_plain_word(word: Str) -> Bool { word.size < 30 and not word.has('[') and not word.has(']') }
 
 test "a reader finds every word as typed, and linked brackets above one another" (
   seed: u32,
@@ -151,25 +130,19 @@ test "a reader finds every word as typed, and linked brackets above one another"
 ) {
   transcript = random_transcript(seed)
   width = Width(min_width + Int(extra) % 60)
-  text = Page.new(transcript, width).text()
-  expect text.lines().all(row => unicode.display_width(row) <= width)
+  expect_page_shows(Page.new(transcript, width).text(), transcript, width)
+}
 
-  readings = read_back(text)
-  var anchors = Map<Int, (Int, Int)>()
-  for at, turn in transcript.turns {
-    reading = readings[at]
-    typed = turn.items.map(item => item.text()).join("")
-    expect reading.speaker == transcript.speaker_of(at)
-    expect reading.rows.join("").replace(" ", "") == typed.replace(" ", "")
-
-    printed = reading.rows.join(" ")
-    for word in typed.words().filter(is_plain_word) {
-      expect printed.words().list().count(other => other == word)
-        >= typed.words().list().count(other => other == word)
-    }
-
-    for nth, moment in turn.items.filter_map(item => item.moment()) {
-      expect anchors.get_or_insert(moment, reading.brackets[nth]) == reading.brackets[nth]
-    }
+test "so does a reader of a conversation with odd names, at any width" (seed: u32, width: Width) {
+  transcript = random_conversation(seed, 150)
+  for columns in [width, Width(min_width + width % 20)] {
+    expect_page_shows(Page.new(transcript, columns).text(), transcript, columns)
   }
+}
+
+test "so does a reader of more than a hundred turns" {
+  transcript = random_conversation(u32(each(0..3)), 1600)
+  width = each(min_width, 101, max_width)
+  expect transcript.turns.size > 100
+  expect_page_shows(Page.new(transcript, width).text(), transcript, width)
 }

@@ -65,3 +65,43 @@ pub fn random_transcript(seed: u32) -> Transcript {
 
   transcript
 }
+
+const odd_names: List<Name> = ["INT", "Zoe\u{308}", "山田", "Dr. [2]: 7", "The second interviewer"]
+
+// A conversation that's made up as time passes, so every link goes in and many are shared by three
+// or more. It has about a turn for each twelve steps.
+pub fn random_conversation(seed: u32, steps: Int) -> Transcript {
+  var rng = random.new(seed), names = copy odd_names
+  rng.shuffle(edit names)
+  names.truncate(2 + rng.below(4))
+
+  var turns = List.filled_by(names.size, speaker => Turn { speaker })
+  for step in 0..steps {
+    speaker = rng.below(names.size)
+    own = latest_turn(turns, speaker)
+    match rng.below(12) {
+      // The new turn may be listed above another speaker's that began before it.
+      0 => turns.insert(max(own + 1, turns.size - rng.below(2)), Turn { speaker })
+      1 => turns[own].items.push(:pause(Tenths([5, 123, 9999][rng.below(3)])))
+      2 => turns[own].items.extend(items_of([" ", "- ", "7", " 👍🏽 "][rng.below(4)]))
+      3..=5 => {
+        point = Point { moment: step, edge: if rng.below(5) < 3 { :begins } else { :ends } }
+        for other in 0..names.size {
+          if other == speaker or rng.below(names.size) < 2 {
+            turns[latest_turn(turns, other)].items.push(:point(point))
+          }
+        }
+      }
+      else => {
+        word = vocabulary[rng.below(vocabulary.size)]
+        turns[own].items.extend(items_of(if rng.below(4) == 0 { word } else { word + " " }))
+      }
+    }
+  }
+
+  Transcript.of(names, turns.map(turn => Frozen.of(turn))) else panic("it was made in order")
+}
+
+fn latest_turn(turns: [Turn], speaker: Size) -> Size {
+  turns.find_last_where(turn => turn.speaker == speaker) else panic("everyone starts with a turn")
+}

@@ -54,6 +54,9 @@ pub fn Item.is_speech(self) -> Bool {
 // Whether the item joins the letter before it.
 pub fn Item.is_accent(self) -> Bool { self is :letter(char) and unicode.char_width(char) == 0 }
 
+// Whether the item can make one picture out of two emoji, which is narrower than their widths.
+pub fn Item.joins_emoji(self) -> Bool { self is :letter('\u{200d}' | '\u{1f3fb}'..='\u{1f3ff}') }
+
 pub fn Item.is_space(self) -> Bool { self is :letter(' ') }
 
 // `speaker` is an index into the transcript's speakers.

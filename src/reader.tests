@@ -1,0 +1,106 @@
+// Reads a page back as a person would, from its text alone.
+import unicode
+import ./transcript { Transcript }
+import ./turn { text_of }
+
+// A bracket is at a column of a group of rows, and blank rows divide the groups.
+data Position { group: Int, column: Int }
+
+// What a reader finds for one turn. `groups` has the group of each row.
+data Reading {
+  name: Text,
+  rows: List<Text> = [],
+  groups: List<Int> = [],
+  brackets: List<Position> = [],
+}
+
+fn split_at_column(row: Str, column: Int) -> (Text, Text) {
+  var left = "", right = ""
+  for grapheme in unicode.graphemes(row) {
+    if right.is_empty() and unicode.display_width(left) < column {
+      left.add(grapheme)
+    } else {
+      right.add(grapheme)
+    }
+  }
+
+  (left, right)
+}
+
+// A row with a number starts that turn. Any other continues its speaker's latest turn, and one with
+// no name has the speaker of the row above.
+fn read_turns(text: Str, number_columns: Int, margin: Int) -> Map<Int, Reading> {
+  var turns = Map<Int, Reading>(), latest = Map<Text, Int>(), group = 0, name = ""
+  for row in text.lines() {
+    if row.is_blank() {
+      group += 1
+      continue
+    }
+
+    (label, words) = split_at_column(row, margin)
+    if not label.is_blank() {
+      name = label[number_columns + 1..].trim_end().trim_suffix(":")
+    }
+
+    if label[..number_columns].trim().to_int() is some(number) {
+      expect not turns.has(number - 1) and (latest.get(name) else -1) < number - 1
+      latest[name] = number - 1
+    }
+
+    edit reading = turns.get_or_insert(latest[name], Reading { name })
+    reading.rows.push(words)
+    reading.groups.push(group)
+    for at, byte in words.bytes {
+      if byte is '[' | ']' {
+        reading.brackets.push(Position { group, column: unicode.display_width(words[..at]) })
+      }
+    }
+  }
+
+  turns
+}
+
+// Each word has to be there whole, unless it has a bracket or no line could hold it. Even then it
+// mustn't run into the next.
+fn expect_words(printed: Str, typed: Str, line_columns: Int) {
+  var parts = printed.words().list().reversed()
+  for word in typed.words() {
+    var found: Text = parts.pop() else ""
+    if word.has('[') or word.has(']') or unicode.display_width(word) >= line_columns {
+      while found.size < word.size and parts.pop() is some(part) { found.add(part) }
+    }
+
+    expect found == word
+  }
+
+  expect parts.is_empty()
+}
+
+// Expects `text` to show every turn as it was typed, with linked brackets above one another.
+pub fn expect_page_shows(text: Str, transcript: Transcript, width: Int) {
+  expect text.lines().all(row => unicode.display_width(row) <= width)
+
+  names = transcript.speakers.map(name => unicode.truncate(name, 14))
+  number_columns = "{transcript.turns.size}".size
+  margin = number_columns + (names.map(name => unicode.display_width(name)).max() else 0) + 3
+  readings = read_turns(text, number_columns, margin)
+  expect readings.size == transcript.turns.size
+
+  brackets = transcript.brackets()
+  var anchors = Map<Int, Position>()
+  for at, turn in transcript.turns {
+    reading = readings[at]
+    expect reading.name == names[turn.speaker]
+    expect_words(reading.rows.join(" "), text_of(turn.items), width - margin)
+
+    for nth, moment in turn.items.filter_map(item => item.moment()) {
+      position = reading.brackets[nth]
+      expect anchors.get_or_insert(moment, position) == position
+
+      // A group with a link has one row for each turn, so there's no doubt what's read together.
+      if brackets[moment].size > 1 {
+        expect reading.groups.count(group => group == position.group) == 1
+      }
+    }
+  }
+}
