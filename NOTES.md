@@ -39,6 +39,7 @@ The page
 - A word that's too long for a line is broken without a hyphen.
 - An emoji that's made of several, such as one with a skin tone, is given the columns of them all.
   Those that it doesn't use follow its word, or come before a bracket or pause inside that word.
+- The screen shows at most 15 accents on one letter. The file and the export have them all.
 - The margin shortens a name to 14 columns, so names should differ before that.
 - Text is laid out from left to right.
 

@@ -17,8 +17,8 @@ const max_name_columns = 14
 // it, including blank ones.
 pub data Row { line: Size, turn: Size, from: Size, to: Size, y: Size = 0, is_named: Bool = true }
 
-// A point, a pause or a run of letters, which starts with the item `first`. `padding` is the gap
-// between it and the row's previous piece.
+// A point, a pause or a run of letters, which starts with the item `first` and has any accents that
+// follow. `padding` is the gap between it and the row's previous piece.
 pub data Piece { column: Size, padding: Size, first: Item, text: Text }
 
 pub type Page {
@@ -100,11 +100,11 @@ pub fn Page.pieces(self, row: Row) -> List<Piece> {
 
     // A joined emoji leaves columns to spare. Its run ends with its word, so that they come there
     // and not inside some later word.
-    continues_run = index > row.from
+    ends_run = has_joined_emoji and item.is_space()
+    continues_run = pieces.last() is some(last)
       and padding == 0
       and item is :letter(_)
-      and items[index - 1] is :letter(_)
-      and not (has_joined_emoji and item.is_space())
+      and (item.is_accent() or (last.first is :letter(_) and not ends_run))
     if not continues_run {
       pieces.push(Piece { column, padding, first: item, text: "" })
       has_joined_emoji = false

@@ -122,6 +122,7 @@ test "the columns that a joined emoji doesn't use come after it, and not inside 
   expect text_of(["A: {emoji} sho[1pping", "B: [1no"])
     == "1 A: {emoji}   sho[pping\n2 B:         [no\n"
   expect text_of(["A: {emoji} so(5)"]) == "1 A: {emoji}   so(0.5)\n"
+  expect text_of(["A: {emoji}so(5)"]) == "1 A: {emoji}so  (0.5)\n"
 }
 
 test "a reader finds every word as typed, and linked brackets above one another" (

@@ -14,13 +14,13 @@ data Reading {
   brackets: List<Position> = [],
 }
 
-fn split_at_column(row: Str, column: Int) -> (Text, Text) {
+pub fn split_at_column(row: Str, column: Int) -> (Text, Text) {
   var left = "", right = ""
-  for grapheme in unicode.graphemes(row) {
+  for char in row.chars {
     if right.is_empty() and unicode.display_width(left) < column {
-      left.add(grapheme)
+      left.push_char(char)
     } else {
-      right.add(grapheme)
+      right.push_char(char)
     }
   }
 
@@ -66,8 +66,15 @@ fn expect_words(printed: Str, typed: Str, line_columns: Int) {
   var parts = printed.words().list().reversed()
   for word in typed.words() {
     var found: Text = parts.pop() else ""
-    if word.has('[') or word.has(']') or unicode.display_width(word) >= line_columns {
+    columns = word.char_list().sum(char => unicode.char_width(char))
+    if word.has('[') or word.has(']') or columns >= line_columns {
       while found.size < word.size and parts.pop() is some(part) { found.add(part) }
+    }
+
+    // The columns that a joined emoji doesn't use come before a pause in its word.
+    while found.size < word.size and found.contains("🏽") and parts.pop() is some(part) {
+      expect part.starts_with("(")
+      found.add(part)
     }
 
     expect found == word

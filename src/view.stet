@@ -114,7 +114,13 @@ fn draw_page(edit frame: Frame, app: App) {
     for piece in app.page.pieces(row) {
       // Dots tell padding from the spaces that were typed.
       frame.put(piece.column - piece.padding, y, "·".repeat(piece.padding), Style { dim: true })
-      frame.put(piece.column, y, piece.text, item_style(piece.first, app))
+      style = item_style(piece.first, app)
+      if piece.first.is_accent() {
+        // A frame drops an accent that has nothing to join, so this one joins the gap before it.
+        frame.put(piece.column - 1, y, " {piece.text}", style)
+      } else {
+        frame.put(piece.column, y, piece.text, style)
+      }
     }
   }
 

@@ -1,6 +1,10 @@
 // A Session runs the view with no terminal.
 import ./document { Document }
+import ./page { Width }
+import ./reader { expect_page_shows, split_at_column }
+import ./samples { random_conversation, random_transcript }
 import ./transcript { Transcript }
+import ./turn { Place }
 
 const left = "\x1b[D"
 const right = "\x1b[C"
@@ -228,7 +232,8 @@ test "whatever is typed, the cursor is on screen and a refusal changes nothing" 
     expect Document.decode(desk.app.document().encode()).encode() == desk.app.document().encode()
   }
 
-  _ = desk.press(undo.repeat(200))
+  // A typed pause is five steps, so there can be more than 200.
+  _ = desk.press(undo.repeat(300))
   expect desk.app.editor.transcript == Transcript.new()
 }
 
@@ -269,4 +274,90 @@ test "a paste does what typing its text would" {
   _ = typed.press("ab{left}{text}")
   _ = pasted.press("ab{left}\x1b[200~{text}\x1b[201~")
   expect pasted.app.editor == typed.app.editor
+}
+
+fn desk_with(document: Document, columns: Int, rows: Int) -> Desk {
+  Desk { app: App.new(document), session: ui.Session.new((columns, rows)) }
+}
+
+// The whole page, as a screen that's tall enough shows it.
+fn whole_screen(document: Document, columns: Int) -> Text {
+  var desk = desk_with(document, columns, 3)
+  _ = desk.press("")
+  desk.session.resize((columns, desk.app.page.height() + 2))
+  page_of(desk.press(""))
+}
+
+test "the screen shows every word as typed, and linked brackets above one another" (
+  seed: u32,
+  width: Width,
+  columns: Width,
+) {
+  for transcript in [random_transcript(seed), random_conversation(seed, 150)] {
+    for window in [columns, page.min_width + columns % 20] {
+      screen = whole_screen(Document { transcript, width }, window)
+      expect_page_shows(screen.replace("·", " "), transcript, min(width, window))
+    }
+  }
+}
+
+type Presses = List<Press> where it.size <= 40
+
+// A cell of the screen holds no more than 15 marks on its letter.
+fn as_drawn(transcript: Transcript) -> Transcript {
+  var drawn = copy transcript
+  for at, turn in transcript.turns {
+    var marks = 0, dropped = 0
+    for index, item in turn.items {
+      marks = if item.is_accent() or item.joins_emoji() { marks + 1 } else { 0 }
+      if marks > 15 {
+        drawn.remove(Place { turn: at, index: index - dropped })
+        dropped += 1
+      }
+    }
+  }
+
+  drawn
+}
+
+test "it still does after each correction" (seed: u32, presses: Presses) {
+  var desk = desk_with(Document { transcript: random_conversation(seed, 30) }, 44, 150)
+  for press in presses {
+    screen = page_of(desk.press(press.keys))
+    expect_page_shows(screen.replace("·", " "), as_drawn(desk.app.editor.transcript), 44)
+  }
+}
+
+test "a short screen shows a part of the same page, with the cursor on its letter" (
+  seed: u32,
+  moves: Presses,
+) {
+  document = Document { transcript: random_conversation(seed, 100) }
+  whole = whole_screen(document, 50).lines().map(row => Text(row))
+  var desk = desk_with(document, 50, 7)
+  for move in moves {
+    keys = [up, up, page_up, down, left, right, home, end, to_top]
+    frame = desk.press(keys[Int(move) % keys.size])
+    expect page_of(frame) == whole[desk.app.top_row..].first_items(5).join("\n").trim_end()
+
+    cursor = desk.app.editor.cursor
+    item = document.transcript.turns[cursor.turn].items.get(cursor.index) else continue
+    if item.is_space() or item.joins_emoji() { continue }
+    (column, row) = frame.cursor else panic("the cursor is hidden")
+    (_, rest) = split_at_column(frame.text().lines()[row], column)
+
+    // An accent belongs to the column before.
+    expect rest.trim_prefix("\u{301}").starts_with(item.text())
+  }
+}
+
+test "an accent is shown even if it has no letter to join" {
+  typed = each("e[\u{301}x", "\u{301}x", "(0.5)\u{301}x")
+  expect page_after(typed) == "1 INT: {typed}"
+}
+
+test "accents that the screen has no room for are still exported" {
+  var desk = Desk.new()
+  expect page_of(desk.press("e{"\u{301}".repeat(16)}")) == "1 INT: e{"\u{301}".repeat(15)}"
+  expect desk.app.page.text() == "1 INT: e{"\u{301}".repeat(16)}\n"
 }
