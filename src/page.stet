@@ -1,5 +1,6 @@
 // A transcript as rows of text, at one width. The screen and the export both show a Page.
 import unicode
+import ./chronology { moment_at }
 import ./layout
 import ./strand { Strand, TextWidth }
 import ./transcript { Transcript }
@@ -32,6 +33,35 @@ pub type Page {
 }
 
 pub fn Page.new(transcript: Transcript, width: Width) -> Page {
+  // Every item of every turn is in a row, and within the page's width.
+  claim result.strands.size == transcript.turns.size
+  claim every at, turn in transcript.turns {
+    result.strands[at].turn == turn and every index, item in turn.items {
+      place = Place { turn: at, index }
+      result.column_of(place) + item.width() <= width and any row in result.rows { row.has(place) }
+    }
+  }
+
+  // Linked points are in the same column, of rows that are on the same line.
+  claim every first: Place {
+    every second: Place {
+      if moment_at(transcript.turns, first) is some(moment)
+          and moment_at(transcript.turns, second) == moment {
+        result.column_of(first) == result.column_of(second) and every ours in result.rows {
+          every theirs in result.rows {
+            if ours.has(first) and theirs.has(second) { ours.line == theirs.line }
+          }
+        }
+      }
+    }
+  }
+
+  // The lines are in order, and the rows of one line are directly below one another.
+  claim every at in 1..result.rows.size {
+    (above, row) = (result.rows[at - 1], result.rows[at])
+    above.line < row.line or (above.line == row.line and row.y == above.y + 1)
+  }
+
   names = transcript.speakers.map(name => unicode.truncate(name, max_name_columns))
   number_columns = "{transcript.turns.size}".size
   name_columns =
@@ -39,16 +69,50 @@ pub fn Page.new(transcript: Transcript, width: Width) -> Page {
   margin = number_columns + " ".size + name_columns + ": ".size
   strands = layout.lay_out(transcript, TextWidth(width - margin))
   var rows = List<Row>()
-  for turn, strand in strands { add_rows(edit rows, turn, strand) }
+  for turn, strand in strands {
+    invariant every row in rows { row.turn < turn and is_on_its_line(row, strands[row.turn]) }
+    invariant every at in 0..turn { covers(rows, at, strands[at].next()) }
+
+    add_rows(edit rows, turn, strand)
+  }
+
   rows.sort_by_int(row => row.line)
   space_out(edit rows)
   Page { width, rows, margin, number_columns, names, strands }
 }
 
+spec fn Row.has(self, place: Place) -> Bool { @turn == place.turn and @from <= place.index < @to }
+
+spec fn is_on_its_line(row: Row, strand: Strand) -> Bool {
+  row.to <= strand.next()
+    and every index in row.from..row.to { strand.spots[index].line == row.line }
+}
+
+// Whether each of a turn's items before `end` is in one of the rows.
+spec fn covers(rows: [Row], turn: Size, end: Size) -> Bool {
+  every index in 0..end {
+    any row in rows { row.has(Place { turn, index }) }
+  }
+}
+
 // An empty turn has a row too, for the cursor.
 fn add_rows(edit rows: List<Row>, turn: Size, strand: Strand) {
+  claim (old rows).is_prefix_of(rows) and covers(rows, turn, strand.next())
+  claim every at in (old rows).size..rows.size {
+    rows[at].turn == turn and is_on_its_line(rows[at], strand)
+  }
+
   var from = 0
   for to in 1..strand.next() {
+    invariant from < to and (old rows).is_prefix_of(rows) and covers(rows, turn, from)
+    invariant every at in (old rows).size..rows.size {
+      rows[at].turn == turn and is_on_its_line(rows[at], strand)
+    }
+
+    invariant every index in from..min(to, strand.next()) {
+      strand.spots[index].line == strand.spots[from].line
+    }
+
     if strand.spots[to].line != strand.spots[from].line {
       rows.push(Row { line: strand.spots[from].line, turn, from, to })
       from = to
@@ -60,6 +124,16 @@ fn add_rows(edit rows: List<Row>, turn: Size, strand: Strand) {
 
 // Rows that are to be read together are set off from the rest by blank rows.
 fn space_out(edit rows: List<Row>) {
+  claim rows.size == (old rows).size
+  claim every at, row in old rows {
+    rows[at] == Row { ..row, y: rows[at].y, is_named: rows[at].is_named }
+  }
+
+  // Rows of one line have no blank row between them.
+  claim every at in 1..rows.size {
+    if rows[at].line == rows[at - 1].line { rows[at].y == rows[at - 1].y + 1 }
+  }
+
   for at in 1..rows.size {
     above = rows[at - 1]
     starts_line = rows[at].line != above.line
@@ -91,9 +165,30 @@ pub fn Page.column_of(self, place: Place) -> Size {
 }
 
 pub fn Page.pieces(self, row: Row) -> List<Piece> {
+  spec shown = @strands[row.turn].turn.items
+
+  // The pieces have just what was typed, and each point starts one in its own column.
+  claim if row.from <= row.to <= shown.size {
+    result.flat_map(piece => piece.text.bytes)
+      == shown[row.from..row.to].flat_map(item => item.text().bytes)
+  }
+
+  claim every index in row.from..row.to {
+    if shown[index] is :point(_) {
+      any piece in result {
+        piece.first == shown[index] and piece.column == @column_of(Place { turn: row.turn, index })
+      }
+    }
+  }
+
   items = @strands[row.turn].turn.items[..]
   var pieces = List<Piece>(), end = 0, has_joined_emoji = false
   for index in row.from..row.to {
+    invariant if row.from <= index <= shown.size {
+      pieces.flat_map(piece => piece.text.bytes)
+        == shown[row.from..index].flat_map(item => item.text().bytes)
+    }
+
     column = @column_of(Place { turn: row.turn, index })
     item = items[index]
     padding = if index == row.from { 0 } else { column - end }
