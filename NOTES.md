@@ -6,6 +6,8 @@
   export lists each with its turns, for a researcher to discount.
 - **What is giving way?** It's taken to be falling silent first, while the other speaker carries on.
   A speaker who simply finishes their sentence under an overlap counts as giving way.
+- **Whose overlap does a shared `]` end?** It's taken to end that of every two who have it. So if two
+  speakers talk on past the `]` where a third stops, neither of them gave way, whatever they do later.
 - **Does the order of turns bind different speakers?** It's taken not to, so a link may show that a
   turn began before the one that's listed above it.
 
@@ -47,7 +49,10 @@ Counts
 - Talk is letters and digits. A link counts only if both speakers talk after it and before its `]`.
 - The interrupter is whoever starts their turn at the `[`, or else resumes there after a pause, or
   else has the later turn. Two who both start there make a joint start, and not an interruption.
-- Someone who comes in on two speakers interrupts both.
+- Someone who comes in on two speakers interrupts both. If those two are in mid-flow, that link isn't
+  counted between them, unless everyone at it is in mid-flow and their own last link wasn't a `[`.
+- An overlap ends at the next `]` that links the same two turns. If they begin another overlap first,
+  or the `]` is in a later turn, it counts as having no linked `]`.
 - At the `]`, ending a turn gives way to pausing, and both give way to talking on. If the two speakers
   do the same, neither gave way.
 - With no linked `]`, whoever has fewer letters before their next pause gave way, and the export

@@ -1,7 +1,7 @@
 // Finds who came in on whom, and who gave way. This reads the turns and never their layout, so the
 // width can't affect it.
 import ./transcript { Brackets, Transcript }
-import ./turn { Bracket, Item, Place }
+import ./turn { Bracket, Item, Place, Point }
 
 // Two turns that are spoken at once. `incoming` interrupts `holder`, unless they start together.
 pub data Overlap {
@@ -48,9 +48,22 @@ pub fn find(transcript: Transcript) -> List<Overlap> {
 fn is_onset(transcript: Transcript, first: Bracket, second: Bracket, linked: [Bracket]) -> Bool {
   if first.point.edge is :ends or second.point.edge is :ends { return false }
 
-  hold_before(transcript, first.place) is not :talking
-    or hold_before(transcript, second.place) is not :talking
-    or linked.all(bracket => hold_before(transcript, bracket.place) is :talking)
+  if not is_in_mid_flow(transcript, first) or not is_in_mid_flow(transcript, second) { return true }
+
+  linked.all(bracket => is_in_mid_flow(transcript, bracket))
+    and (linked.size == 2 or not are_overlapping(transcript, first.place, second.place))
+}
+
+fn is_in_mid_flow(transcript: Transcript, bracket: Bracket) -> Bool {
+  hold_before(transcript, bracket.place) is :talking
+}
+
+// Whether the last link between two turns, before these places in them, is a [.
+fn are_overlapping(transcript: Transcript, first: Place, second: Place) -> Bool {
+  ours = transcript.turns[first.turn].items[..first.index]
+  theirs = transcript.turns[second.turn].items[..second.index]
+  ours.last_where(item => item is :point(_) and theirs.has(item))
+    is some(:point(Point { edge: :begins, .. }))
 }
 
 // Returns none if either speaker says nothing in it. `first` is in the turn that's listed first.

@@ -63,6 +63,16 @@ test "a third speaker interrupts both, whose own overlap is counted once" {
     == ["B>A, B yields", "C>A, C yields", "C>B, nobody yields"]
 }
 
+test "nor is their overlap counted again if the third speaker has a lead-in" {
+  expect found(["A: I [1was [2go]3ing", "B: [1no [2wait]3", "C: oh [2hush]3"])
+    == ["B>A, B yields", "C>A, C yields", "C>B, nobody yields"]
+}
+
+test "three who are in mid-flow each overlap both others, if they weren't doing so already" {
+  expect found(["A: I [1was]2 so [3go]4ing", "B: [1no]2 but [3wait]4", "C: oh [3hush]4"])
+    == ["B>A, nobody yields", "B>A, B yields", "C>A, C yields", "C>B, nobody yields"]
+}
+
 test "nobody interrupts themselves, and no link is counted twice for a pair" (seed: u32) {
   transcript = random_transcript(seed)
   overlaps = find(transcript)
