@@ -1,4 +1,6 @@
-import ./samples { transcript_of }
+import ./counting { Counted, count_slowly }
+import ./page { Width }
+import ./samples { random_conversation, random_transcript, transcript_of }
 
 test "the export has the transcript, the counts and each overlap" {
   transcript = transcript_of([
@@ -47,4 +49,87 @@ test "an overlap in which neither gives way is counted as that" {
 
 test "a conversation with no overlaps says so" {
   expect counts(transcript_of(["A: hello"])).contains("Nobody was interrupted.")
+}
+
+// The lines under a heading of the export.
+fn section(export: Str, heading: Str) -> List<Str> {
+  body = export.cut_text("\n\n{heading}\n").1 else ""
+  body.cut_text("\n\n").0.lines()
+}
+
+// The cells of each row of a table, below its titles.
+fn cells(lines: [Str]) -> List<Text> { lines[1..].map(line => line.words().list().join(" ")) }
+
+fn expected_pairs(transcript: Transcript, counted: [Counted]) -> List<Text> {
+  var rows = List<Text>()
+  for who in transcript.speakers {
+    for whom in transcript.speakers {
+      own = counted.filter(one => {
+        not one.is_joint
+          and transcript.speaker_of(one.incoming) == who
+          and transcript.speaker_of(one.holder) == whom
+      })
+
+      won = own.count(one => one.yielder == one.holder)
+      lost = own.count(one => one.yielder == one.incoming)
+      if own.size > 0 {
+        rows.push("{who} {whom} {own.size} {won} {lost} {own.size - won - lost}")
+      }
+    }
+  }
+
+  rows
+}
+
+fn expected_speakers(transcript: Transcript, counted: [Counted]) -> List<Text> {
+  var rows = List<Text>()
+  for speaker, name in transcript.speakers {
+    own = List
+      .filled_by(transcript.turns.size, at => Int(at))
+      .filter(at => transcript.turns[at].speaker == speaker)
+    made = counted.count(one => not one.is_joint and own.has(one.incoming))
+    taken = counted.count(one => not one.is_joint and own.has(one.holder))
+    joint = counted.count(one => one.is_joint and (own.has(one.holder) or own.has(one.incoming)))
+    yielded = counted.count(one => one.yielder is some(turn) and own.has(turn))
+    if not own.is_empty() { rows.push("{name} {made} {taken} {joint} {yielded}") }
+  }
+
+  rows
+}
+
+fn expected_line(transcript: Transcript, one: Counted) -> Text {
+  holder = "{transcript.speaker_of(one.holder)} (turn {one.holder + 1})"
+  incoming = "{transcript.speaker_of(one.incoming)} (turn {one.incoming + 1})"
+  start = if one.is_joint {
+    "{holder} and {incoming} started together"
+  } else {
+    "{incoming} interrupted {holder}"
+  }
+
+  yielder = if one.yielder is some(turn) { transcript.speaker_of(turn) } else { "neither" }
+  "{start}; {yielder} gave way{if one.is_estimate { " (estimate)" } else { "" }}."
+}
+
+fn expect_counts(transcript: Transcript, width: Width) {
+  export = full_text(Document { transcript, width })
+  counted = count_slowly(transcript)
+  expect section(export, "OVERLAPS").map(line => Text(line)).sorted()
+    == counted.map(one => expected_line(transcript, one)).sorted()
+  expect cells(section(export, "WHO INTERRUPTED WHOM")) == expected_pairs(transcript, counted)
+  expect cells(section(export, "BY SPEAKER")) == expected_speakers(transcript, counted)
+
+  estimates = counted.count(one => one.is_estimate)
+  expect export.contains("is an estimate for {estimates} overlap") == (estimates > 0)
+
+  points = transcript.turns.flat_map(turn => turn.items.filter_map(item => item.moment()))
+  expect export.count("isn't linked")
+    == points.count(moment => points.count(other => other == moment) == 1)
+}
+
+test "the export's list and tables have just what the rules give, at any width" (
+  seed: u32,
+  width: Width,
+) {
+  expect_counts(random_transcript(seed), width)
+  expect_counts(random_conversation(seed, 200), width)
 }
