@@ -1,12 +1,17 @@
 // Finds who came in on whom, and who gave way. This reads the turns and never their layout, so the
 // width can't affect it.
-import ./transcript { Brackets, Transcript }
-import ./turn { Bracket, Item, Place, Point }
+import ./chronology { moment_at, rises }
+import ./timeline { MomentId }
+import ./transcript { Brackets, Transcript, has_bracket, has_brackets_until, has_point }
+import ./turn { Bracket, Edge, Item, Place, Point, Turn }
 
-// Two turns that are spoken at once. `incoming` interrupts `holder`, unless they start together.
+part overlap_rules
+
+// Two turns that are spoken at once, from the linked [ at these places. `incoming` interrupts
+// `holder`, unless they start together.
 pub data Overlap {
-  holder: Size,
-  incoming: Size,
+  holder: Place,
+  incoming: Place,
   starts_together: Bool,
   gave_way: Side?,
   // Its end isn't linked, so `gave_way` goes by how much each speaker says.
@@ -17,8 +22,8 @@ pub type Side = holder | incoming
 
 pub fn Overlap.yielding_turn(self) -> Size? {
   match try @gave_way {
-    :holder => @holder
-    :incoming => @incoming
+    :holder => @holder.turn
+    :incoming => @incoming.turn
   }
 }
 
@@ -27,15 +32,63 @@ type Hold = silent | pausing | talking
 
 // Returns the overlaps in the order of their first brackets.
 pub fn find(transcript: Transcript) -> List<Overlap> {
+  spec turns = transcript.turns
+
+  // It has every overlap that the rules give, once each, and says rightly who gave way.
+  claim has_just(result, turns, (_, _) => true)
+
+  // Nobody interrupts themselves, and no link is counted twice for two speakers, in either order.
+  claim every at, overlap in result {
+    are_linked(turns, overlap.holder, overlap.incoming)
+      and turns[overlap.holder.turn].speaker != turns[overlap.incoming.turn].speaker
+      and every other in result[..at] {
+        (other.holder, other.incoming) != (overlap.holder, overlap.incoming)
+          and (other.incoming, other.holder) != (overlap.holder, overlap.incoming)
+      }
+  }
+
   brackets = transcript.brackets()
+  proof brackets_have_every_link(transcript, brackets)
   var overlaps = List<Overlap>()
-  for _, linked in brackets {
-    for at, second in linked {
-      for first in linked[..at] {
-        if not is_onset(transcript, first, second, linked) { continue }
-        if overlap_from(transcript, brackets, first.place, second.place) is some(overlap) {
-          overlaps.push(overlap)
-        }
+  for moment, _ in brackets {
+    invariant has_just(
+      overlaps,
+      turns,
+      (holder, _) => moment_at(turns, holder) is some(own) and not _rest.has(own),
+    )
+
+    overlaps.append(overlaps_at(transcript, brackets, moment))
+  }
+
+  overlaps
+}
+
+fn overlaps_at(transcript: Transcript, brackets: Brackets, moment: MomentId) -> List<Overlap> {
+  spec turns = transcript.turns
+  proved require has_every_link(turns, brackets)
+  claim has_just(result, turns, (holder, _) => moment_at(turns, holder) == moment)
+
+  linked = brackets[moment]
+  var overlaps = List<Overlap>()
+  for at, second in linked {
+    invariant has_just(
+      overlaps,
+      turns,
+      (holder, incoming) => is_pair_before(linked, holder, incoming, at, 0),
+    )
+
+    for done, first in linked[..at] {
+      invariant has_just(
+        overlaps,
+        turns,
+        (holder, incoming) => is_pair_before(linked, holder, incoming, at, done),
+      )
+
+      prove are_linked(turns, first.place, second.place)
+      proof onsets_are_mutual(transcript, first.place, second.place)
+      if not is_onset(transcript, first, second, linked) { continue }
+      if overlap_from(transcript, brackets, first.place, second.place) is some(overlap) {
+        overlaps.push(overlap)
       }
     }
   }
@@ -46,6 +99,10 @@ pub fn find(transcript: Transcript) -> List<Overlap> {
 // Whether an overlap between these two begins here. It doesn't if both are in mid-flow, and their
 // brackets only mark where someone else comes in.
 fn is_onset(transcript: Transcript, first: Bracket, second: Bracket, linked: [Bracket]) -> Bool {
+  proved require are_all_linked(transcript.turns, linked, first.point.moment)
+  proved require linked.has(first) and linked.has(second) and first != second
+  claim result == is_onset_at(transcript.turns, first.place, second.place)
+
   if first.point.edge is :ends or second.point.edge is :ends { return false }
 
   if not is_in_mid_flow(transcript, first) or not is_in_mid_flow(transcript, second) { return true }
@@ -60,6 +117,9 @@ fn is_in_mid_flow(transcript: Transcript, bracket: Bracket) -> Bool {
 
 // Whether the last link between two turns, before these places in them, is a [.
 fn are_overlapping(transcript: Transcript, first: Place, second: Place) -> Bool {
+  proved require are_linked(transcript.turns, first, second)
+  claim result == follows_opening(transcript.turns, first, second)
+
   ours = transcript.turns[first.turn].items[..first.index]
   theirs = transcript.turns[second.turn].items[..second.index]
   ours.last_where(item => item is :point(_) and theirs.has(item))
@@ -73,6 +133,19 @@ fn overlap_from(
   first: Place,
   second: Place,
 ) -> Overlap? {
+  spec turns = transcript.turns
+  proved require has_every_link(turns, brackets)
+    and are_linked(turns, first, second)
+    and first.turn < second.turn
+  spec is_in_order = comes_in(turns, first, second)
+  claim (result is not none)
+    == if is_in_order { both_talk(turns, first, second) } else { both_talk(turns, second, first) }
+  claim if result is some(overlap) {
+    is_judged_rightly(turns, overlap)
+      and (overlap.holder, overlap.incoming)
+        == if is_in_order { (first, second) } else { (second, first) }
+  }
+
   // Whoever has the weaker hold is coming in, and if they're level, whoever began later.
   (first_hold, second_hold) = (hold_before(transcript, first), hold_before(transcript, second))
   (holder, incoming) = if Int(first_hold) < Int(second_hold) {
@@ -96,7 +169,7 @@ fn overlap_from(
   }
 
   starts_together = first_hold is :silent and second_hold is :silent
-  Overlap { holder: holder.turn, incoming: incoming.turn, starts_together, gave_way, is_estimate }
+  Overlap { holder, incoming, starts_together, gave_way, is_estimate }
 }
 
 fn weaker(holder: Int, incoming: Int) -> Side? {
@@ -112,11 +185,26 @@ fn find_limit(
   holder: Place,
   incoming: Place,
 ) -> Limit? {
-  for item in items_between(transcript, incoming, none) {
+  spec turns = transcript.turns
+  proved require has_every_link(turns, brackets) and are_linked(turns, holder, incoming)
+  claim result?.incoming == next_stop(turns, holder, incoming)
+  claim if result is some(limit) {
+    partner(turns, limit.incoming, holder) == limit.holder
+      and limit.is_end == (edge_at(turns, limit.incoming) == :ends)
+  }
+
+  for passed, item in items_between(transcript, incoming, none) {
+    invariant next_stop(turns, holder, incoming)
+      == next_stop(turns, holder, Place { turn: incoming.turn, index: incoming.index + passed })
+
+    spec here = Place { turn: incoming.turn, index: incoming.index + 1 + passed }
+    prove moment_at(turns, here) == item.moment()
     linked = brackets[item.moment() else continue]
     theirs = linked.first_where(bracket => bracket.place.turn == holder.turn) else continue
     ours = linked.first_where(bracket => bracket.place.turn == incoming.turn)
       else panic("a point has a bracket")
+    prove ours.place == here
+    prove partner(turns, here, holder) == theirs.place
     is_end = theirs.point.edge is :ends and ours.point.edge is :ends
     if is_end or is_onset(transcript, theirs, ours, linked) {
       return Limit { holder: theirs.place, incoming: ours.place, is_end }
@@ -135,12 +223,16 @@ fn items_between(transcript: Transcript, from: Place, to: Place?) -> [Item] {
 fn is_heard(item: Item) -> Bool { item.is_speech() or item is :pause(_) }
 
 fn hold_before(transcript: Transcript, place: Place) -> Hold {
+  claim result == entrance(transcript.turns, place)
+
   items = transcript.turns[place.turn].items[..place.index]
   if not items.any(item => item.is_speech()) { return :silent }
   if items.last_where(is_heard) is some(:pause(_)) { :pausing } else { :talking }
 }
 
 fn hold_after(transcript: Transcript, place: Place) -> Hold {
+  claim result == exit(transcript.turns, place)
+
   items = items_between(transcript, place, none)
   if not items.any(item => item.is_speech()) { return :silent }
   if items.first_where(is_heard) is some(:pause(_)) { :pausing } else { :talking }

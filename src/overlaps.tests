@@ -5,7 +5,7 @@ fn found(lines: [Str]) -> List<Text> {
   transcript = transcript_of(lines)
   find(transcript).map(overlap => {
     (holder, incoming) =
-      (transcript.speaker_of(overlap.holder), transcript.speaker_of(overlap.incoming))
+      (transcript.speaker_of(overlap.holder.turn), transcript.speaker_of(overlap.incoming.turn))
     start = if overlap.starts_together { "{holder}={incoming}" } else { "{incoming}>{holder}" }
     outcome = match overlap.gave_way {
       some(:holder) => holder
@@ -77,14 +77,16 @@ test "nobody interrupts themselves, and no link is counted twice for a pair" (se
   transcript = random_transcript(seed)
   overlaps = find(transcript)
   for overlap in overlaps {
-    expect transcript.speaker_of(overlap.holder) != transcript.speaker_of(overlap.incoming)
-    pair = Set.of([overlap.holder, overlap.incoming])
-    links = transcript.turns[overlap.holder].items.count(item => {
+    expect transcript.speaker_of(overlap.holder.turn)
+      != transcript.speaker_of(overlap.incoming.turn)
+    pair = Set.of([overlap.holder.turn, overlap.incoming.turn])
+    links = transcript.turns[overlap.holder.turn].items.count(item => {
       item is :point(point)
         and point.edge is :begins
-        and transcript.turns[overlap.incoming].items.has(item)
+        and transcript.turns[overlap.incoming.turn].items.has(item)
     })
 
-    expect overlaps.count(other => Set.of([other.holder, other.incoming]) == pair) <= links
+    expect overlaps.count(other => Set.of([other.holder.turn, other.incoming.turn]) == pair)
+      <= links
   }
 }

@@ -41,7 +41,7 @@ pub fn counts(transcript: Transcript) -> Text {
 
 fn by_pair(transcript: Transcript, found: [Overlap]) -> Text {
   pairs = found.filter(overlap => not overlap.starts_together).group_by(overlap => {
-    (transcript.turns[overlap.incoming].speaker, transcript.turns[overlap.holder].speaker)
+    (transcript.turns[overlap.incoming.turn].speaker, transcript.turns[overlap.holder.turn].speaker)
   })
 
   if pairs.is_empty() { return "Nobody was interrupted.\n" }
@@ -72,8 +72,10 @@ data Tally {
 fn by_speaker(transcript: Transcript, found: [Overlap]) -> Text {
   var tallies = List.filled(transcript.speakers.size, Tally {})
   for overlap in found {
-    (holder, incoming) =
-      (transcript.turns[overlap.holder].speaker, transcript.turns[overlap.incoming].speaker)
+    (holder, incoming) = (
+      transcript.turns[overlap.holder.turn].speaker,
+      transcript.turns[overlap.incoming.turn].speaker,
+    )
     if overlap.starts_together {
       tallies[holder].started_together += 1
       tallies[incoming].started_together += 1
@@ -106,8 +108,8 @@ fn by_speaker(transcript: Transcript, found: [Overlap]) -> Text {
 
 // One line, by which a reader can check a count against the transcript.
 fn describe(transcript: Transcript, overlap: Overlap) -> Text {
-  holder = "{transcript.speaker_of(overlap.holder)} (turn {overlap.holder + 1})"
-  incoming = "{transcript.speaker_of(overlap.incoming)} (turn {overlap.incoming + 1})"
+  holder = "{transcript.speaker_of(overlap.holder.turn)} (turn {overlap.holder.turn + 1})"
+  incoming = "{transcript.speaker_of(overlap.incoming.turn)} (turn {overlap.incoming.turn + 1})"
   start = if overlap.starts_together {
     "{holder} and {incoming} started together"
   } else {
