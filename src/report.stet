@@ -1,9 +1,10 @@
 // The exported text: the aligned transcript, and then its counts.
 import unicode
 import ./document { Document }
-import ./overlaps { Overlap }
+import ./overlaps { Overlap, Side }
 import ./page { Page }
 import ./transcript { Transcript }
+import ./turn { Place }
 
 pub fn full_text(document: Document) -> Text {
   transcript = document.transcript
@@ -39,23 +40,80 @@ pub fn counts(transcript: Transcript) -> Text {
   sections.join("\n")
 }
 
-fn by_pair(transcript: Transcript, found: [Overlap]) -> Text {
-  pairs = found.filter(overlap => not overlap.starts_together).group_by(overlap => {
-    (transcript.turns[overlap.incoming.turn].speaker, transcript.turns[overlap.holder.turn].speaker)
-  })
+// Who interrupted, and whom.
+type Pair = (Size, Size)
 
+// How one speaker's interruptions of another ended.
+data Outcomes { won: Size = 0, gave_way: Size = 0, neither: Size = 0 }
+
+spec fn is_spoken_by(transcript: Transcript, place: Place, speaker: Int) -> Bool {
+  transcript.turns.get(place.turn) is some(turn) and turn.speaker == speaker
+}
+
+spec fn interruptions(
+  transcript: Transcript,
+  found: [Overlap],
+  pair: Pair,
+  gave_way: Side?,
+) -> Int {
+  found.count(overlap => {
+    not overlap.starts_together
+      and is_spoken_by(transcript, overlap.incoming, pair.0)
+      and is_spoken_by(transcript, overlap.holder, pair.1)
+      and overlap.gave_way == gave_way
+  })
+}
+
+spec fn are_outcomes_of(
+  pairs: Map<Pair, Outcomes>,
+  transcript: Transcript,
+  found: [Overlap],
+) -> Bool {
+  every pair: Pair {
+    outcomes = pairs.get(pair) else Outcomes {}
+    outcomes.won == interruptions(transcript, found, pair, :holder)
+      and outcomes.gave_way == interruptions(transcript, found, pair, :incoming)
+      and outcomes.neither == interruptions(transcript, found, pair, none)
+  }
+}
+
+fn tally_pairs(transcript: Transcript, found: [Overlap]) -> Map<Pair, Outcomes> {
+  claim are_outcomes_of(result, transcript, found)
+
+  var pairs = Map<Pair, Outcomes>()
+  for done, overlap in found {
+    invariant are_outcomes_of(pairs, transcript, found[..done])
+
+    if overlap.starts_together { continue }
+    pair = (
+      transcript.turns[overlap.incoming.turn].speaker,
+      transcript.turns[overlap.holder.turn].speaker,
+    )
+    edit outcomes = pairs.get_or_insert(pair, Outcomes {})
+    match overlap.gave_way {
+      some(:holder) => outcomes.won += 1
+      some(:incoming) => outcomes.gave_way += 1
+      none => outcomes.neither += 1
+    }
+  }
+
+  pairs
+}
+
+fn by_pair(transcript: Transcript, found: [Overlap]) -> Text {
+  pairs = tally_pairs(transcript, found)
   if pairs.is_empty() { return "Nobody was interrupted.\n" }
 
   var rows: List<List<Text>> = [["Who", "Whom", "Times", "Won the floor", "Gave way", "Neither"]]
   for (incoming, holder) in pairs.keys().sorted() {
-    interruptions = pairs[(incoming, holder)]
+    outcomes = pairs[(incoming, holder)]
     rows.push([
       transcript.speakers[incoming],
       transcript.speakers[holder],
-      "{interruptions.size}",
-      "{interruptions.count(overlap => overlap.gave_way == :holder)}",
-      "{interruptions.count(overlap => overlap.gave_way == :incoming)}",
-      "{interruptions.count(overlap => overlap.gave_way is none)}",
+      "{outcomes.won + outcomes.gave_way + outcomes.neither}",
+      "{outcomes.won}",
+      "{outcomes.gave_way}",
+      "{outcomes.neither}",
     ])
   }
 
@@ -69,9 +127,39 @@ data Tally {
   gave_way: Size = 0,
 }
 
-fn by_speaker(transcript: Transcript, found: [Overlap]) -> Text {
+spec fn are_tallies_of(tallies: [Tally], transcript: Transcript, found: [Overlap]) -> Bool {
+  tallies.size == transcript.speakers.size and every speaker, tally in tallies {
+    tally.interrupted == found.count(
+      overlap => not overlap.starts_together and is_spoken_by(transcript, overlap.incoming, speaker)
+    )
+      and tally.was_interrupted == found.count(
+        overlap => not overlap.starts_together and is_spoken_by(transcript, overlap.holder, speaker)
+      )
+      and tally.started_together
+        == found.count(
+          overlap => overlap.starts_together and is_spoken_by(transcript, overlap.holder, speaker)
+        )
+          + found.count(
+            overlap => overlap.starts_together
+              and is_spoken_by(transcript, overlap.incoming, speaker)
+          )
+      and tally.gave_way == found.count(overlap => {
+        match overlap.gave_way {
+          some(:holder) => is_spoken_by(transcript, overlap.holder, speaker)
+          some(:incoming) => is_spoken_by(transcript, overlap.incoming, speaker)
+          none => false
+        }
+      })
+  }
+}
+
+fn tally_speakers(transcript: Transcript, found: [Overlap]) -> List<Tally> {
+  claim are_tallies_of(result, transcript, found)
+
   var tallies = List.filled(transcript.speakers.size, Tally {})
-  for overlap in found {
+  for done, overlap in found {
+    invariant are_tallies_of(tallies, transcript, found[..done])
+
     (holder, incoming) = (
       transcript.turns[overlap.holder.turn].speaker,
       transcript.turns[overlap.incoming.turn].speaker,
@@ -89,10 +177,14 @@ fn by_speaker(transcript: Transcript, found: [Overlap]) -> Text {
     }
   }
 
+  tallies
+}
+
+fn by_speaker(transcript: Transcript, found: [Overlap]) -> Text {
   var rows: List<List<Text>> = [
     ["Speaker", "Interrupted", "Was interrupted", "Joint starts", "Gave way"],
   ]
-  for speaker, tally in tallies {
+  for speaker, tally in tally_speakers(transcript, found) {
     if not transcript.turns.any(turn => turn.speaker == speaker) { continue }
     rows.push([
       transcript.speakers[speaker],
