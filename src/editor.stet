@@ -1,5 +1,5 @@
 // A transcript with a cursor in it, and the edits that the typist can make there.
-import ./transcript { Name, Transcript, differs_only_in, has_point }
+import ./transcript { Name, Transcript, differs_only_in, has_point, is_unlinked }
 import ./turn { Bracket, Edge, Item, Place, Point, Tenths }
 
 pub type Editor {
@@ -284,10 +284,34 @@ pub fn Editor.rename_speaker(edit self, name: Name) {
   if not @transcript.rename(@speaker(), name) { fail Refusal.name_taken }
 }
 
+// Whether the transcripts differ at most in which moments their brackets have.
+spec fn has_only_relinked(after: Transcript, before: Transcript) -> Bool {
+  after.speakers == before.speakers
+    and after.turns.size == before.turns.size
+    and every at, turn in before.turns {
+      now = after.turns[at]
+      now.speaker == turn.speaker
+        and now.items.size == turn.items.size
+        and every index, item in turn.items {
+          now.items[index] == item
+            or (item is :point(was)
+              and now.items[index] is :point(point)
+              and point.edge == was.edge)
+        }
+    }
+}
+
 // Adds a point, linked to its partner if it has one. Beside a bracket of the same kind, this adds
 // nothing, and links that one instead, or picks it if there's no partner yet.
 fn Editor.type_bracket(edit self, edge: Edge) {
+  spec index = (old @cursor).index
   claim if fails { identical(self, old self) }
+  claim if succeeds {
+    has_only_relinked(@transcript, old @transcript)
+      or (@items().get(index) is some(:point(point))
+        and point.edge == edge
+        and has_replaced(self, old self, index, index, [:point(point)]))
+  }
 
   partner = @partner(edge)
   if @point_beside_cursor(edge) is some(here) {
@@ -337,6 +361,21 @@ pub fn Editor.nearest(self, brackets: [Bracket]) -> Bracket? {
 
 // Lets go of the picked point, or else removes the nearest bracket that's waiting for a link.
 pub fn Editor.cancel_link(edit self) {
+  spec before = (old @transcript).turns
+
+  // It removes no more than one bracket, and never one that's linked.
+  claim @transcript.speakers == (old @transcript).speakers
+  claim @transcript.turns == before or any bracket: Bracket {
+    place = bracket.place
+    is_unlinked(before, bracket)
+      and differs_only_in(
+        @transcript.turns,
+        before,
+        place.turn,
+        before[place.turn].items.without(place.index),
+      )
+  }
+
   if @picked.take() is not none { return }
 
   place = @nearest(@transcript.unlinked())?.place else return

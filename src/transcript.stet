@@ -377,9 +377,15 @@ pub fn Transcript.brackets(self) -> Brackets {
   brackets
 }
 
+pub spec fn is_unlinked(turns: [Frozen<Turn>], bracket: Bracket) -> Bool {
+  has_bracket(turns, bracket) and every other: Bracket {
+    if has_bracket(turns, other) and other.point.moment == bracket.point.moment { other == bracket }
+  }
+}
+
 // Returns the brackets that aren't linked to any other, in the order that they're listed.
 pub fn Transcript.unlinked(self) -> List<Bracket> {
-  claim every bracket in result { has_bracket(@turns, bracket) }
+  claim every bracket in result { is_unlinked(@turns, bracket) }
 
   @brackets().filter_map((_, shared) => if shared is [only] { only } else { none })
 }
