@@ -48,6 +48,27 @@ test "a conversation is there when the typist comes back" with scenarios {
   })
 }
 
+test "so are its names, pauses and width" with scenarios {
+  on_machine(() => {
+    first = start()
+    press(
+      first,
+      "\x12Zoë\r{"word ".repeat(8)}(1.5) [then\r[yes\x1740\r",
+      "  Zoë: word word (1.5) [then",
+    )
+    shown = screen(first)
+    expect close(first) == 0 and screen(start()) == shown
+  })
+}
+
+test "no file is made until something has changed" with scenarios {
+  on_machine(() => {
+    editor = start()
+    _ = tasks.sleep(3s)
+    expect close(editor) == 0 and read_file("talk.json") is none
+  })
+}
+
 test "work is saved however the editor is stopped" with scenarios {
   on_machine(() => {
     editor = start()
@@ -107,6 +128,17 @@ test "a file that isn't a transcript is left alone" with scenarios {
     write_file("list", "eggs")
     expect start_command("list", has_terminal: true).wait_for_exit(10s) == 1
     expect run_command("list").stderr.contains("isn't a transcript") and read_file("list") == "eggs"
+  })
+}
+
+test "a file that may not be read is left alone" with scenarios {
+  on_machine(() => {
+    write_file("talk.json", "private")
+    main_host().edit_disk(disk => disk.denied = ["talk.json"])
+    editor = start_command("talk.json", has_terminal: true)
+    expect editor.wait_for_exit(10s) == 1 and editor.stderr().contains("can't read")
+    main_host().edit_disk(disk => disk.denied = [])
+    expect read_file("talk.json") == "private"
   })
 }
 

@@ -26,3 +26,19 @@ test "a power cut leaves the old conversation or the new one" {
   Disk.restart(each(0..10))
   expect [saying("one"), saying("two")].has(Storage.open("talk").saved)
 }
+
+test "a file that may not be read isn't taken for a new conversation" {
+  Fs.files["talk"] = saying("one").encode().into_bytes()
+  Fs.denied = ["talk"]
+  expect Storage.open("talk") fails io.Error { reason: :denied, .. }
+}
+
+test "nothing that appears in the file after it was opened is overwritten" {
+  var storage = Storage.open("talk")
+  if each(true, false) { storage.save("talk", saying("one")) }
+
+  theirs = each("", "eggs", saying("theirs").encode()[..]).bytes
+  Fs.files["talk"] = theirs
+  expect storage.save("talk", saying("two")) fails ChangedElsewhere {}
+  expect Fs.files["talk"] == theirs and not storage.holds(saying("two"))
+}

@@ -189,6 +189,12 @@ test "undo takes back a word or a link at a time, and redo restores it" {
   expect page_after("one{undo}two{redo}") == "1 INT: two"
 }
 
+test "undo goes back 1,000 steps" {
+  var desk = Desk.new()
+  _ = desk.press("{"1".repeat(1002)}{undo.repeat(1002)}")
+  expect page_of(desk.press("")) == "1 INT: 11"
+}
+
 // Enough of the keys to reach every edit.
 table Press     | keys: Str {
   letter        | "x"
@@ -228,6 +234,7 @@ test "whatever is typed, the cursor is on screen and a refusal changes nothing" 
     expect editor.transcript.has(editor.cursor)
     expect frame.cursor is some((column, row)) and 0 <= column < 40 and 0 <= row < 4
     expect desk.app.page.text() == page.Page.new(editor.transcript, 40).text()
+    expect desk.app.unlinked == editor.transcript.unlinked()
     expect desk.app.notice.is_empty() or editor == before
     expect Document.decode(desk.app.document().encode()).encode() == desk.app.document().encode()
   }
