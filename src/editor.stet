@@ -117,7 +117,6 @@ pub fn Editor.type_char(edit self, char: Char) {
   if char == ']' { return @type_bracket(:ends) }
   if char == ')' and unclosed_pause(@items()[..@cursor.index]) is some((start, tenths)) {
     while @cursor.index > start {
-      invariant @cursor.turn == (old @cursor).turn and @cursor.index >= start
       invariant has_replaced(self, old self, @cursor.index, index, [])
 
       @cursor.index -= 1

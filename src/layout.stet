@@ -215,7 +215,6 @@ fn Setter.begin(edit self, turn: Size) {
     invariant is_chain(waiting, turn, @own_previous, @has_begun)
     invariant earlier == if waiting.last() is some(last) { @own_previous[last] } else { turn }
     invariant every other in waiting { @can_begin(other) }
-    invariant every other in waiting { earlier is none or (earlier is some(next) and next < other) }
 
     waiting.push(at)
     earlier = @own_previous[at]

@@ -108,12 +108,6 @@ proof fn brackets_have_every_link(transcript: Transcript, brackets: Brackets) {
       has_bracket(turns, Bracket { place, point })
     }
   }
-
-  prove every moment, linked in brackets { are_all_linked(turns, linked, moment) } by {
-    prove every bracket in linked {
-      has_point(turns, bracket.point) and moment_at(turns, bracket.place) == moment
-    }
-  }
 }
 
 // The place in a turn that's linked to `place`.
@@ -255,11 +249,6 @@ proof fn onsets_are_mutual(transcript: Transcript, first: Place, second: Place) 
   claim is_onset_at(turns, first, second) == is_onset_at(turns, second, first)
 
   openings_are_mutual(transcript, first, second)
-  openings_are_mutual(transcript, second, first)
-  if items_at(turns, first)[first.index] is :point(ours)
-      and items_at(turns, second)[second.index] is :point(theirs) {
-    prove has_point(turns, ours) and has_point(turns, theirs)
-  }
 }
 
 proof fn openings_are_mutual(transcript: Transcript, first: Place, second: Place) {
@@ -270,6 +259,4 @@ proof fn openings_are_mutual(transcript: Transcript, first: Place, second: Place
   claim if follows_opening(turns, first, second) { follows_opening(turns, second, first) }
 
   chronology.every_turn_rises(turns, transcript.times.value)
-  prove rises(turns[first.turn].value, transcript.times.value)
-    and rises(turns[second.turn].value, transcript.times.value)
 }

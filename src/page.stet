@@ -104,7 +104,6 @@ fn add_rows(edit rows: List<Row>, turn: Size, strand: Strand) {
 
   var from = 0
   for to in 1..strand.next() {
-    invariant from < to and (old rows).is_prefix_of(rows) and covers(rows, turn, from)
     invariant every at in (old rows).size..rows.size {
       rows[at].turn == turn and is_on_its_line(rows[at], strand)
     }
