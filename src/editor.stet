@@ -1,5 +1,5 @@
 // A transcript with a cursor in it, and the edits that the typist can make there.
-import ./transcript { Name, Transcript, differs_only_in, has_point, is_unlinked }
+import ./transcript { Name, Transcript, differs_only_in, has_point, is_unlinked, with_turn }
 import ./turn { Bracket, Edge, Item, Place, Point, Tenths }
 
 pub type Editor {
@@ -255,9 +255,17 @@ fn Editor.speaker_after(self, steps: Int) -> Size {
   (@speaker() + steps).floor_mod(@transcript.speakers.size)
 }
 
+// Whether the turns differ at most in who speaks the one that the cursor is in.
+spec fn has_only_reassigned(after: Editor, before: Editor) -> Bool {
+  after.cursor == before.cursor
+    and after.transcript.turns
+      == with_turn(before.transcript.turns, before.cursor.turn, after.speaker(), before.items())
+}
+
 // Gives the turn to the next speaker in the list, or with a `direction` of -1 to the one before.
 pub fn Editor.cycle_speaker(edit self, direction: Int) {
-  claim if fails { identical(self, old self) }
+  claim if fails { identical(self, old self) } else { has_only_reassigned(self, old self) }
+  claim @transcript.speakers == (old @transcript).speakers
 
   // Skip anyone who couldn't have spoken this turn, so that the rest can still be reached.
   for steps in 1..@transcript.speakers.size {
@@ -270,7 +278,14 @@ pub fn Editor.cycle_speaker(edit self, direction: Int) {
 // Gives the turn to the speaker of this name, who may be new.
 pub fn Editor.choose_speaker(edit self, name: Name) {
   claim if fails { identical(self, old self) }
-  claim if (old @transcript).find_speaker(name) is none { succeeds }
+  claim if succeeds { has_only_reassigned(self, old self) }
+  claim if (old @transcript).find_speaker(name) is some(known) {
+    @transcript.speakers == (old @transcript).speakers and (fails or @speaker() == known)
+  } else {
+    succeeds
+      and @transcript.speakers == (old @transcript).speakers + [name]
+      and @speaker() == (old @transcript).speakers.size
+  }
 
   speaker = @transcript.find_or_add_speaker(name)
   if not @transcript.set_speaker(@cursor.turn, speaker) { fail Refusal.circular }

@@ -306,7 +306,7 @@ pub fn Transcript.join(edit self, turn: Size) {
   })
 }
 
-spec fn with_turn(
+pub spec fn with_turn(
   turns: [Frozen<Turn>],
   turn: Size,
   speaker: Size,
