@@ -1,5 +1,5 @@
-// The rules of counting, for the claims of overlaps.stet. They're worded as in NOTES.md, and share
-// no helper with the code that they judge.
+// The rules of counting, for the claims of overlaps.stet. They follow NOTES.md. Keep them apart
+// from the code that they judge, with which they share only Item's methods and the order of Hold.
 part of overlaps
 
 spec fn are_linked(turns: [Frozen<Turn>], first: Place, second: Place) -> Bool {
@@ -75,42 +75,7 @@ spec fn is_onset_at(turns: [Frozen<Turn>], first: Place, second: Place) -> Bool 
   are_linked(turns, first, second) and edge_at(turns, first) == :begins and not is_for_someone_else
 }
 
-// Whether `linked` has each of a moment's brackets, in the order of their turns.
-spec fn are_all_linked(turns: [Frozen<Turn>], linked: [Bracket], moment: Int) -> Bool {
-  (every at, bracket in linked {
-    has_bracket(turns, bracket) and bracket.point.moment == moment and every earlier in 0..at {
-      linked[earlier].place.turn < bracket.place.turn and linked[earlier].point == bracket.point
-    }
-  })
-    and every place: Place {
-      if moment_at(turns, place) is some(own) and own == moment {
-        any bracket in linked { bracket.place == place }
-      }
-    }
-}
-
-spec fn has_every_link(turns: [Frozen<Turn>], brackets: Brackets) -> Bool {
-  (every moment, linked in brackets { are_all_linked(turns, linked, moment) })
-    and every place: Place {
-      if moment_at(turns, place) is some(moment) { brackets.has(moment) }
-    }
-}
-
-proof fn brackets_have_every_link(transcript: Transcript, brackets: Brackets) {
-  spec turns = transcript.turns
-
-  require has_brackets_until(brackets, turns, turns.size, 0)
-
-  claim has_every_link(turns, brackets)
-
-  prove every place: Place {
-    if items_at(turns, place).get(place.index) is some(:point(point)) {
-      has_bracket(turns, Bracket { place, point })
-    }
-  }
-}
-
-// The place in a turn that's linked to `place`.
+// The place in the turn of `other` that's linked to `place`.
 spec fn partner(turns: [Frozen<Turn>], place: Place, other: Place) -> Place? {
   moment = try moment_at(turns, place)
   Place {
@@ -169,6 +134,7 @@ spec fn is_overlap(turns: [Frozen<Turn>], holder: Place, incoming: Place) -> Boo
     and both_talk(turns, holder, incoming)
 }
 
+// How many letters come before the first pause.
 spec fn first_breath(items: [Item]) -> Int {
   items[..items.find_where(item => item is :pause(_)) else items.size].count(
     item => item.is_speech()
@@ -220,43 +186,4 @@ spec fn has_just(
         }
       }
     }
-}
-
-// Whether two places are those of a pair of brackets that's tried before `linked[second]` is tried
-// with `linked[first]`.
-spec fn is_pair_before(
-  linked: [Bracket],
-  holder: Place,
-  incoming: Place,
-  second: Int,
-  first: Int,
-) -> Bool {
-  any later in 0..linked.size {
-    any earlier in 0..later {
-      (later < second or (later == second and earlier < first))
-        and ((linked[earlier].place == holder and linked[later].place == incoming)
-          or (linked[earlier].place == incoming and linked[later].place == holder))
-    }
-  }
-}
-
-// It makes no difference which of two speakers is named first.
-proof fn onsets_are_mutual(transcript: Transcript, first: Place, second: Place) {
-  spec turns = transcript.turns
-
-  require are_linked(turns, first, second)
-
-  claim is_onset_at(turns, first, second) == is_onset_at(turns, second, first)
-
-  openings_are_mutual(transcript, first, second)
-}
-
-proof fn openings_are_mutual(transcript: Transcript, first: Place, second: Place) {
-  spec turns = transcript.turns
-
-  require are_linked(turns, first, second)
-
-  claim if follows_opening(turns, first, second) { follows_opening(turns, second, first) }
-
-  chronology.every_turn_rises(turns, transcript.times.value)
 }

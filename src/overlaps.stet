@@ -5,7 +5,7 @@ import ./timeline { MomentId }
 import ./transcript { Brackets, Transcript, has_bracket, has_brackets_until, has_point }
 import ./turn { Bracket, Edge, Item, Place, Point, Turn }
 
-part overlap_rules
+part overlap_rules, overlap_proofs
 
 // Two turns that are spoken at once, from the linked [ at these places. `incoming` interrupts
 // `holder`, unless they start together.

@@ -1,0 +1,76 @@
+// What the proofs of overlaps.stet need along the way. The rules are in overlap_rules.stet.
+part of overlaps
+
+// Whether `linked` has each of a moment's brackets, in the order of their turns.
+spec fn are_all_linked(turns: [Frozen<Turn>], linked: [Bracket], moment: Int) -> Bool {
+  (every at, bracket in linked {
+    has_bracket(turns, bracket) and bracket.point.moment == moment and every earlier in 0..at {
+      linked[earlier].place.turn < bracket.place.turn and linked[earlier].point == bracket.point
+    }
+  })
+    and every place: Place {
+      if moment_at(turns, place) is some(own) and own == moment {
+        any bracket in linked { bracket.place == place }
+      }
+    }
+}
+
+spec fn has_every_link(turns: [Frozen<Turn>], brackets: Brackets) -> Bool {
+  (every moment, linked in brackets { are_all_linked(turns, linked, moment) })
+    and every place: Place {
+      if moment_at(turns, place) is some(moment) { brackets.has(moment) }
+    }
+}
+
+proof fn brackets_have_every_link(transcript: Transcript, brackets: Brackets) {
+  spec turns = transcript.turns
+
+  require has_brackets_until(brackets, turns, turns.size, 0)
+
+  claim has_every_link(turns, brackets)
+
+  prove every place: Place {
+    if items_at(turns, place).get(place.index) is some(:point(point)) {
+      has_bracket(turns, Bracket { place, point })
+    }
+  }
+}
+
+// Whether two places are those of a pair of brackets that's tried before `linked[second]` is tried
+// with `linked[first]`.
+spec fn is_pair_before(
+  linked: [Bracket],
+  holder: Place,
+  incoming: Place,
+  second: Int,
+  first: Int,
+) -> Bool {
+  any later in 0..linked.size {
+    any earlier in 0..later {
+      (later < second or (later == second and earlier < first))
+        and ((linked[earlier].place == holder and linked[later].place == incoming)
+          or (linked[earlier].place == incoming and linked[later].place == holder))
+    }
+  }
+}
+
+// It makes no difference which of two speakers is named first.
+proof fn onsets_are_mutual(transcript: Transcript, first: Place, second: Place) {
+  spec turns = transcript.turns
+
+  require are_linked(turns, first, second)
+
+  claim is_onset_at(turns, first, second) == is_onset_at(turns, second, first)
+
+  openings_are_mutual(transcript, first, second)
+}
+
+proof fn openings_are_mutual(transcript: Transcript, first: Place, second: Place) {
+  spec turns = transcript.turns
+
+  require are_linked(turns, first, second)
+
+  claim if follows_opening(turns, first, second) { follows_opening(turns, second, first) }
+
+  chronology.every_turn_rises(turns, transcript.times.value)
+}
