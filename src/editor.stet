@@ -1,5 +1,7 @@
 // A transcript with a cursor in it, and the edits that the typist can make there.
-import ./transcript { Name, Transcript, differs_only_in, has_point, is_unlinked, with_turn }
+import ./transcript {
+  Name, Transcript, differs_only_in, has_point, is_joined, is_split, is_unlinked, with_turn,
+}
 import ./turn { Bracket, Edge, Item, Place, Point, Tenths }
 
 pub type Editor {
@@ -183,7 +185,9 @@ pub fn Editor.delete_before(edit self) {
   spec items = (old self).items()
   spec index = (old @cursor).index
   claim if fails { identical(self, old self) }
-  claim if index > 0 {
+  claim if index == 0 {
+    identical(self, old self) or is_joined(@transcript, old @transcript, (old @cursor).turn - 1)
+  } else {
     succeeds
       and @cursor.index < index
       and has_removed_one(self, old self, @cursor.index)
@@ -204,7 +208,9 @@ pub fn Editor.delete_after(edit self) {
   spec items = (old self).items()
   spec index = (old @cursor).index
   claim if fails { identical(self, old self) }
-  claim if index < items.size {
+  claim if index == items.size {
+    identical(self, old self) or is_joined(@transcript, old @transcript, (old @cursor).turn)
+  } else {
     succeeds
       and @cursor == old @cursor
       and has_removed_one(self, old self, index)
@@ -236,9 +242,9 @@ fn Editor.join_with_next(edit self, turn: Size) {
 // At the end of a turn, this starts someone else's. Elsewhere it splits the turn in two.
 pub fn Editor.start_turn(edit self) {
   spec cut = old @cursor
-  spec rest = (old self).items()[cut.index..]
-  claim @cursor == Place { turn: cut.turn + 1, index: 0 } and @items() == rest
-  claim rest.is_empty() or @speaker() == (old self).speaker()
+  claim @cursor == Place { turn: cut.turn + 1, index: 0 }
+  claim is_split(@transcript, old @transcript, cut, @speaker())
+  claim @items().is_empty() or @speaker() == (old self).speaker()
 
   speaker = if @cursor.index == @items().size { @likely_next_speaker() } else { @speaker() }
   @transcript.split(@cursor, speaker)
@@ -294,6 +300,11 @@ pub fn Editor.choose_speaker(edit self, name: Name) {
 // Renames the turn's speaker, in all of their turns.
 pub fn Editor.rename_speaker(edit self, name: Name) {
   claim if fails { identical(self, old self) }
+  claim if succeeds {
+    @transcript.turns == (old @transcript).turns
+      and @transcript.speakers
+        == (old @transcript).speakers.with_item_at((old self).speaker(), name)
+  }
 
   if not @transcript.rename(@speaker(), name) { fail Refusal.name_taken }
 }

@@ -230,19 +230,27 @@ pub fn Transcript.remove(edit self, place: Place) {
   }
 }
 
+// Whether the only change is that a turn ends at `place`, and `speaker` has the rest as the next.
+pub spec fn is_split(after: Transcript, before: Transcript, place: Place, speaker: Size) -> Bool {
+  at = place.turn
+  before.has(place)
+    and after.speakers == before.speakers
+    and after.turns.size == before.turns.size + 1
+    and after.turns[..at] == before.turns[..at]
+    and after.turns[at + 2..] == before.turns[at + 1..]
+    and after.turns[at].items == before.turns[at].items[..place.index]
+    and after.turns[at + 1].items == before.turns[at].items[place.index..]
+    and after.turns[at].speaker == before.turns[at].speaker
+    and after.turns[at + 1].speaker == speaker
+}
+
 // Ends a turn at `place`, and starts one for `speaker` with the items that followed. Words never
 // change hands this way.
 pub fn Transcript.split(edit self, place: Place, speaker: Size) {
   require @has(place) and speaker < @speakers.size
   require speaker == @turns[place.turn].speaker or place.index == @turns[place.turn].items.size
   spec before = old @turns
-  claim @speakers == old @speakers and @turns.size == before.size + 1
-  claim @turns[..place.turn] == before[..place.turn]
-    and @turns[place.turn + 2..] == before[place.turn + 1..]
-  claim @turns[place.turn].items == before[place.turn].items[..place.index]
-    and @turns[place.turn + 1].items == before[place.turn].items[place.index..]
-  claim @turns[place.turn].speaker == before[place.turn].speaker
-    and @turns[place.turn + 1].speaker == speaker
+  claim is_split(self, old self, place, speaker)
 
   whole = @turns[place.turn]
   head = Turn { speaker: whole.speaker, items: whole.items[..place.index] }
@@ -269,15 +277,23 @@ pub fn Transcript.can_join(self, turn: Size) -> Bool {
       or @turns[turn + 1].items.is_empty())
 }
 
+// Whether the only change is that a turn and the next are one, whose words all have their speaker.
+pub spec fn is_joined(after: Transcript, before: Transcript, turn: Int) -> Bool {
+  0 <= turn < before.turns.size - 1
+    and after.speakers == before.speakers
+    and after.turns.size == before.turns.size - 1
+    and after.turns[..turn] == before.turns[..turn]
+    and after.turns[turn + 1..] == before.turns[turn + 2..]
+    and after.turns[turn].items == before.turns[turn].items + before.turns[turn + 1].items
+    and every part in turn..=turn + 1 {
+      before.turns[part].items.is_empty() or before.turns[part].speaker == after.turns[turn].speaker
+    }
+}
+
 pub fn Transcript.join(edit self, turn: Size) {
   require @can_join(turn)
   spec before = old @turns
-  claim @speakers == old @speakers and @turns.size == before.size - 1
-  claim @turns[..turn] == before[..turn] and @turns[turn + 1..] == before[turn + 2..]
-  claim @turns[turn].items == before[turn].items + before[turn + 1].items
-  claim every part in turn..=turn + 1 {
-    before[part].items.is_empty() or before[part].speaker == @turns[turn].speaker
-  }
+  claim is_joined(self, old self, turn)
 
   second = @turns.remove(turn + 1)
   first = @turns[turn]
