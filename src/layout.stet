@@ -214,7 +214,6 @@ fn Setter.begin(edit self, turn: Size) {
     decreases if earlier is some(next) { next + 1 } else { 0 }
     invariant is_chain(waiting, turn, @own_previous, @has_begun)
     invariant earlier == if waiting.last() is some(last) { @own_previous[last] } else { turn }
-    invariant every other in waiting { @can_begin(other) }
 
     waiting.push(at)
     earlier = @own_previous[at]
