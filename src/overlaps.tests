@@ -58,6 +58,11 @@ test "two overlaps between the same turns are counted apart" {
     == ["B>A, B yields?", "B>A, A yields"]
 }
 
+test "a listener whose remarks are in one turn is silent between them" {
+  expect found(["A: what [1then]2 [3mm]4", "B: [1well]2 I went to the [3shop]4 today"])
+    == ["B>A, A yields", "A>B, A yields"]
+}
+
 test "a third speaker interrupts both, whose own overlap is counted once" {
   expect found(["A: I [1was [2go]3ing", "B: [1no [2wait]3", "C: [2hush]3"])
     == ["B>A, B yields", "C>A, C yields", "C>B, nobody yields"]
