@@ -20,13 +20,43 @@ spec fn has_talk(items: [Item], from: Int, to: Int) -> Bool {
   any index, item in items { from <= index < to and item.is_speech() }
 }
 
+// Whether one speaker is at both of these places, and talks or pauses between them.
+spec fn is_heard_within(turns: [Frozen<Turn>], start: Place, end: Place) -> Bool {
+  start.turn <= end.turn < turns.size
+    and turns[start.turn].speaker == turns[end.turn].speaker
+    and any at in start.turn..=end.turn {
+      turns[at].speaker == turns[start.turn].speaker and any index, item in turns[at].items {
+        (item.is_speech() or item is :pause(_))
+          and (at > start.turn or index > start.index)
+          and (at < end.turn or index < end.index)
+      }
+    }
+}
+
+// Whether the links show that time passes between two points.
+spec fn are_apart(turns: [Frozen<Turn>], first: Place, second: Place) -> Bool {
+  opaque
+
+  moment_at(turns, first) is not none
+    and moment_at(turns, second) is not none
+    and any start: Place {
+      any end: Place {
+        moment_at(turns, start) == moment_at(turns, first)
+          and moment_at(turns, end) == moment_at(turns, second)
+          and is_heard_within(turns, start, end)
+      }
+    }
+}
+
 // Whether a speaker starts their turn at this place, resumes after a pause, or is in mid-flow.
 spec fn entrance(turns: [Frozen<Turn>], place: Place) -> Hold {
   items = items_at(turns, place)
   if not has_talk(items, 0, place.index) { return :silent }
 
   resumes = any index, item in items {
-    index < place.index and item is :pause(_) and not has_talk(items, index, place.index)
+    index < place.index
+      and (item is :pause(_) or are_apart(turns, Place { turn: place.turn, index }, place))
+      and not has_talk(items, index, place.index)
   }
 
   if resumes { :pausing } else { :talking }
@@ -38,7 +68,9 @@ spec fn exit(turns: [Frozen<Turn>], place: Place) -> Hold {
   if not has_talk(items, place.index + 1, items.size) { return :silent }
 
   pauses = any index, item in items {
-    index > place.index and item is :pause(_) and not has_talk(items, place.index + 1, index)
+    index > place.index
+      and (item is :pause(_) or are_apart(turns, place, Place { turn: place.turn, index }))
+      and not has_talk(items, place.index + 1, index)
   }
 
   if pauses { :pausing } else { :talking }

@@ -1,3 +1,4 @@
+import random
 import ./samples { random_transcript, transcript_of }
 
 // Describes each overlap as "B>A, A yields", for B interrupting A, or as "A=B" for a joint start.
@@ -53,7 +54,7 @@ test "a link with no talk on one side, and a bracket with no link, aren't overla
 
 test "two overlaps between the same turns are counted apart" {
   expect found(["A: I [1was]2 going [3to]4", "B: [1mm]2 [3wait]4 now"])
-    == ["B>A, nobody yields", "B>A, A yields"]
+    == ["B>A, B yields", "B>A, A yields"]
   expect found(["A: I [1was going [3to]4", "B: [1mm [3wait]4 now"])
     == ["B>A, B yields?", "B>A, A yields"]
 }
@@ -93,5 +94,64 @@ test "nobody interrupts themselves, and no link is counted twice for a pair" (se
 
     expect overlaps.count(other => Set.of([other.holder.turn, other.incoming.turn]) == pair)
       <= links
+  }
+}
+
+// Two people talk, and take turns to come in on each other. Returns the transcript, and who really
+// interrupted and gave way each time. It's made from what happened, and knows no rule of counting.
+fn acted_out(seed: u32) -> (Transcript, List<(Size, Size)>) {
+  var rng = random.new(seed), truth = List<(Size, Size)>()
+  word = Item.letter('x')
+  var turns: List<Turn> = [Turn { speaker: 0, items: [word] }]
+  var talker: Size = 0, talkers_turn: Size = 0, listeners_turn: Size? = none
+  for step in 0..12 {
+    listener = 1 - talker
+
+    // A typist may put a listener's remarks in one turn, or give each its own.
+    if listeners_turn is none or rng.below(2) == 0 {
+      turns.push(Turn { speaker: listener })
+      listeners_turn = turns.size - 1
+    }
+
+    var others_turn = listeners_turn else panic("it was just chosen")
+    for at in [talkers_turn, others_turn] {
+      turns[at].items.push(:point(Point { moment: 2 * step, edge: :begins }))
+      turns[at].items.extend(List.filled(1 + rng.below(4), word))
+      turns[at].items.push(:point(Point { moment: 2 * step + 1, edge: :ends }))
+      turns[at].items.push(:letter(' '))
+    }
+
+    if rng.below(2) == 0 {
+      talker = listener
+      swap(edit talkers_turn, edit others_turn)
+    }
+
+    truth.push((listener, 1 - talker))
+    listeners_turn = others_turn
+    turns[talkers_turn].items.push(word)
+
+    // The talker's own words may be divided into turns too.
+    if rng.below(4) == 0 {
+      turns.push(Turn { speaker: talker, items: [word] })
+      talkers_turn = turns.size - 1
+    }
+  }
+
+  transcript = Transcript.of(["A", "B"], turns.map(turn => Frozen.of(turn)))
+  (transcript else panic("it was made in order"), truth)
+}
+
+test "the counts say what happened, however the typist divides it into turns" (seed: u32) {
+  (transcript, truth) = acted_out(seed)
+  overlaps = find(transcript).sorted_by(overlap => {
+    transcript.turns[overlap.holder.turn].items[overlap.holder.index].moment() else 0
+  })
+
+  expect overlaps.size == truth.size
+  for at, overlap in overlaps {
+    (interrupter, yielder) = truth[at]
+    expect transcript.turns[overlap.incoming.turn].speaker == interrupter
+    expect overlap.yielding_turn() is some(turn) and transcript.turns[turn].speaker == yielder
+    expect not overlap.starts_together and not overlap.is_estimate
   }
 }
