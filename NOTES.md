@@ -49,6 +49,8 @@ Counts
 - Talk is letters and digits. A link counts only if both speakers talk after it and before its `]`.
 - The interrupter is whoever starts their turn at the `[`, or else resumes there after a pause, or
   else has the later turn. Two who both start there make a joint start, and not an interruption.
+- A speaker who says nothing between two brackets, as in `[mm] [yeah]`, pauses at both if someone who's
+  linked to both talks or pauses between them.
 - Someone who comes in on two speakers interrupts both. If those two are in mid-flow, that link isn't
   counted between them, unless everyone at it is in mid-flow and their own last link wasn't a `[`.
 - An overlap ends at the next `]` that links the same two turns. If they begin another overlap first,

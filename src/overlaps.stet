@@ -86,7 +86,7 @@ fn overlaps_at(transcript: Transcript, brackets: Brackets, moment: MomentId) -> 
 
       prove are_linked(turns, first.place, second.place)
       proof onsets_are_mutual(transcript, first.place, second.place)
-      if not is_onset(transcript, first, second, linked) { continue }
+      if not is_onset(transcript, brackets, first, second, linked) { continue }
       if overlap_from(transcript, brackets, first.place, second.place) is some(overlap) {
         overlaps.push(overlap)
       }
@@ -98,21 +98,33 @@ fn overlaps_at(transcript: Transcript, brackets: Brackets, moment: MomentId) -> 
 
 // Whether an overlap between these two begins here. It doesn't if both are in mid-flow, and their
 // brackets only mark where someone else comes in.
-fn is_onset(transcript: Transcript, first: Bracket, second: Bracket, linked: [Bracket]) -> Bool {
+fn is_onset(
+  transcript: Transcript,
+  brackets: Brackets,
+  first: Bracket,
+  second: Bracket,
+  linked: [Bracket],
+) -> Bool {
+  proved require has_every_link(transcript.turns, brackets)
   proved require are_all_linked(transcript.turns, linked, first.point.moment)
   proved require linked.has(first) and linked.has(second) and first != second
   claim result == is_onset_at(transcript.turns, first.place, second.place)
 
   if first.point.edge is :ends or second.point.edge is :ends { return false }
 
-  if not is_in_mid_flow(transcript, first) or not is_in_mid_flow(transcript, second) { return true }
+  if not is_in_mid_flow(transcript, brackets, first)
+      or not is_in_mid_flow(transcript, brackets, second) {
+    return true
+  }
 
-  linked.all(bracket => is_in_mid_flow(transcript, bracket))
+  linked.all(bracket => is_in_mid_flow(transcript, brackets, bracket))
     and (linked.size == 2 or not are_overlapping(transcript, first.place, second.place))
 }
 
-fn is_in_mid_flow(transcript: Transcript, bracket: Bracket) -> Bool {
-  hold_before(transcript, bracket.place) is :talking
+fn is_in_mid_flow(transcript: Transcript, brackets: Brackets, bracket: Bracket) -> Bool {
+  proved require has_every_link(transcript.turns, brackets)
+
+  hold_before(transcript, brackets, bracket.place) is :talking
 }
 
 // Whether the last link between two turns, before these places in them, is a [.
@@ -147,7 +159,8 @@ fn overlap_from(
   }
 
   // Whoever has the weaker hold is coming in, and if they're level, whoever began later.
-  (first_hold, second_hold) = (hold_before(transcript, first), hold_before(transcript, second))
+  (first_hold, second_hold) =
+    (hold_before(transcript, brackets, first), hold_before(transcript, brackets, second))
   (holder, incoming) = if Int(first_hold) < Int(second_hold) {
     (second, first)
   } else {
@@ -163,7 +176,10 @@ fn overlap_from(
 
   is_estimate = limit?.is_end != true
   gave_way = if limit is some(end) and end.is_end {
-    weaker(Int(hold_after(transcript, end.holder)), Int(hold_after(transcript, end.incoming)))
+    weaker(
+      Int(hold_after(transcript, brackets, end.holder)),
+      Int(hold_after(transcript, brackets, end.incoming)),
+    )
   } else {
     weaker(letters_before_pause(held), letters_before_pause(added))
   }
@@ -206,7 +222,7 @@ fn find_limit(
     prove ours.place == here
     prove partner(turns, here, holder) == theirs.place
     is_end = theirs.point.edge is :ends and ours.point.edge is :ends
-    if is_end or is_onset(transcript, theirs, ours, linked) {
+    if is_end or is_onset(transcript, brackets, theirs, ours, linked) {
       return Limit { holder: theirs.place, incoming: ours.place, is_end }
     }
   }
@@ -222,20 +238,67 @@ fn items_between(transcript: Transcript, from: Place, to: Place?) -> [Item] {
 
 fn is_heard(item: Item) -> Bool { item.is_speech() or item is :pause(_) }
 
-fn hold_before(transcript: Transcript, place: Place) -> Hold {
-  claim result == entrance(transcript.turns, place)
+fn hold_before(transcript: Transcript, brackets: Brackets, place: Place) -> Hold {
+  spec turns = transcript.turns
+  proved require has_every_link(turns, brackets)
+  claim result == entrance(turns, place)
 
   items = transcript.turns[place.turn].items[..place.index]
-  if not items.any(item => item.is_speech()) { return :silent }
-  if items.last_where(is_heard) is some(:pause(_)) { :pausing } else { :talking }
+  last_talk = items.find_last_where(item => item.is_speech()) else return :silent
+  for index in last_talk + 1..place.index {
+    earlier = Place { turn: place.turn, index }
+    if items[index] is :pause(_) or time_passes(transcript, brackets, earlier, place) {
+      return :pausing
+    }
+  }
+
+  :talking
 }
 
-fn hold_after(transcript: Transcript, place: Place) -> Hold {
-  claim result == exit(transcript.turns, place)
+fn hold_after(transcript: Transcript, brackets: Brackets, place: Place) -> Hold {
+  spec turns = transcript.turns
+  proved require has_every_link(turns, brackets)
+  claim result == exit(turns, place)
 
-  items = items_between(transcript, place, none)
-  if not items.any(item => item.is_speech()) { return :silent }
-  if items.first_where(is_heard) is some(:pause(_)) { :pausing } else { :talking }
+  items = transcript.turns[place.turn].items[..]
+  gap = items[place.index + 1..].find_where(item => item.is_speech()) else return :silent
+  for index in place.index + 1..place.index + 1 + gap {
+    later = Place { turn: place.turn, index }
+    if items[index] is :pause(_) or time_passes(transcript, brackets, place, later) {
+      return :pausing
+    }
+  }
+
+  :talking
+}
+
+// Whether these are two points, and someone who's linked to both talks or pauses between them. That
+// shows the silence in "[mm] [yeah]", which the typist has no need to note as a pause.
+fn time_passes(transcript: Transcript, brackets: Brackets, first: Place, second: Place) -> Bool {
+  spec turns = transcript.turns
+  proved require has_every_link(turns, brackets)
+  claim result == are_apart(turns, first, second)
+
+  from = transcript.turns[first.turn].items[first.index].moment() else return false
+  to = transcript.turns[second.turn].items[second.index].moment() else return false
+  brackets[from].any(start => {
+    brackets[to].any(end => is_heard_between(transcript, start.place, end.place))
+  })
+}
+
+fn is_heard_between(transcript: Transcript, start: Place, end: Place) -> Bool {
+  claim result == is_heard_within(transcript.turns, start, end)
+
+  speaker = transcript.turns[start.turn].speaker
+  if transcript.turns[end.turn].speaker != speaker { return false }
+  for at in start.turn..end.turn + 1 {
+    turn = transcript.turns[at]
+    from = if at == start.turn { start.index + 1 } else { 0 }
+    to = if at == end.turn { end.index } else { turn.items.size }
+    if turn.speaker == speaker and turn.items[from..to].any(is_heard) { return true }
+  }
+
+  false
 }
 
 fn letters_before_pause(items: [Item]) -> Int {
