@@ -2,6 +2,7 @@
 import ./document { Document }
 import ./page { Width }
 import ./reader { expect_page_shows, split_at_column }
+import ./report
 import ./samples { random_conversation, random_transcript }
 import ./transcript { Transcript }
 import ./turn { Place }
@@ -105,6 +106,12 @@ test "a pause that's typed out is one thing, and other parentheses are words" {
   expect page_after("a{each("(0.5)", "(.5)", "(999.9)")}{backspace}") == "1 INT: a"
   typed = each("(.)", "(5)", "(0.0)", "(0.55)", "(1000.0)", "(1.2.3)", "0.5)", "((laughs))")
   expect page_after("{typed}{backspace})") == "1 INT: {typed}"
+}
+
+test "a pause that was mistyped and corrected counts as a pause" {
+  var desk = Desk.new()
+  _ = desk.press("I [was] (0.55){left}{backspace}{end} yes\r[no] listen")
+  expect report.full_text(desk.app.document()).contains("INT gave way")
 }
 
 test "Enter starts the other speaker's turn, and Tab changes whose it is" {
