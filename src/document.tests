@@ -15,6 +15,11 @@ test "a document reads back as it was" (seed: u32, width: Width) {
   expect Document.decode(document.encode()) == document
 }
 
+test "a pause that's in a file's words is read as a pause" {
+  spelled = each(`{"words":"(0.5)"}`, `{"words":"(0"},{"words":".5)"}`)
+  expect Document.decode(sample.replace(`{"pause":5}`, spelled)) == Document.decode(sample)
+}
+
 fn complaint(from: Str, to: Str) -> Text {
   _ = Document.decode(sample.replace(from, to)) catch e { return "{e.reason}" }
   "it was accepted"

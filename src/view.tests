@@ -5,7 +5,7 @@ import ./reader { expect_page_shows, split_at_column }
 import ./report
 import ./samples { random_conversation, random_transcript }
 import ./transcript { Transcript }
-import ./turn { Place }
+import ./turn { Place, text_of }
 
 const left = "\x1b[D"
 const right = "\x1b[C"
@@ -112,6 +112,26 @@ test "a pause that was mistyped and corrected counts as a pause" {
   var desk = Desk.new()
   _ = desk.press("I [was] (0.55){left}{backspace}{end} yes\r[no] listen")
   expect report.full_text(desk.app.document()).contains("INT gave way")
+}
+
+// How many pauses a reader would see in this text.
+fn pauses_seen(text: Str) -> Int {
+  text.split('(').list()[1..].count(rest => {
+    (inside, some(_)) = rest.cut(')') else return false
+    (_, some(tenths)) = inside.cut('.') else return false
+    tenths.size == 1 and inside.to_float() is some(seconds) and 0.1 <= seconds <= 999.9
+  })
+}
+
+test "whatever reads as a pause is one, after any edit anywhere" {
+  key = each("(", ")", ".", "5", backspace, delete, escape, "\x1b[200~0.5\x1b[201~")
+  for steps in 0..42 {
+    var desk = Desk.new()
+    _ = desk.press("(0[.5) () (0.55) (12) 1.5) (2.5 (0.\r\t5){to_top}{right.repeat(steps)}{key}")
+    for turn in desk.app.editor.transcript.turns {
+      expect pauses_seen(text_of(turn.items)) == turn.items.count(item => item is :pause(_))
+    }
+  }
 }
 
 test "Enter starts the other speaker's turn, and Tab changes whose it is" {
