@@ -27,7 +27,8 @@ Typing
 - Enter at a turn's end chooses the last other person who spoke. Tab skips any speaker for whom the
   turn's links would be impossible.
 - Turns are joined only if they have one speaker, or one of them is empty.
-- A pause is 0.1 to 999.9 seconds, and belongs to a turn.
+- A pause is 0.1 to 999.9 seconds, and belongs to a turn. Letters that spell one, as `(0.5)` or `(.5)`
+  does, become one, whether they were typed, left by a correction or read from a file.
 - A paste is typed as if by hand, with a new turn at each line break. If any of it is refused, all is.
 - Control characters and marks that change the direction of text are refused.
 - Names that differ only in case are one speaker. The first two are INT and RES.

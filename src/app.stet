@@ -199,5 +199,6 @@ fn App.edit_text(edit self, event: Event) -> Bool {
     else => return false
   }
 
+  @editor.mark_pauses()
   true
 }

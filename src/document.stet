@@ -79,7 +79,11 @@ pub fn Document.decode(bytes: [u8]) -> Document {
     fail Unreadable { reason: "a [ is linked to a ] in turn {at + 1}" }
   }
 
-  transcript = Transcript.of(saved.speakers, turns)
+  var transcript = Transcript.of(saved.speakers, turns)
     else fail Unreadable { reason: "its links make a moment come before itself" }
+  for turn in 0..transcript.turns.size {
+    while transcript.mark_pause(turn) is not none {}
+  }
+
   Document { transcript, width: saved.width }
 }

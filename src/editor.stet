@@ -2,7 +2,9 @@
 import ./transcript {
   Name, Transcript, differs_only_in, has_point, is_joined, is_split, is_unlinked, with_turn,
 }
-import ./turn { Bracket, Edge, Item, Place, Point, Tenths }
+import ./turn {
+  Bracket, Edge, Item, Place, Point, Tenths, Turn, find_spelled_pause, without_pauses,
+}
 
 pub type Editor {
   pub readonly transcript: Transcript,
@@ -101,33 +103,16 @@ fn Editor.insert(edit self, items: [Item]) {
   @cursor.index += items.size
 }
 
-// Typing a pause as it's written, such as (0.5), makes a pause and not five letters.
 pub fn Editor.type_char(edit self, char: Char) {
   spec index = (old @cursor).index
   claim if fails { identical(self, old self) }
   claim if char is not '[' | ']' and not char.is_unsafe_to_print() {
-    succeeds
-      and if char == ')' and unclosed_pause((old self).items()[..index]) is some((start, tenths)) {
-        has_replaced(self, old self, start, index, [:pause(tenths)])
-      } else {
-        has_replaced(self, old self, index, index, [:letter(char)])
-      }
+    succeeds and has_replaced(self, old self, index, index, [:letter(char)])
   }
 
   if char.is_unsafe_to_print() { fail Refusal.unprintable }
   if char == '[' { return @type_bracket(:begins) }
   if char == ']' { return @type_bracket(:ends) }
-  if char == ')' and unclosed_pause(@items()[..@cursor.index]) is some((start, tenths)) {
-    while @cursor.index > start {
-      invariant has_replaced(self, old self, @cursor.index, index, [])
-
-      @cursor.index -= 1
-      @transcript.remove(@cursor)
-    }
-
-    return @insert([:pause(tenths)])
-  }
-
   @insert([:letter(char)])
 }
 
@@ -153,25 +138,36 @@ pub fn Editor.paste(edit self, text: Str) {
 }
 
 // Whether typing this character never does more than add it.
-fn is_plain(char: Char) -> Bool {
-  char is not '[' | ']' | ')' and not char.is_unsafe_to_print()
+fn is_plain(char: Char) -> Bool { char is not '[' | ']' and not char.is_unsafe_to_print() }
+
+// Makes a pause of all letters that spell one, such as (0.5). Any edit may have brought them
+// together, and they'd count as talk.
+pub fn Editor.mark_pauses(edit self) {
+  spec before = (old @transcript).turns
+  claim every turn in @transcript.turns { find_spelled_pause(turn.items) is none }
+  claim @transcript.speakers == (old @transcript).speakers
+  claim differs_only_in_pauses(@transcript.turns, before)
+
+  for turn in 0..@transcript.turns.size {
+    invariant differs_only_in_pauses(@transcript.turns, before)
+    invariant every done in 0..turn { find_spelled_pause(@transcript.turns[done].items) is none }
+
+    while @transcript.mark_pause(turn) is some(spelled) {
+      if @cursor.turn == turn and @cursor.index > spelled.from {
+        @cursor.index = spelled.from + 1 + max(@cursor.index - spelled.to, 0)
+      }
+    }
+  }
 }
 
-// If the items end in something like "(0.5", returns where that starts and the pause that it
-// spells.
-fn unclosed_pause(items: [Item]) -> (Size, Tenths)? {
-  claim if result is some((opening, _)) {
-    items.get(opening) == :letter('(')
-      and every item in items[opening + 1..] { item is :letter('0'..='9' | '.') }
+// Whether the turns that spelled no pause are as they were, and the others have lost only the
+// digits and marks that pauses are spelled with.
+spec fn differs_only_in_pauses(after: [Frozen<Turn>], before: [Frozen<Turn>]) -> Bool {
+  after.size == before.size and every at, turn in before {
+    after[at].speaker == turn.speaker
+      and without_pauses(after[at].items) == without_pauses(turn.items)
+      and (after[at] == turn or find_spelled_pause(turn.items) is not none)
   }
-
-  start = try items.find_last_where(item => item is not :letter('0'..='9' | '.'))
-  if items[start] is not :letter('(') { return none }
-
-  typed = turn.text_of(items[start + 1..])
-  (seconds, some(tenth)) = typed.cut('.') else return none
-  if tenth.size != 1 { return none }
-  (start, try Tenths.of(try (seconds + tenth).to_int()))
 }
 
 // Adds a pause, with spaces to set it off from the words on either side.

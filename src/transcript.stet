@@ -2,7 +2,7 @@
 import unicode
 import ./chronology { can_be_ordered, is_in_order, is_listed_before, moment_at, order_survives }
 import ./timeline { MomentId, Times }
-import ./turn { Bracket, Edge, Item, Place, Point, Turn }
+import ./turn { Bracket, Edge, Item, Place, Point, SpelledPause, Turn, find_spelled_pause }
 
 pub type Name = Text
   where is_name(it), "a name needs a visible character, and no control characters"
@@ -228,6 +228,34 @@ pub fn Transcript.remove(edit self, place: Place) {
   if removed is :point(_) {
     @times = Frozen.of(chronology.find_times(@turns) else panic("fewer points can't make a circle"))
   }
+}
+
+// Makes a pause of the first letters in a turn that spell one, and returns where they were.
+pub fn Transcript.mark_pause(edit self, turn: Size) -> SpelledPause? {
+  require turn < @turns.size
+  spec items = (old @turns)[turn].items
+  claim @speakers == old @speakers and result == find_spelled_pause(items)
+  claim if result is some(found) {
+    differs_only_in(
+      @turns,
+      old @turns,
+      turn,
+      items[..found.from] + [Item.pause(found.tenths)] + items[found.to..],
+    )
+  } else {
+    identical(self, old self)
+  }
+
+  spelled = try find_spelled_pause(@turns[turn].items)
+  place = Place { turn, index: spelled.from }
+  for index in spelled.from..spelled.to {
+    invariant differs_only_in(@turns, old @turns, turn, items[..spelled.from] + items[index..])
+
+    @remove(place)
+  }
+
+  @insert(place, [:pause(spelled.tenths)])
+  spelled
 }
 
 // Whether the only change is that a turn ends at `place`, and `speaker` has the rest as the next.

@@ -64,6 +64,43 @@ pub data Turn { speaker: Size, items: List<Item> = [] }
 
 pub fn text_of(items: [Item]) -> Text { items.map(item => item.text()).join("") }
 
+// The letters from `from` up to `to`, which spell a pause as "(0.5)" does.
+pub data SpelledPause { from: Size, to: Size, tenths: Tenths }
+
+pub fn find_spelled_pause(items: [Item]) -> SpelledPause? {
+  claim if result is some(spelled) {
+    spelled.from < spelled.to <= items.size
+      and every index in spelled.from..spelled.to { is_spelling(items[index]) }
+  }
+
+  for index, item in items {
+    if item is :letter(')') and unclosed_pause(items[..index]) is some((from, tenths)) {
+      return SpelledPause { from, to: index + 1, tenths }
+    }
+  }
+
+  none
+}
+
+// If the items end in something like "(0.5", returns where that starts and the pause that it
+// spells.
+fn unclosed_pause(items: [Item]) -> (Size, Tenths)? {
+  start = try items.find_last_where(item => item is not :letter('0'..='9' | '.'))
+  if items[start] is not :letter('(') { return none }
+
+  typed = text_of(items[start + 1..])
+  (seconds, some(tenth)) = typed.cut('.') else return none
+  if tenth.size != 1 { return none }
+  (start, try Tenths.of(try (seconds + tenth).to_int()))
+}
+
+spec fn is_spelling(item: Item) -> Bool { item is :letter('(' | '0'..='9' | '.' | ')') }
+
+// Leaves out the pauses, and any letters that could be part of one.
+pub spec fn without_pauses(items: [Item]) -> [Item] {
+  items.filter(item => item is not :pause(_) and not is_spelling(item))
+}
+
 // The place just before an item of a turn, or at the turn's end.
 pub data Place { turn: Size, index: Size }
 
