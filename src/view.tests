@@ -160,6 +160,11 @@ test "a long name is shortened in the margin" {
   expect page_after("a{rename}The second interviewer\r") == "1 The second in…: a"
 }
 
+test "long names that begin alike can be told apart" {
+  expect page_after("a{rename}Research assistant 1\r\rb{rename}Research assistant 2\r")
+    == "1 …h assistant 1: a\n2 …h assistant 2: b"
+}
+
 const shop = "to the [shop] today\r[oh really]"
 
 test "brackets are linked as they're typed, and stay aligned through a correction" {
