@@ -1,5 +1,6 @@
 import ./reader { expect_page_shows }
 import ./samples { random_conversation, random_transcript, transcript_of }
+import ./transcript { Name }
 
 fn page_of(words: Str, width: Width) -> Page {
   var transcript = Transcript.new()
@@ -146,4 +147,24 @@ test "so does a reader of more than a hundred turns" {
   width = each(min_width, 101, max_width)
   expect transcript.turns.size > 100
   expect_page_shows(Page.new(transcript, width).text(), transcript, width)
+}
+
+test "no two speakers look alike in the margin, whatever their names" (choices: List<[u8; 3]>) {
+  parts = ["A", "a", "the second interviewer", "話".repeat(8), "#1", "…"]
+  var transcript = Transcript.new()
+  for choice in choices.first_items(12) {
+    name = choice.map(byte => parts[byte % parts.size]).join(" ")
+    speaker = transcript.find_or_add_speaker(Name(name))
+    transcript.split(Place { turn: 0, index: 0 }, speaker)
+  }
+
+  // The turns are empty, so each row has only a number and a name.
+  rows = Page.new(transcript, min_width).text().lines().map(row => Text(row))
+  shown = rows.map(row => unicode.name_key(row.trim().cut(' ').1 else ""))
+  for at, turn in transcript.turns {
+    expect unicode.display_width(shown[at]) <= max_name_columns + ":".size
+    for other in 0..at {
+      expect (shown[at] == shown[other]) == (turn.speaker == transcript.turns[other].speaker)
+    }
+  }
 }
