@@ -43,7 +43,8 @@ The page
 - An emoji that's made of several, such as one with a skin tone, is given the columns of them all.
   Those that it doesn't use follow its word, or come before a bracket or pause inside that word.
 - The screen shows at most 15 accents on one letter. The file and the export have them all.
-- The margin shortens a name to 14 columns, so names should differ before that.
+- The margin shortens a name to its first 14 columns. If two would then look alike, it shows the ends of
+  long names, and if those are alike too, it numbers the speakers in the order that they were added.
 - Text is laid out from left to right.
 
 Counts

@@ -3,7 +3,7 @@ import unicode
 import ./chronology { moment_at }
 import ./layout
 import ./strand { Strand, TextWidth }
-import ./transcript { Transcript }
+import ./transcript { Name, Transcript }
 import ./turn { Item, Place }
 
 // The supported widths, which include the margin.
@@ -62,7 +62,7 @@ pub fn Page.new(transcript: Transcript, width: Width) -> Page {
     above.line < row.line or (above.line == row.line and row.y == above.y + 1)
   }
 
-  names = transcript.speakers.map(name => unicode.truncate(name, max_name_columns))
+  names = margin_names(transcript.speakers)
   number_columns = "{transcript.turns.size}".size
   name_columns =
     names.map(name => unicode.display_width(name)).max() else panic("a turn has a speaker")
@@ -79,6 +79,24 @@ pub fn Page.new(transcript: Transcript, width: Width) -> Page {
   rows.sort_by_int(row => row.line)
   space_out(edit rows)
   Page { width, rows, margin, number_columns, names, strands }
+}
+
+// Shortens the names in a way that leaves no two alike.
+fn margin_names(speakers: [Name]) -> List<Text> {
+  starts = speakers.map(name => unicode.truncate(name, max_name_columns))
+  if are_distinct(starts) { return starts }
+
+  ends = speakers.map(name => unicode.truncate_start(name, max_name_columns))
+  if are_distinct(ends) { return ends }
+
+  List.filled_by(speakers.size, at => {
+    number = " #{at + 1}"
+    unicode.truncate(speakers[at], max_name_columns - number.size) + number
+  })
+}
+
+fn are_distinct(names: [Text]) -> Bool {
+  Set.of(names.map(name => unicode.name_key(name))).size == names.size
 }
 
 spec fn Row.has(self, place: Place) -> Bool { @turn == place.turn and @from <= place.index < @to }
