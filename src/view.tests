@@ -301,6 +301,11 @@ test "the help and the counts cover the page, and take no typing" {
   expect page_of(desk.press(escape)) == page_before
 }
 
+test "a narrow window keeps each count under its title" {
+  rows = frame_after("{shop}\x14").text().lines().map(row => Text(row))
+  expect rows[1].starts_with("Who  Whom  Times") and rows[2].starts_with("RES  INT       1")
+}
+
 test "End doesn't stop between a letter and its accent where a long word is broken" {
   var desk = Desk.new()
   _ = desk.press("{"e\u{301}".repeat(40)}{up}{end}")
