@@ -306,6 +306,35 @@ test "a narrow window keeps each count under its title" {
   expect rows[1].starts_with("Who  Whom  Times") and rows[2].starts_with("RES  INT       1")
 }
 
+test "any window shows the counts row for row, and can be scrolled to their ends" (
+  seed: u32,
+  extra: u8,
+) {
+  transcript = random_conversation(seed, 40)
+  counts = report.counts(transcript)
+  lines = counts.lines()
+  var desk = desk_with(Document { transcript }, page.min_width + extra % 50, 3 * lines.size)
+  first = desk.press("\x14").text()
+
+  // The screen cuts a row off with an ellipsis, and may pad a wide letter that it cuts in two.
+  var has_ended = List.filled(lines.size, false)
+  for _ in 0..10 {
+    screen = desk.press("").text()
+    for at, row in screen.lines()[..lines.size] {
+      shown = row.trim_suffix("…").trim()
+      expect lines[at].contains(shown)
+      if lines[at].is_empty() or (not shown.is_empty() and lines[at].ends_with(shown)) {
+        has_ended[at] = true
+      }
+    }
+
+    _ = desk.press(right)
+  }
+
+  expect not has_ended.has(false)
+  expect desk.press(left.repeat(10)).text() == first
+}
+
 test "End doesn't stop between a letter and its accent where a long word is broken" {
   var desk = Desk.new()
   _ = desk.press("{"e\u{301}".repeat(40)}{up}{end}")
