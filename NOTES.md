@@ -36,7 +36,7 @@ Typing
 
 The page
 - The width starts at 80, and is saved with the file. A narrower window is wrapped to fit, which
-  doesn't affect the export. The tables of counts aren't wrapped in the export.
+  doesn't affect the export. The counts are never wrapped, and Left and Right scroll them on the screen.
 - Padding goes before a word that a bracket cuts into. It falls inside a word only if that has two
   brackets, as in `[sh  ]op`, or if the linked words can't all fit on one line.
 - A word that's too long for a line is broken without a hyphen.

@@ -20,7 +20,10 @@ pub table Question | wording: Str {
 pub data Prompt { question: Question, answer: Text = "" }
 
 // Something to read, which covers the page until it's closed.
-pub type Sheet = help | counts(Text)
+pub type Sheet = help | counts(Tables)
+
+// Wrapping would take numbers from under their titles, so tables are scrolled sideways.
+pub data Tables { text: Text, first_column: Size = 0 }
 
 pub type App {
   pub readonly editor: Editor,
@@ -143,7 +146,7 @@ fn App.move_to_row(edit self, row: Int, column: Size) {
 fn App.open_sheet(edit self, event: Event) -> Bool {
   @sheet = match event {
     :key(:char('g'), :ctrl) | :key(:function(1), _) => :help
-    :key(:char('t'), :ctrl) => :counts(report.counts(@editor.transcript))
+    :key(:char('t'), :ctrl) => :counts(Tables { text: report.counts(@editor.transcript) })
     else => return false
   }
 

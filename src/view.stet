@@ -1,13 +1,17 @@
 // What the screen shows.
+import unicode
 import extra/term_ui as ui
 import extra/tui { Color, Frame, Style }
-import ./app { App }
+import ./app { App, Tables }
 import ./page
 import ./turn { Item }
 
 const speaker_colors: [Color; 4] = [:cyan, :green, :magenta, :blue]
 
 const usual_keys = "^G help  ^Q quit  [ ] overlap  Tab speaker  ^P pause  ^T counts  ^E export"
+
+// How many columns Left and Right scroll the counts by.
+const sideways_step = 10
 
 const help = """
   LINKING OVERLAPS
@@ -35,10 +39,19 @@ const help = """
 // This runs again after every key or timer. Outside a handler it only fits the page to the screen,
 // which is safe to repeat.
 pub fn show(edit app: App) {
-  match app.sheet {
-    none => page_area(edit app)
-    some(:help) => sheet(help)
-    some(:counts(counts)) => sheet(counts)
+  keys = match edit app.sheet {
+    none => {
+      page_area(edit app)
+      usual_keys
+    }
+    some(:help) => {
+      ui.scroll("help", () => ui.text(help))
+      "Esc back  ↑↓ scroll"
+    }
+    some(:counts(tables)) => {
+      table_area(edit tables)
+      "Esc back  ↑↓←→ scroll"
+    }
   }
 
   if app.save_problem is some(problem) {
@@ -46,9 +59,7 @@ pub fn show(edit app: App) {
   }
 
   status_line(edit app)
-  ui.label(if app.sheet is none { usual_keys } else { "Esc back  ↑↓ scroll" }, style: Style {
-    dim: true,
-  })
+  ui.label(keys, style: Style { dim: true })
 
   if ui.is_pressed(:char('q'), mods: :ctrl) { ui.quit() }
   if app.is_editing() { ui.intercept_keys(event => app.handle(event)) }
@@ -66,7 +77,19 @@ fn page_area(edit app: App) {
   })
 }
 
-fn sheet(text: Str) { ui.scroll("sheet", () => ui.text(text)) }
+fn table_area(edit tables: Tables) {
+  lines = tables.text.lines()
+  ui.scroll("tables", () => for line in lines { ui.label(line, first_column: tables.first_column) })
+
+  next = tables.first_column + sideways_step
+  if ui.is_pressed(:right) and lines.any(line => unicode.display_width(line) > next) {
+    tables.first_column = next
+  }
+
+  if ui.is_pressed(:left) {
+    tables.first_column = max(tables.first_column - sideways_step, 0)
+  }
+}
 
 fn status_line(edit app: App) {
   edit prompt = app.prompt else return ui.label(status(app), style: Style { color: :yellow })
