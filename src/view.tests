@@ -73,6 +73,11 @@ test "Up and Down keep their column across a shorter row" {
   expect desk.press("{down}{down}{end}").cursor == (37, 2)
 }
 
+test "Down gets past an emoji at the margin of text that has no spaces" {
+  text = "{"話".repeat(16)}❤\u{fe0f}{"話".repeat(20)}"
+  expect frame_after("{text}{to_top}{down}{down}").cursor == (7, 2)
+}
+
 test "the screen follows the cursor through a long turn" {
   var desk = Desk.new(rows: 5)
   _ = desk.press("first {"word ".repeat(60)}last")
