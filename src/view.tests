@@ -78,6 +78,22 @@ test "Down gets past an emoji at the margin of text that has no spaces" {
   expect frame_after("{text}{to_top}{down}{down}").cursor == (7, 2)
 }
 
+test "Down and Up visit every row, and Home and End stay on it" (choices: List<u8>) {
+  parts = [" ", "話".repeat(8), "\u{301}", "\u{200b}", "❤\u{fe0f}".repeat(9), "(0.5)", "[", "\r"]
+  text = choices.first_items(60).map(choice => parts[choice % parts.size]).join("")
+  var desk = Desk.new()
+  _ = desk.press("{text}{to_top}")
+  last = desk.app.page.rows.size - 1
+  for step in 0..=2 * last {
+    for keys in ["", end, home] {
+      _ = desk.press(keys)
+      expect desk.app.page.row_of(desk.app.editor.cursor) == min(step, 2 * last - step)
+    }
+
+    _ = desk.press(if step < last { down } else { up })
+  }
+}
+
 test "the screen follows the cursor through a long turn" {
   var desk = Desk.new(rows: 5)
   _ = desk.press("first {"word ".repeat(60)}last")
