@@ -45,10 +45,9 @@ pub fn Editor.move_to(edit self, place: Place) {
   require @transcript.has(place)
 
   @cursor = place
-  while @is_inside_letter() { @cursor.index -= 1 }
 }
 
-// The cursor doesn't stop between a letter and its accents.
+// Left and Right don't stop between a letter and its accents.
 fn Editor.is_inside_letter(self) -> Bool {
   @cursor.index > 0 and @items().get(@cursor.index) is some(item) and item.is_accent()
 }

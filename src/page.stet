@@ -259,5 +259,11 @@ pub fn Page.place_at(self, row_index: Size, column: Size) -> Place {
     place.index += 1
   }
 
+  // The cursor doesn't go between a letter and its accents, unless that's where the row starts.
+  items = @strands[row.turn].turn.items[..]
+  while place.index > row.from and items.get(place.index) is some(item) and item.is_accent() {
+    place.index -= 1
+  }
+
   place
 }
