@@ -82,8 +82,9 @@ test "Down and Up visit every row, and Home and End stay on it" (choices: List<u
   parts = [" ", "話".repeat(8), "\u{301}", "\u{200b}", "❤\u{fe0f}".repeat(9), "(0.5)", "[", "\r"]
   text = choices.first_items(60).map(choice => parts[choice % parts.size]).join("")
   var desk = Desk.new()
-  _ = desk.press("{text}{to_top}")
+  _ = desk.press(text)
   last = desk.app.page.rows.size - 1
+  _ = desk.press("{up.repeat(last)}{home}")
   for step in 0..=2 * last {
     for keys in ["", end, home] {
       _ = desk.press(keys)
