@@ -8,6 +8,13 @@
   A speaker who simply finishes their sentence under an overlap counts as giving way.
 - **Whose overlap does a shared `]` end?** It's taken to end that of every two who have it. So if two
   speakers talk on past the `]` where a third stops, neither of them gave way, whatever they do later.
+- **Do two turns in a row by one speaker count as one?** They're taken not to, so splitting a turn can
+  change the counts. A split just before a `[` can make an interruption a joint start, one just after
+  a `]` can make that speaker give way, and one between them makes the outcome an estimate. The
+  alternative is to count as if they were joined, which would treat a listener's separate remarks as
+  one turn too.
+- **Are Hebrew and Arabic needed?** They're taken not to be. Text is laid out from left to right, so a
+  terminal or viewer that reorders it may move its brackets out of line.
 - **Does the order of turns bind different speakers?** It's taken not to, so a link may show that a
   turn began before the one that's listed above it.
 
@@ -39,13 +46,12 @@ The page
   doesn't affect the export. The counts are never wrapped, and Left and Right scroll them on the screen.
 - Padding goes before a word that a bracket cuts into. It falls inside a word only if that has two
   brackets, as in `[sh  ]op`, or if the linked words can't all fit on one line.
-- A word that's too long for a line is broken without a hyphen.
+- A word that's too long for a line is broken without a hyphen, even inside an emoji that's made of several.
 - An emoji that's made of several, such as one with a skin tone, is given the columns of them all.
   Those that it doesn't use follow its word, or come before a bracket or pause inside that word.
 - The screen shows at most 15 accents on one letter. The file and the export have them all.
 - The margin shortens a name to its first 14 columns. If two would then look alike, it shows the ends of
   long names, and if those are alike too, it numbers the speakers in the order that they were added.
-- Text is laid out from left to right.
 
 Counts
 - Talk is letters and digits. A link counts only if both speakers talk after it and before its `]`.
@@ -68,5 +74,5 @@ Files
 - A file that links a `[` to a `]` is refused, as is one whose links make a moment come before itself.
 - A file that another program has changed isn't overwritten. The screen says so, as for any failed save.
 - If the last save fails, the work goes to FILE.rescued-TIME in the working folder, or else is printed,
-  and the program exits with 1.
+  and the program exits with 1, or by the signal that stopped it.
 - An export replaces the one before it, but never the conversation's own file.
