@@ -136,6 +136,16 @@ test "a pause that was mistyped and corrected counts as a pause" {
   expect report.full_text(desk.app.document()).contains("INT gave way")
 }
 
+test "the cursor keeps its place when letters become a pause" {
+  expect page_after("a (){left}.5! b") == "1 INT: a (0.5)! b"
+  expect page_after("a 0.5) b{home}{right}{right}(!") == "1 INT: a (0.5)! b"
+
+  (move, expected) = each((left, "a (0.5) !b"), (home, "!a (0.5) b"))
+  var desk = Desk.new()
+  _ = desk.press("a (0[.5) b{move}{escape}")
+  expect page_of(desk.press("!")) == "1 INT: {expected}"
+}
+
 // How many pauses a reader would see in this text.
 fn pauses_seen(text: Str) -> Int {
   text.split('(').list()[1..].count(rest => {
