@@ -1,22 +1,7 @@
 # Notes
 
 ## Open questions
-- **Is "mm hm" an interruption?** The brief doesn't tell listening noises from attempts to take the
-  floor, so every linked overlap is counted, and so is one with a comment such as ((laughs)). The
-  export lists each with its turns, for a researcher to discount.
-- **What is giving way?** It's taken to be falling silent first, while the other speaker carries on.
-  A speaker who simply finishes their sentence under an overlap counts as giving way.
-- **Whose overlap does a shared `]` end?** It's taken to end that of every two who have it. So if two
-  speakers talk on past the `]` where a third stops, neither of them gave way, whatever they do later.
-- **Do two turns in a row by one speaker count as one?** They're taken not to, so splitting a turn can
-  change the counts. A split just before a `[` can make an interruption a joint start, one just after
-  a `]` can make that speaker give way, and one between them makes the outcome an estimate. The
-  alternative is to count as if they were joined, which would treat a listener's separate remarks as
-  one turn too.
-- **Are Hebrew and Arabic needed?** They're taken not to be. Text is laid out from left to right, so a
-  terminal or viewer that reorders it may move its brackets out of line.
-- **Does the order of turns bind different speakers?** It's taken not to, so a link may show that a
-  turn began before the one that's listed above it.
+None.
 
 ## Rules that must always hold
 1. Points that I've linked stand in the same column of the same group of rows, at any supported
@@ -33,6 +18,8 @@ Typing
   in the nearest turn of another speaker. Square brackets can't be typed as plain text.
 - Enter at a turn's end chooses the last other person who spoke. Tab skips any speaker for whom the
   turn's links would be impossible.
+- The order of turns doesn't bind different speakers, so a link may show that a turn began before the
+  one that's listed above it.
 - Turns are joined only if they have one speaker, or one of them is empty.
 - A pause is 0.1 to 999.9 seconds, and belongs to a turn. Letters that spell one, as `(0.5)` or `(.5)`
   does, become one, whether they were typed, left by a correction or read from a file.
@@ -42,6 +29,7 @@ Typing
 - Undo goes back 1,000 steps, and a word is one step. It doesn't cover the width or earlier sessions.
 
 The page
+- Text runs from left to right only.
 - The width starts at 80, and is saved with the file. A narrower window is wrapped to fit, which
   doesn't affect the export. The counts are never wrapped, and Left and Right scroll them on the screen.
 - Padding goes before a word that a bracket cuts into. It falls inside a word only if that has two
@@ -55,6 +43,9 @@ The page
 
 Counts
 - Talk is letters and digits. A link counts only if both speakers talk after it and before its `]`.
+- "mm hm" and a comment such as ((laughs)) are talk like any other, so an overlap with one is counted.
+- Two turns in a row by one speaker stay two turns. A turn that begins at a `[` is a start, and one
+  that ends at a `]` is a stop, so a split in those places may change the counts.
 - The interrupter is whoever starts their turn at the `[`, or else resumes there after a pause, or
   else has the later turn. Two who both start there make a joint start, and not an interruption.
 - A speaker who says nothing between two brackets, as in `[mm] [yeah]`, pauses at both if someone who's
@@ -63,8 +54,9 @@ Counts
   counted between them, unless everyone at it is in mid-flow and their own last link wasn't a `[`.
 - An overlap ends at the next `]` that links the same two turns. If they begin another overlap first,
   or the `]` is in a later turn, it counts as having no linked `]`.
-- At the `]`, ending a turn gives way to pausing, and both give way to talking on. If the two speakers
-  do the same, neither gave way.
+- A `]` that three speakers share ends the overlap of every two of them.
+- Giving way is falling silent first. At the `]`, ending a turn gives way to pausing, and both give way
+  to talking on. If the two speakers do the same, neither gave way.
 - With no linked `]`, whoever has fewer letters before their next pause gave way, and the export
   calls that an estimate.
 
