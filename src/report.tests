@@ -60,6 +60,38 @@ fn section(export: Str, heading: Str) -> List<Str> {
 // The cells of each row of a table, below its titles.
 fn cells(lines: [Str]) -> List<Text> { lines[1..].map(line => line.words().list().join(" ")) }
 
+// The export's list of overlaps, which the tables and the note on estimates have to agree with.
+fn listed(lines: [Str]) -> List<Text> {
+  transcript = transcript_of(lines)
+  expect_counts(transcript, 80)
+  section(full_text(Document { transcript }), "OVERLAPS").map(line => Text(line))
+}
+
+test "an overlap runs on into the later turns of either speaker" {
+  (head, tail) = each(("[1going", "to say]2"), ("[1", "going to say]2"))
+  expect listed(["A: I was {head}", "A: {tail} something else", "B: [1no no wait]2"])
+    == ["B (turn 3) interrupted A (turn 1); B gave way."]
+  expect listed(["A: I was [1going to]2", "B: [1no no", "B: wait]2 listen"])
+    == ["B (turn 2) interrupted A (turn 1); A gave way."]
+  expect listed(["A: I was [1going", "B: [1no no", "A: to]2 (5) say", "B: wait]2 listen"])
+    == ["B (turn 2) interrupted A (turn 1); A gave way."]
+}
+
+test "an overlap doesn't take the end of the next one" {
+  expect listed(["A: I was [1going to say", "B: [1no", "A: so [2then]3 we left", "B: [2right]3"])
+    == [
+      "B (turn 2) interrupted A (turn 1); B gave way (estimate).",
+      "B (turn 4) interrupted A (turn 3); B gave way.",
+    ]
+}
+
+test "a turn that ends at a ] is a stop, and one that begins at a [ is a start" {
+  expect listed(["A: I went to the [1shop]2 and then home", "B: [1mm]2", "B: so what happened"])
+    == ["B (turn 2) interrupted A (turn 1); B gave way."]
+  expect listed(["A: I was", "A: [1going to say]2 something else", "B: [1no no wait]2"])
+    == ["A (turn 2) and B (turn 3) started together; B gave way."]
+}
+
 fn expected_pairs(transcript: Transcript, counted: [Counted]) -> List<Text> {
   var rows = List<Text>()
   for who in transcript.speakers {

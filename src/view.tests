@@ -205,6 +205,16 @@ test "brackets are linked as they're typed, and stay aligned through a correctio
     == "1 INT: back to the [shop·····] today\n2 RES:             [oh really]"
 }
 
+test "splitting a turn inside an overlap doesn't change who gave way" {
+  var desk = Desk.new()
+  _ = desk.press("I was [going to say] something else\r[no no wait]")
+  counts = report.counts(desk.app.editor.transcript)
+  _ = desk.press("{to_top}{right.repeat(each("I was [going", "I was [").size)}\r")
+  expect report.counts(desk.app.editor.transcript) == counts
+  expect report.full_text(desk.app.document())
+    .ends_with("OVERLAPS\nRES (turn 3) interrupted INT (turn 1); RES gave way.\n")
+}
+
 test "a bracket waits, highlighted, until another speaker's is typed" {
   frame = frame_after("a [b [c")
   expect ui.highlighted_text(frame).count("[") == 2
