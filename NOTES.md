@@ -11,6 +11,8 @@ None.
 4. A correction changes only what I corrected, and a refused one changes nothing.
 5. Each interruption is counted once, for the right pair of speakers, whatever the width.
 6. What I typed is there when I come back, and a file that can't be read is never overwritten.
+7. Splitting a turn between two words, with no bracket or pause between them, never changes how an
+   overlap with a linked `]` is counted. Only turn numbers may change.
 
 ## Other rules
 Typing
@@ -42,7 +44,8 @@ The page
   long names, and if those are alike too, it numbers the speakers in the order that they were added.
 
 Counts
-- Talk is letters and digits. A link counts only if both speakers talk after it and before its `]`.
+- Talk is letters and digits, and a word has at least one. A link counts only if both speakers talk
+  after it and before its `]`.
 - "mm hm" and a comment such as ((laughs)) are talk like any other, so an overlap with one is counted.
 - Two turns in a row by one speaker stay two turns. A turn that begins at a `[` is a start, and one
   that ends at a `]` is a stop, so a split in those places may change the counts.
@@ -51,14 +54,20 @@ Counts
 - A speaker who says nothing between two brackets, as in `[mm] [yeah]`, pauses at both if someone who's
   linked to both talks or pauses between them.
 - Someone who comes in on two speakers interrupts both. If those two are in mid-flow, that link isn't
-  counted between them, unless everyone at it is in mid-flow and their own last link wasn't a `[`.
-- An overlap ends at the next `]` that links the same two turns. If they begin another overlap first,
-  or the `]` is in a later turn, it counts as having no linked `]`.
+  counted between them, unless everyone at it is in mid-flow and their own last link, in any of their
+  turns, wasn't a `[`.
+- An overlap ends at the next `]` that links the same two speakers, whichever of their turns it's in.
+  Its talk is all that each says from the `[` to that `]`.
+- If the same two begin another overlap first, in any of their turns, the first has no linked `]`.
+  That's so even if the second has too little talk to count.
+- Who came in is judged in the turns that hold the `[`, and who gave way in those that hold the `]`.
+  The list of overlaps names the turns that hold the `[`.
 - A `]` that three speakers share ends the overlap of every two of them.
 - Giving way is falling silent first. At the `]`, ending a turn gives way to pausing, and both give way
   to talking on. If the two speakers do the same, neither gave way.
 - With no linked `]`, whoever has fewer letters before their next pause gave way, and the export
-  calls that an estimate.
+  calls that an estimate. It looks only at the turns that hold the `[`: up to the pair's next overlap
+  if that begins in both of those turns, and otherwise to their ends.
 
 Files
 - Changes are saved within a second, and on leaving, even by Ctrl-C or a signal. A new file isn't

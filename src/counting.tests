@@ -3,7 +3,7 @@ import unicode
 import ./transcript { Transcript }
 import ./turn { Item, Point }
 
-// The numbers are turns.
+// The numbers are the turns that hold the [.
 pub data Counted { holder: Int, incoming: Int, is_joint: Bool, yielder: Int?, is_estimate: Bool }
 
 // Spells a stretch of a turn with an x for each letter or digit, and a dot for each pause.
@@ -57,17 +57,24 @@ fn rank_after(voices: [List<Item>], items: [Item], point: Point) -> Int {
   2
 }
 
-// The links at which an overlap of two turns begins or ends.
-fn turning_points(voices: [List<Item>], turns: [List<Item>], pair: [Int; 2]) -> List<Point> {
-  var points = List<Point>(), is_open = false
-  for item in turns[pair[0]] {
-    :point(point) = item else continue
-    if not turns[pair[1]].has(item) { continue }
+// The turn in which a speaker reaches a point.
+fn turn_with(transcript: Transcript, speaker: Int, point: Point) -> Int {
+  transcript.turns.find_where(turn => turn.speaker == speaker and turn.items.has(:point(point)))
+    else panic("the speaker has the point")
+}
 
-    present = turns.filter(items => items.has(item))
-    is_someone_elses = pair.all(at => rank_before(voices, turns[at], point) == 2)
+// The links at which an overlap of two speakers begins or ends.
+fn turning_points(transcript: Transcript, voices: [List<Item>], pair: [Int; 2]) -> List<Point> {
+  var points = List<Point>(), is_open = false
+  for item in voices[pair[0]] {
+    :point(point) = item else continue
+    if not voices[pair[1]].has(item) { continue }
+
+    present = transcript.turns.filter(turn => turn.items.has(item))
+    in_mid_flow = present.filter(turn => rank_before(voices, turn.items, point) == 2)
+    is_someone_elses = pair.all(speaker => in_mid_flow.any(turn => turn.speaker == speaker))
       and present.size > 2
-      and (is_open or present.any(items => rank_before(voices, items, point) < 2))
+      and (is_open or in_mid_flow.size < present.size)
     if point.edge is :ends or not is_someone_elses { points.push(point) }
     is_open = point.edge is :begins
   }
@@ -75,33 +82,43 @@ fn turning_points(voices: [List<Item>], turns: [List<Item>], pair: [Int; 2]) -> 
   points
 }
 
+fn sounds_from(items: [Item], start: Point, stop: Point?) -> Text {
+  sounds(items[index_of(items, start)..stop.map(point => index_of(items, point)) else items.size])
+}
+
 fn count_one(
+  transcript: Transcript,
   voices: [List<Item>],
-  turns: [List<Item>],
   pair: [Int; 2],
   start: Point,
   stop: Point?,
 ) -> Counted? {
-  talk = pair.map(at => {
-    items = turns[at][..]
-    sounds(items[index_of(items, start)..stop.map(point => index_of(items, point)) else items.size])
-  })
+  turns = transcript.turns[..]
+  opening = pair.map(speaker => turn_with(transcript, speaker, start)).sorted()
+  speakers = opening.map(at => turns[at].speaker)
+
+  is_estimate = stop?.edge != :ends
+  (talk, strength) = if stop is some(end) and not is_estimate {
+    (
+      speakers.map(speaker => sounds_from(voices[speaker], start, end)),
+      speakers.map(
+        speaker => rank_after(voices, turns[turn_with(transcript, speaker, end)].items, end)
+      ),
+    )
+  } else {
+    is_near = stop is some(next) and opening.all(at => turns[at].items.has(:point(next)))
+    near = opening.map(at => sounds_from(turns[at].items, start, if is_near { stop } else { none }))
+    (near, near.map(heard => Int(heard.cut('.').0.size)))
+  }
 
   if not talk.all(heard => heard.has('x')) { return none }
 
-  is_estimate = stop?.edge != :ends
-  strength = if stop is some(end) and not is_estimate {
-    pair.map(at => rank_after(voices, turns[at], end))
-  } else {
-    talk.map(heard => Int(heard.cut('.').0.size))
-  }
-
-  ranks = pair.map(at => rank_before(voices, turns[at], start))
+  ranks = opening.map(at => rank_before(voices, turns[at].items, start))
   incoming = if ranks[0] < ranks[1] { 0 } else { 1 }
-  weakest = if strength[0] < strength[1] { pair[0] } else { pair[1] }
+  weakest = if strength[0] < strength[1] { opening[0] } else { opening[1] }
   Counted {
-    holder: pair[1 - incoming],
-    incoming: pair[incoming],
+    holder: opening[1 - incoming],
+    incoming: opening[incoming],
     is_joint: ranks == [0, 0],
     yielder: if strength[0] == strength[1] { none } else { weakest },
     is_estimate,
@@ -109,18 +126,18 @@ fn count_one(
 }
 
 pub fn count_slowly(transcript: Transcript) -> List<Counted> {
-  turns = transcript.turns.map(turn => turn.items)
   voices = List.filled_by(transcript.speakers.size, speaker => {
     transcript.turns.filter(turn => turn.speaker == speaker).flat_map(turn => turn.items)
   })
 
   var counted = List<Counted>()
-  for later in 0..turns.size {
-    for earlier in 0..later {
-      points = turning_points(voices, turns, [earlier, later])
+  for second in 0..voices.size {
+    for first in 0..second {
+      points = turning_points(transcript, voices, [first, second])
       for at, point in points {
         if point.edge is :begins
-            and count_one(voices, turns, [earlier, later], point, points.get(at + 1)) is some(one) {
+            and count_one(transcript, voices, [first, second], point, points.get(at + 1))
+              is some(one) {
           counted.push(one)
         }
       }

@@ -70,7 +70,9 @@ proof fn openings_are_mutual(transcript: Transcript, first: Place, second: Place
 
   require are_linked(turns, first, second)
 
-  claim if follows_opening(turns, first, second) { follows_opening(turns, second, first) }
+  claim if follows_opening(turns, Link { first, second }) {
+    follows_opening(turns, Link { first: second, second: first })
+  }
 
   chronology.every_turn_rises(turns, transcript.times.value)
 }

@@ -8,6 +8,24 @@ spec fn are_linked(turns: [Frozen<Turn>], first: Place, second: Place) -> Bool {
     and moment_at(turns, first) == moment_at(turns, second)
 }
 
+spec fn speaker_at(turns: [Frozen<Turn>], place: Place) -> Size {
+  if place.turn < turns.size { turns[place.turn].speaker } else { 0 }
+}
+
+spec fn speakers_at(turns: [Frozen<Turn>], link: Link) -> (Size, Size) {
+  (speaker_at(turns, link.first), speaker_at(turns, link.second))
+}
+
+// Whether this is a link between these two speakers, in whichever of their turns.
+spec fn joins(turns: [Frozen<Turn>], link: Link, speakers: (Size, Size)) -> Bool {
+  are_linked(turns, link.first, link.second) and speakers_at(turns, link) == speakers
+}
+
+// Of two links between the same speakers, whether they reach this one first.
+spec fn precedes(link: Link, other: Link) -> Bool {
+  is_listed_before(link.first, other.first.turn, other.first.index)
+}
+
 spec fn items_at(turns: [Frozen<Turn>], place: Place) -> [Item] {
   if place.turn < turns.size { turns[place.turn].items } else { [] }
 }
@@ -20,17 +38,30 @@ spec fn has_talk(items: [Item], from: Int, to: Int) -> Bool {
   any index, item in items { from <= index < to and item.is_speech() }
 }
 
-// Whether one speaker is at both of these places, and talks or pauses between them.
-spec fn is_heard_within(turns: [Frozen<Turn>], start: Place, end: Place) -> Bool {
+// Whether one speaker is at both of these places, and has a wanted item between them.
+spec fn has_within(
+  turns: [Frozen<Turn>],
+  start: Place,
+  end: Place,
+  is_wanted: fn(Item) -> Bool,
+) -> Bool {
   start.turn <= end.turn < turns.size
     and turns[start.turn].speaker == turns[end.turn].speaker
     and any at in start.turn..=end.turn {
       turns[at].speaker == turns[start.turn].speaker and any index, item in turns[at].items {
-        (item.is_speech() or item is :pause(_))
+        is_wanted(item)
           and (at > start.turn or index > start.index)
           and (at < end.turn or index < end.index)
       }
     }
+}
+
+spec fn talks_within(turns: [Frozen<Turn>], start: Place, end: Place) -> Bool {
+  has_within(turns, start, end, item => item.is_speech())
+}
+
+spec fn is_heard_within(turns: [Frozen<Turn>], start: Place, end: Place) -> Bool {
+  has_within(turns, start, end, item => item.is_speech() or item is :pause(_))
 }
 
 // Whether the links show that time passes between two points.
@@ -76,22 +107,17 @@ spec fn exit(turns: [Frozen<Turn>], place: Place) -> Hold {
   if pauses { :pausing } else { :talking }
 }
 
-// Whether the last link between two turns, before these places, is a [.
-spec fn follows_opening(turns: [Frozen<Turn>], first: Place, second: Place) -> Bool {
-  ours = items_at(turns, first)
-  any index in 0..min(first.index, ours.size) {
-    ours[index] is :point(Point { edge: :begins, .. })
-      and is_shared(turns, ours[index], second)
-      and every later in index + 1..min(first.index, ours.size) {
-        not is_shared(turns, ours[later], second)
+// Whether the last link between the same two speakers, before this one, is a [.
+spec fn follows_opening(turns: [Frozen<Turn>], link: Link) -> Bool {
+  speakers = speakers_at(turns, link)
+  any last: Link {
+    joins(turns, last, speakers)
+      and precedes(last, link)
+      and edge_at(turns, last.first) == :begins
+      and every other: Link {
+        not (joins(turns, other, speakers) and precedes(last, other) and precedes(other, link))
       }
   }
-}
-
-// Whether an item is a point that another turn has before this place.
-spec fn is_shared(turns: [Frozen<Turn>], item: Item, place: Place) -> Bool {
-  item is :point(_)
-    and any index, other in items_at(turns, place) { index < place.index and other == item }
 }
 
 // Whether two places are linked by a [ that doesn't just mark where someone else comes in.
@@ -101,34 +127,27 @@ spec fn is_onset_at(turns: [Frozen<Turn>], first: Place, second: Place) -> Bool 
     and any third: Place {
       are_linked(turns, first, third)
         and third != second
-        and (entrance(turns, third) != :talking or follows_opening(turns, first, second))
+        and (entrance(turns, third) != :talking or follows_opening(turns, Link { first, second }))
     }
 
   are_linked(turns, first, second) and edge_at(turns, first) == :begins and not is_for_someone_else
 }
 
-// The place in the turn of `other` that's linked to `place`.
-spec fn partner(turns: [Frozen<Turn>], place: Place, other: Place) -> Place? {
-  moment = try moment_at(turns, place)
-  Place {
-    turn: other.turn,
-    index: try items_at(turns, other).find_where(item => item.moment() == moment),
+// Whether `stop` is a later link between the same two speakers, and is a ] or begins another
+// overlap.
+spec fn is_stop(turns: [Frozen<Turn>], start: Link, stop: Link) -> Bool {
+  joins(turns, stop, speakers_at(turns, start))
+    and precedes(start, stop)
+    and (edge_at(turns, stop.first) == :ends or is_onset_at(turns, stop.first, stop.second))
+}
+
+// Whether `next` is the first such link, or is none because there isn't one.
+spec fn is_next_stop(turns: [Frozen<Turn>], start: Link, next: Link?) -> Bool {
+  (if next is some(stop) { is_stop(turns, start, stop) }) and every other: Link {
+    if is_stop(turns, start, other) {
+      next is some(stop) and (stop == other or precedes(stop, other))
+    }
   }
-}
-
-// Whether the turn of `holder` is linked to this place, by a ] or by the start of another overlap.
-spec fn is_stop(turns: [Frozen<Turn>], holder: Place, place: Place) -> Bool {
-  partner(turns, place, holder) is some(theirs)
-    and (edge_at(turns, place) == :ends or is_onset_at(turns, theirs, place))
-}
-
-// The first such place that follows `place` in its turn.
-spec fn next_stop(turns: [Frozen<Turn>], holder: Place, place: Place) -> Place? {
-  decreases items_at(turns, place).size - place.index
-
-  if place.index + 1 >= items_at(turns, place).size { return none }
-  next = Place { turn: place.turn, index: try Size.of(place.index + 1) }
-  if is_stop(turns, holder, next) { next } else { next_stop(turns, holder, next) }
 }
 
 // What a speaker says after `start`, up to `stop` or else to the turn's end.
@@ -138,11 +157,15 @@ spec fn stretch(turns: [Frozen<Turn>], start: Place, stop: Place?) -> [Item] {
   if start.index < end { items[start.index + 1..end] } else { [] }
 }
 
-// What the holder and the incoming speaker say in their overlap.
-spec fn stretches(turns: [Frozen<Turn>], holder: Place, incoming: Place) -> ([Item], [Item]) {
-  stop = next_stop(turns, holder, incoming)
-  theirs = if stop is some(place) { partner(turns, place, holder) } else { none }
-  (stretch(turns, holder, theirs), stretch(turns, incoming, stop))
+// What each speaker says in an overlap that has no linked ], within the turns that hold its [.
+spec fn stretches(turns: [Frozen<Turn>], start: Link, next: Link?) -> ([Item], [Item]) {
+  if next is some(stop)
+      and stop.first.turn == start.first.turn
+      and stop.second.turn == start.second.turn {
+    (stretch(turns, start.first, stop.first), stretch(turns, start.second, stop.second))
+  } else {
+    (stretch(turns, start.first, none), stretch(turns, start.second, none))
+  }
 }
 
 // Whether the speaker at `incoming` has the weaker hold, or else the later turn.
@@ -155,7 +178,19 @@ spec fn comes_in(turns: [Frozen<Turn>], holder: Place, incoming: Place) -> Bool 
 spec fn both_talk(turns: [Frozen<Turn>], holder: Place, incoming: Place) -> Bool {
   opaque
 
-  (held, added) = stretches(turns, holder, incoming)
+  start = Link { first: holder, second: incoming }
+  any next: Link? {
+    is_next_stop(turns, start, next) and both_talk_until(turns, start, next)
+  }
+}
+
+spec fn both_talk_until(turns: [Frozen<Turn>], start: Link, next: Link?) -> Bool {
+  if next is some(end) and edge_at(turns, end.first) == :ends {
+    return talks_within(turns, start.first, end.first)
+      and talks_within(turns, start.second, end.second)
+  }
+
+  (held, added) = stretches(turns, start, next)
   has_talk(held, 0, held.size) and has_talk(added, 0, added.size)
 }
 
@@ -177,24 +212,27 @@ spec fn first_breath(items: [Item]) -> Int {
 spec fn is_judged_rightly(turns: [Frozen<Turn>], overlap: Overlap) -> Bool {
   opaque
 
-  (holder, incoming) = (overlap.holder, overlap.incoming)
-  (held, added) = stretches(turns, holder, incoming)
-  (is_estimate, lead) = if next_stop(turns, holder, incoming) is some(end)
-      and edge_at(turns, end) == :ends
-      and partner(turns, end, holder) is some(theirs) {
-    (false, Int(exit(turns, theirs)) - Int(exit(turns, end)))
+  start = Link { first: overlap.holder, second: overlap.incoming }
+  overlap.starts_together
+      == (entrance(turns, start.first) == :silent and entrance(turns, start.second) == :silent)
+    and any next: Link? {
+      is_next_stop(turns, start, next) and ends_rightly(turns, overlap, next)
+    }
+}
+
+spec fn ends_rightly(turns: [Frozen<Turn>], overlap: Overlap, next: Link?) -> Bool {
+  (held, added) = stretches(turns, Link { first: overlap.holder, second: overlap.incoming }, next)
+  (is_estimate, lead) = if next is some(end) and edge_at(turns, end.first) == :ends {
+    (false, Int(exit(turns, end.first)) - Int(exit(turns, end.second)))
   } else {
     (true, first_breath(held) - first_breath(added))
   }
 
-  overlap.starts_together
-      == (entrance(turns, holder) == :silent and entrance(turns, incoming) == :silent)
-    and overlap.is_estimate == is_estimate
-    and match overlap.gave_way {
-      some(:holder) => lead < 0
-      some(:incoming) => lead > 0
-      none => lead == 0
-    }
+  overlap.is_estimate == is_estimate and match overlap.gave_way {
+    some(:holder) => lead < 0
+    some(:incoming) => lead > 0
+    none => lead == 0
+  }
 }
 
 // Whether the list has, once each, just the overlaps whose holder and incoming speaker are wanted.

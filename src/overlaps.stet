@@ -1,6 +1,6 @@
 // Finds who came in on whom, and who gave way. This reads the turns and never their layout, so the
 // width can't affect it.
-import ./chronology { moment_at, rises }
+import ./chronology { is_listed_before, moment_at, rises }
 import ./timeline { MomentId }
 import ./transcript { Brackets, Transcript, has_bracket, has_brackets_until, has_point }
 import ./turn { Bracket, Edge, Item, Place, Point, Turn }
@@ -26,6 +26,9 @@ pub fn Overlap.yielding_turn(self) -> Size? {
     :incoming => @incoming.turn
   }
 }
+
+// The places where two speakers reach the same moment.
+data Link { first: Place, second: Place }
 
 // How firmly a speaker has the floor on one side of a point, from least to most.
 type Hold = silent | pausing | talking
@@ -130,7 +133,7 @@ fn is_in_mid_flow(transcript: Transcript, brackets: Brackets, bracket: Bracket) 
 // Whether the last link between two turns, before these places in them, is a [.
 fn are_overlapping(transcript: Transcript, first: Place, second: Place) -> Bool {
   proved require are_linked(transcript.turns, first, second)
-  claim result == follows_opening(transcript.turns, first, second)
+  claim result == follows_opening(transcript.turns, Link { first, second })
 
   ours = transcript.turns[first.turn].items[..first.index]
   theirs = transcript.turns[second.turn].items[..second.index]
@@ -203,24 +206,19 @@ fn find_limit(
 ) -> Limit? {
   spec turns = transcript.turns
   proved require has_every_link(turns, brackets) and are_linked(turns, holder, incoming)
-  claim result?.incoming == next_stop(turns, holder, incoming)
+  spec start = Link { first: holder, second: incoming }
   claim if result is some(limit) {
-    partner(turns, limit.incoming, holder) == limit.holder
+    is_next_stop(turns, start, Link { first: limit.holder, second: limit.incoming })
       and limit.is_end == (edge_at(turns, limit.incoming) == :ends)
+  } else {
+    is_next_stop(turns, start, none)
   }
 
-  for passed, item in items_between(transcript, incoming, none) {
-    invariant next_stop(turns, holder, incoming)
-      == next_stop(turns, holder, Place { turn: incoming.turn, index: incoming.index + passed })
-
-    spec here = Place { turn: incoming.turn, index: incoming.index + 1 + passed }
-    prove moment_at(turns, here) == item.moment()
+  for item in items_between(transcript, incoming, none) {
     linked = brackets[item.moment() else continue]
     theirs = linked.first_where(bracket => bracket.place.turn == holder.turn) else continue
     ours = linked.first_where(bracket => bracket.place.turn == incoming.turn)
       else panic("a point has a bracket")
-    prove ours.place == here
-    prove partner(turns, here, holder) == theirs.place
     is_end = theirs.point.edge is :ends and ours.point.edge is :ends
     if is_end or is_onset(transcript, brackets, theirs, ours, linked) {
       return Limit { holder: theirs.place, incoming: ours.place, is_end }

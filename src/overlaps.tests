@@ -1,5 +1,5 @@
 import random
-import ./samples { random_transcript, transcript_of }
+import ./samples { random_conversation, random_transcript, transcript_of }
 
 // Describes each overlap as "B>A, A yields", for B interrupting A, or as "A=B" for a joint start.
 fn found(lines: [Str]) -> List<Text> {
@@ -79,6 +79,48 @@ test "three who are in mid-flow each overlap both others, if they weren't doing 
     == ["B>A, nobody yields", "B>A, B yields", "C>A, C yields", "C>B, nobody yields"]
 }
 
+test "two speakers' last link may be in an earlier turn" {
+  expect found(["A: I [1was", "B: [1no", "A: still [2go]3ing", "B: but [2wait]3", "C: oh [2hush]3"])
+    == ["B>A, B yields", "C>A, C yields", "C>B, nobody yields"]
+}
+
+test "an estimate looks only at the turns that hold the [" {
+  expect found(["A: I [1was", "A: going to say", "B: [1no listen"]) == ["B>A, A yields?"]
+  expect found(["A: I [1", "A: was going", "B: [1no"]).is_empty()
+  expect found(["A: I [1was [2going]3 on", "B: [1listen", "B: [2no]3"])
+    == ["B>A, B yields?", "B>A, B yields"]
+}
+
+// All that's counted of each overlap that has a linked ], without its turn numbers.
+fn with_linked_ends(transcript: Transcript) -> List<(Item, Size, Size, Bool, Side?)> {
+  find(transcript).filter(overlap => not overlap.is_estimate).map(overlap => {
+    (holder, incoming) =
+      (transcript.turns[overlap.holder.turn], transcript.turns[overlap.incoming.turn])
+    bracket = holder.items[overlap.holder.index]
+    (bracket, holder.speaker, incoming.speaker, overlap.starts_together, overlap.gave_way)
+  })
+}
+
+fn is_between_words(items: [Item], index: Size) -> Bool {
+  items[index].is_space() and [items[..index].reversed(), copy items[index..]].all(side => {
+    side.first_where(item => item.is_speech() or item is not :letter(_)) is some(:letter(_))
+  })
+}
+
+test "no split between two words changes how an overlap with a linked ] is counted" (seed: u32) {
+  for whole in [random_transcript(seed), random_conversation(seed, 120)] {
+    counted = with_linked_ends(whole)
+    var transcript = copy whole
+    for at, turn in reverse whole.turns {
+      for index in reverse 0..turn.items.size {
+        if not is_between_words(transcript.turns[at].items, index) { continue }
+        transcript.split(Place { turn: at, index }, turn.speaker)
+        expect with_linked_ends(transcript) == counted
+      }
+    }
+  }
+}
+
 test "nobody interrupts themselves, and no link is counted twice for a pair" (seed: u32) {
   transcript = random_transcript(seed)
   overlaps = find(transcript)
@@ -97,11 +139,32 @@ test "nobody interrupts themselves, and no link is counted twice for a pair" (se
   }
 }
 
+const word = Item.letter('x')
+
+// Adds one speaker's side of an overlap, which the typist may divide anywhere. Returns the turn in
+// which it ends.
+fn talk_at_once(edit turns: List<Turn>, first: Size, step: Int, edit rng: random.Rng) -> Size {
+  items = [Item.point(Point { moment: 2 * step, edge: :begins })]
+    + List.filled(1 + rng.below(4), word)
+    + [Item.point(Point { moment: 2 * step + 1, edge: :ends })]
+  var at = first
+  for index, item in items {
+    if index > 0 and rng.below(8) == 0 {
+      turns.push(Turn { speaker: turns[at].speaker })
+      at = turns.size - 1
+    }
+
+    turns[at].items.push(item)
+  }
+
+  turns[at].items.push(:letter(' '))
+  at
+}
+
 // Two people talk, and take turns to come in on each other. Returns the transcript, and who really
 // interrupted and gave way each time. It's made from what happened, and knows no rule of counting.
 fn acted_out(seed: u32) -> (Transcript, List<(Size, Size)>) {
   var rng = random.new(seed), truth = List<(Size, Size)>()
-  word = Item.letter('x')
   var turns: List<Turn> = [Turn { speaker: 0, items: [word] }]
   var talker: Size = 0, talkers_turn: Size = 0, listeners_turn: Size? = none
   for step in 0..12 {
@@ -114,12 +177,8 @@ fn acted_out(seed: u32) -> (Transcript, List<(Size, Size)>) {
     }
 
     var others_turn = listeners_turn else panic("it was just chosen")
-    for at in [talkers_turn, others_turn] {
-      turns[at].items.push(:point(Point { moment: 2 * step, edge: :begins }))
-      turns[at].items.extend(List.filled(1 + rng.below(4), word))
-      turns[at].items.push(:point(Point { moment: 2 * step + 1, edge: :ends }))
-      turns[at].items.push(:letter(' '))
-    }
+    talkers_turn = talk_at_once(edit turns, talkers_turn, step, edit rng)
+    others_turn = talk_at_once(edit turns, others_turn, step, edit rng)
 
     if rng.below(2) == 0 {
       talker = listener
