@@ -36,6 +36,21 @@ proof fn brackets_have_every_link(transcript: Transcript, brackets: Brackets) {
   }
 }
 
+// Whether `shared` has only links between these speakers, in the order that they reach them.
+spec fn are_in_order(turns: [Frozen<Turn>], shared: [Link], speakers: (Size, Size)) -> Bool {
+  every at, link in shared {
+    joins(turns, link, speakers) and every earlier in 0..at { precedes(shared[earlier], link) }
+  }
+}
+
+spec fn has_every_pair(turns: [Frozen<Turn>], links: Links) -> Bool {
+  (every speakers, shared in links { are_in_order(turns, shared, speakers) }) and every link: Link {
+    if are_linked(turns, link.first, link.second) {
+      links.get(speakers_at(turns, link)) is some(shared) and shared.has(link)
+    }
+  }
+}
+
 // Whether two places are those of a pair of brackets that's tried before `linked[second]` is tried
 // with `linked[first]`.
 spec fn is_pair_before(

@@ -7,8 +7,8 @@ import ./turn { Bracket, Edge, Item, Place, Point, Turn }
 
 part overlap_rules, overlap_proofs
 
-// Two turns that are spoken at once, from the linked [ at these places. `incoming` interrupts
-// `holder`, unless they start together.
+// Two speakers' talk at once, from the linked [ at these places. `incoming` interrupts `holder`,
+// unless they start together.
 pub data Overlap {
   holder: Place,
   incoming: Place,
@@ -29,6 +29,10 @@ pub fn Overlap.yielding_turn(self) -> Size? {
 
 // The places where two speakers reach the same moment.
 data Link { first: Place, second: Place }
+
+// The links of each two speakers, in the order that they reach them. A search for a pair's next or
+// last link would otherwise have to pass over everyone else's talk.
+type Links = Map<(Size, Size), List<Link>>
 
 // How firmly a speaker has the floor on one side of a point, from least to most.
 type Hold = silent | pausing | talking
@@ -52,6 +56,7 @@ pub fn find(transcript: Transcript) -> List<Overlap> {
 
   brackets = transcript.brackets()
   proof brackets_have_every_link(transcript, brackets)
+  links = links_by_pair(transcript, brackets)
   var overlaps = List<Overlap>()
   for moment, _ in brackets {
     invariant has_just(
@@ -60,15 +65,60 @@ pub fn find(transcript: Transcript) -> List<Overlap> {
       (holder, _) => moment_at(turns, holder) is some(own) and not _rest.has(own),
     )
 
-    overlaps.append(overlaps_at(transcript, brackets, moment))
+    overlaps.append(overlaps_at(transcript, brackets, links, moment))
   }
 
   overlaps
 }
 
-fn overlaps_at(transcript: Transcript, brackets: Brackets, moment: MomentId) -> List<Overlap> {
+fn links_by_pair(transcript: Transcript, brackets: Brackets) -> Links {
   spec turns = transcript.turns
   proved require has_every_link(turns, brackets)
+  claim has_every_pair(turns, result)
+
+  var links = Links()
+  for at, turn in transcript.turns {
+    for index, item in turn.items {
+      first = Place { turn: at, index }
+      for other in brackets[item.moment() else continue] {
+        if other.place == first { continue }
+        link = Link { first, second: other.place }
+        links.get_or_insert(speakers_of(transcript, link), []).push(link)
+      }
+    }
+  }
+
+  links
+}
+
+fn speakers_of(transcript: Transcript, link: Link) -> (Size, Size) {
+  (transcript.turns[link.first.turn].speaker, transcript.turns[link.second.turn].speaker)
+}
+
+// Returns the same two speakers' links before this one, and those after it.
+fn links_around(transcript: Transcript, links: Links, link: Link) -> ([Link], [Link]) {
+  shared = links[speakers_of(transcript, link)][..]
+  at = shared.partition_point(other => {
+    (other.first.turn, other.first.index) < (link.first.turn, link.first.index)
+  })
+
+  (shared[..at], shared[at + 1..])
+}
+
+fn point_of(transcript: Transcript, link: Link) -> Point {
+  :point(point) =
+    transcript.turns[link.first.turn].items[link.first.index] else panic("a link is at a point")
+  point
+}
+
+fn overlaps_at(
+  transcript: Transcript,
+  brackets: Brackets,
+  links: Links,
+  moment: MomentId,
+) -> List<Overlap> {
+  spec turns = transcript.turns
+  proved require has_every_link(turns, brackets) and has_every_pair(turns, links)
   claim has_just(result, turns, (holder, _) => moment_at(turns, holder) == moment)
 
   linked = brackets[moment]
@@ -89,8 +139,9 @@ fn overlaps_at(transcript: Transcript, brackets: Brackets, moment: MomentId) -> 
 
       prove are_linked(turns, first.place, second.place)
       proof onsets_are_mutual(transcript, first.place, second.place)
-      if not is_onset(transcript, brackets, first, second, linked) { continue }
-      if overlap_from(transcript, brackets, first.place, second.place) is some(overlap) {
+      link = Link { first: first.place, second: second.place }
+      if not is_onset(transcript, brackets, links, link) { continue }
+      if overlap_from(transcript, brackets, links, first.place, second.place) is some(overlap) {
         overlaps.push(overlap)
       }
     }
@@ -101,57 +152,52 @@ fn overlaps_at(transcript: Transcript, brackets: Brackets, moment: MomentId) -> 
 
 // Whether an overlap between these two begins here. It doesn't if both are in mid-flow, and their
 // brackets only mark where someone else comes in.
-fn is_onset(
-  transcript: Transcript,
-  brackets: Brackets,
-  first: Bracket,
-  second: Bracket,
-  linked: [Bracket],
-) -> Bool {
-  proved require has_every_link(transcript.turns, brackets)
-  proved require are_all_linked(transcript.turns, linked, first.point.moment)
-  proved require linked.has(first) and linked.has(second) and first != second
-  claim result == is_onset_at(transcript.turns, first.place, second.place)
+fn is_onset(transcript: Transcript, brackets: Brackets, links: Links, link: Link) -> Bool {
+  spec turns = transcript.turns
+  proved require has_every_link(turns, brackets) and has_every_pair(turns, links)
+  proved require are_linked(turns, link.first, link.second)
+  claim result == is_onset_at(turns, link.first, link.second)
 
-  if first.point.edge is :ends or second.point.edge is :ends { return false }
+  point = point_of(transcript, link)
+  if point.edge is :ends { return false }
 
-  if not is_in_mid_flow(transcript, brackets, first)
-      or not is_in_mid_flow(transcript, brackets, second) {
+  if not is_in_mid_flow(transcript, brackets, link.first)
+      or not is_in_mid_flow(transcript, brackets, link.second) {
     return true
   }
 
-  linked.all(bracket => is_in_mid_flow(transcript, brackets, bracket))
-    and (linked.size == 2 or not are_overlapping(transcript, first.place, second.place))
+  linked = brackets[point.moment]
+  linked.all(bracket => is_in_mid_flow(transcript, brackets, bracket.place))
+    and (linked.size == 2 or not are_overlapping(transcript, links, link))
 }
 
-fn is_in_mid_flow(transcript: Transcript, brackets: Brackets, bracket: Bracket) -> Bool {
+fn is_in_mid_flow(transcript: Transcript, brackets: Brackets, place: Place) -> Bool {
   proved require has_every_link(transcript.turns, brackets)
 
-  hold_before(transcript, brackets, bracket.place) is :talking
+  hold_before(transcript, brackets, place) is :talking
 }
 
-// Whether the last link between two turns, before these places in them, is a [.
-fn are_overlapping(transcript: Transcript, first: Place, second: Place) -> Bool {
-  proved require are_linked(transcript.turns, first, second)
-  claim result == follows_opening(transcript.turns, Link { first, second })
+// Whether the last link between the same two speakers, before this one, is a [.
+fn are_overlapping(transcript: Transcript, links: Links, link: Link) -> Bool {
+  spec turns = transcript.turns
+  proved require has_every_pair(turns, links) and are_linked(turns, link.first, link.second)
+  claim result == follows_opening(turns, link)
 
-  ours = transcript.turns[first.turn].items[..first.index]
-  theirs = transcript.turns[second.turn].items[..second.index]
-  ours.last_where(item => item is :point(_) and theirs.has(item))
-    is some(:point(Point { edge: :begins, .. }))
+  (earlier, _) = links_around(transcript, links, link)
+  earlier.last() is some(last) and point_of(transcript, last).edge is :begins
 }
 
 // Returns none if either speaker says nothing in it. `first` is in the turn that's listed first.
 fn overlap_from(
   transcript: Transcript,
   brackets: Brackets,
+  links: Links,
   first: Place,
   second: Place,
 ) -> Overlap? {
   spec turns = transcript.turns
-  proved require has_every_link(turns, brackets)
-    and are_linked(turns, first, second)
-    and first.turn < second.turn
+  proved require has_every_link(turns, brackets) and has_every_pair(turns, links)
+  proved require are_linked(turns, first, second) and first.turn < second.turn
   spec is_in_order = comes_in(turns, first, second)
   claim (result is not none)
     == if is_in_order { both_talk(turns, first, second) } else { both_talk(turns, second, first) }
@@ -170,21 +216,24 @@ fn overlap_from(
     (first, second)
   }
 
-  limit = find_limit(transcript, brackets, holder, incoming)
-  held = items_between(transcript, holder, limit?.holder)
-  added = items_between(transcript, incoming, limit?.incoming)
-  if not held.any(item => item.is_speech()) or not added.any(item => item.is_speech()) {
-    return none
-  }
+  start = Link { first: holder, second: incoming }
+  limit = find_limit(transcript, brackets, links, start)
+  (gave_way, is_estimate) = if limit is some(end) and point_of(transcript, end).edge is :ends {
+    if not talks_between(transcript, holder, end.first)
+        or not talks_between(transcript, incoming, end.second) {
+      return none
+    }
 
-  is_estimate = limit?.is_end != true
-  gave_way = if limit is some(end) and end.is_end {
-    weaker(
-      Int(hold_after(transcript, brackets, end.holder)),
-      Int(hold_after(transcript, brackets, end.incoming)),
-    )
+    held = hold_after(transcript, brackets, end.first)
+    added = hold_after(transcript, brackets, end.second)
+    (weaker(Int(held), Int(added)), false)
   } else {
-    weaker(letters_before_pause(held), letters_before_pause(added))
+    (held, added) = items_to_estimate(transcript, start, limit)
+    if not held.any(item => item.is_speech()) or not added.any(item => item.is_speech()) {
+      return none
+    }
+
+    (weaker(letters_before_pause(held), letters_before_pause(added)), true)
   }
 
   starts_together = first_hold is :silent and second_hold is :silent
@@ -195,37 +244,31 @@ fn weaker(holder: Int, incoming: Int) -> Side? {
   if holder < incoming { :holder } else if incoming < holder { :incoming } else { none }
 }
 
-// Where an overlap is linked as ending, or else where the same two turns begin another.
-data Limit { holder: Place, incoming: Place, is_end: Bool }
-
-fn find_limit(
-  transcript: Transcript,
-  brackets: Brackets,
-  holder: Place,
-  incoming: Place,
-) -> Limit? {
+// Where an overlap is linked as ending, or else where the same two speakers begin another.
+fn find_limit(transcript: Transcript, brackets: Brackets, links: Links, start: Link) -> Link? {
   spec turns = transcript.turns
-  proved require has_every_link(turns, brackets) and are_linked(turns, holder, incoming)
-  spec start = Link { first: holder, second: incoming }
-  claim if result is some(limit) {
-    is_next_stop(turns, start, Link { first: limit.holder, second: limit.incoming })
-      and limit.is_end == (edge_at(turns, limit.incoming) == :ends)
-  } else {
-    is_next_stop(turns, start, none)
-  }
+  proved require has_every_link(turns, brackets) and has_every_pair(turns, links)
+  proved require are_linked(turns, start.first, start.second)
+  claim is_next_stop(turns, start, result)
 
-  for item in items_between(transcript, incoming, none) {
-    linked = brackets[item.moment() else continue]
-    theirs = linked.first_where(bracket => bracket.place.turn == holder.turn) else continue
-    ours = linked.first_where(bracket => bracket.place.turn == incoming.turn)
-      else panic("a point has a bracket")
-    is_end = theirs.point.edge is :ends and ours.point.edge is :ends
-    if is_end or is_onset(transcript, brackets, theirs, ours, linked) {
-      return Limit { holder: theirs.place, incoming: ours.place, is_end }
+  (_, later) = links_around(transcript, links, start)
+  for link in later {
+    if point_of(transcript, link).edge is :ends or is_onset(transcript, brackets, links, link) {
+      return link
     }
   }
 
   none
+}
+
+// An estimate keeps to the turns that hold the [, and stops short only if both have the next one.
+fn items_to_estimate(transcript: Transcript, start: Link, next: Link?) -> ([Item], [Item]) {
+  is_near = next?.first.turn == start.first.turn and next?.second.turn == start.second.turn
+  stop = if is_near { next } else { none }
+  (
+    items_between(transcript, start.first, stop?.first),
+    items_between(transcript, start.second, stop?.second),
+  )
 }
 
 // The items after one point, up to another or else to the turn's end.
@@ -287,13 +330,29 @@ fn time_passes(transcript: Transcript, brackets: Brackets, first: Place, second:
 fn is_heard_between(transcript: Transcript, start: Place, end: Place) -> Bool {
   claim result == is_heard_within(transcript.turns, start, end)
 
+  has_between(transcript, start, end, is_heard)
+}
+
+fn talks_between(transcript: Transcript, start: Place, end: Place) -> Bool {
+  claim result == talks_within(transcript.turns, start, end)
+
+  has_between(transcript, start, end, item => item.is_speech())
+}
+
+// Whether one speaker is at both of these places, and has a wanted item between them.
+fn has_between(
+  transcript: Transcript,
+  start: Place,
+  end: Place,
+  is_wanted: fn(Item) -> Bool,
+) -> Bool {
   speaker = transcript.turns[start.turn].speaker
   if transcript.turns[end.turn].speaker != speaker { return false }
   for at in start.turn..end.turn + 1 {
     turn = transcript.turns[at]
     from = if at == start.turn { start.index + 1 } else { 0 }
     to = if at == end.turn { end.index } else { turn.items.size }
-    if turn.speaker == speaker and turn.items[from..to].any(is_heard) { return true }
+    if turn.speaker == speaker and turn.items[from..to].any(is_wanted) { return true }
   }
 
   false
