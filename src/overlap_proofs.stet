@@ -51,6 +51,32 @@ spec fn has_every_pair(turns: [Frozen<Turn>], links: Links) -> Bool {
   }
 }
 
+// Whether a link's first place is before one item, or is at it and the second is one of `done`.
+spec fn is_listed(link: Link, turn: Int, index: Int, done: [Bracket]) -> Bool {
+  is_listed_before(link.first, turn, index)
+    or (link.first.turn == turn
+      and link.first.index == index
+      and any bracket in done { bracket.place == link.second })
+}
+
+spec fn has_pairs_until(
+  turns: [Frozen<Turn>],
+  links: Links,
+  turn: Int,
+  index: Int,
+  done: [Bracket],
+) -> Bool {
+  (every speakers, shared in links {
+    are_in_order(turns, shared, speakers)
+      and every link in shared { is_listed(link, turn, index, done) }
+  })
+    and every link: Link {
+      if are_linked(turns, link.first, link.second) and is_listed(link, turn, index, done) {
+        links.get(speakers_at(turns, link)) is some(shared) and shared.has(link)
+      }
+    }
+}
+
 // Whether two places are those of a pair of brackets that's tried before `linked[second]` is tried
 // with `linked[first]`.
 spec fn is_pair_before(
@@ -89,5 +115,22 @@ proof fn openings_are_mutual(transcript: Transcript, first: Place, second: Place
     follows_opening(turns, Link { first: second, second: first })
   }
 
-  chronology.every_turn_rises(turns, transcript.times.value)
+  spec link = Link { first, second }
+  spec speakers = speakers_at(turns, link)
+  prove every last: Link {
+    if is_last_link(turns, last, link) {
+      is_last_link(turns, flipped(last), flipped(link))
+        and edge_at(turns, flipped(last).first) == edge_at(turns, last.first)
+    }
+  } by {
+    prove every other: Link {
+      if joins(turns, other, speakers_at(turns, flipped(link))) {
+        joins(turns, flipped(other), speakers)
+          and precedes(flipped(last), other) == precedes(last, flipped(other))
+          and precedes(other, flipped(link)) == precedes(flipped(other), link)
+      }
+    }
+  }
 }
+
+spec fn flipped(link: Link) -> Link { Link { first: link.second, second: link.first } }

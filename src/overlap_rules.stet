@@ -107,16 +107,17 @@ spec fn exit(turns: [Frozen<Turn>], place: Place) -> Hold {
   if pauses { :pausing } else { :talking }
 }
 
-// Whether the last link between the same two speakers, before this one, is a [.
-spec fn follows_opening(turns: [Frozen<Turn>], link: Link) -> Bool {
+// Whether `last` is the last link between the same two speakers before `link`.
+spec fn is_last_link(turns: [Frozen<Turn>], last: Link, link: Link) -> Bool {
   speakers = speakers_at(turns, link)
+  joins(turns, last, speakers) and precedes(last, link) and every other: Link {
+    not (joins(turns, other, speakers) and precedes(last, other) and precedes(other, link))
+  }
+}
+
+spec fn follows_opening(turns: [Frozen<Turn>], link: Link) -> Bool {
   any last: Link {
-    joins(turns, last, speakers)
-      and precedes(last, link)
-      and edge_at(turns, last.first) == :begins
-      and every other: Link {
-        not (joins(turns, other, speakers) and precedes(last, other) and precedes(other, link))
-      }
+    is_last_link(turns, last, link) and edge_at(turns, last.first) == :begins
   }
 }
 

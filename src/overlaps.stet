@@ -79,8 +79,14 @@ fn links_by_pair(transcript: Transcript, brackets: Brackets) -> Links {
   var links = Links()
   for at, turn in transcript.turns {
     for index, item in turn.items {
+      invariant has_pairs_until(turns, links, at, index, [])
+
       first = Place { turn: at, index }
-      for other in brackets[item.moment() else continue] {
+      prove moment_at(turns, first) == item.moment()
+      linked = brackets[item.moment() else continue]
+      for done, other in linked {
+        invariant has_pairs_until(turns, links, at, index, linked[..done])
+
         if other.place == first { continue }
         link = Link { first, second: other.place }
         links.get_or_insert(speakers_of(transcript, link), []).push(link)
@@ -97,6 +103,15 @@ fn speakers_of(transcript: Transcript, link: Link) -> (Size, Size) {
 
 // Returns the same two speakers' links before this one, and those after it.
 fn links_around(transcript: Transcript, links: Links, link: Link) -> ([Link], [Link]) {
+  spec turns = transcript.turns
+  spec speakers = speakers_at(turns, link)
+  proved require has_every_pair(turns, links) and are_linked(turns, link.first, link.second)
+  claim are_in_order(turns, result.0, speakers) and are_in_order(turns, result.1, speakers)
+  claim every other: Link {
+    result.0.has(other) == (joins(turns, other, speakers) and precedes(other, link))
+      and result.1.has(other) == (joins(turns, other, speakers) and precedes(link, other))
+  }
+
   shared = links[speakers_of(transcript, link)][..]
   at = shared.partition_point(other => {
     (other.first.turn, other.first.index) < (link.first.turn, link.first.index)
