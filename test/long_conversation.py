@@ -1,6 +1,6 @@
 #!/usr/bin/env python3
 # Runs the built program on about ten hours of talk, in which every turn overlaps the next.
-import fcntl, json, os, pty, select, struct, subprocess, termios, time
+import fcntl, json, os, pty, resource, select, struct, subprocess, termios, time
 
 PROGRAM = os.environ["PROGRAM"]
 TURNS = 10_000
@@ -16,9 +16,31 @@ def turn(at):
     return {"speaker": "AB"[at % 2], "parts": parts}
 
 
-def write(width):
+def split_turn(at):
+    """Each overlap begins in two turns, and ends in the next two."""
+    moment = at // 4 * 2
+    parts = [
+        [{"words": WORDS}, {"begins": moment}, {"words": "where"}],
+        [{"begins": moment}, {"words": "well"}],
+        [{"words": "we"}, {"ends": moment + 1}],
+        [{"words": "no"}, {"ends": moment + 1}, {"words": WORDS}],
+    ]
+    return {"speaker": "AB"[at % 2], "parts": parts[at % 4]}
+
+
+def open_turn(at):
+    """No overlap has an end, and no two have the same speakers, so nothing would stop a search."""
+    start = [{"begins": at // 2}, {"words": "well no"}]
+    if at % 2 == 0:
+        return {"speaker": "A", "parts": [{"words": WORDS}] + start}
+    return {"speaker": f"B{at}", "parts": start}
+
+
+def write(width, make_turn=turn):
+    turns = [make_turn(at) for at in range(TURNS)]
+    speakers = sorted({one["speaker"] for one in turns})
     with open("long.json", "w") as file:
-        json.dump({"width": width, "speakers": ["A", "B"], "turns": [turn(at) for at in range(TURNS)]}, file)
+        json.dump({"width": width, "speakers": speakers, "turns": turns}, file)
 
 
 def export():
@@ -35,6 +57,23 @@ def check_export(width):
         assert max(map(len, rows)) <= width
         brackets = [(column, char) for row in rows for column, char in enumerate(row) if char in "[]"]
         assert all(brackets.count(bracket) == 2 for bracket in brackets), group
+
+
+def timed_export(make_turn):
+    write(80, make_turn)
+    before = resource.getrusage(resource.RUSAGE_CHILDREN).ru_utime
+    return export(), resource.getrusage(resource.RUSAGE_CHILDREN).ru_utime - before
+
+
+def check_distant_ends():
+    _, usual = timed_export(turn)
+    for make_turn, outcome, times in [
+        (split_turn, "; A gave way.\n", TURNS // 4),
+        (open_turn, "; neither gave way (estimate).\n", TURNS // 2),
+    ]:
+        text, seconds = timed_export(make_turn)
+        assert text.count(outcome) == text.count(") interrupted ") == times
+        assert seconds < 10 * usual, f"{make_turn.__name__} took {seconds} s, and not about {usual}"
 
 
 def wait_for(terminal, text):
@@ -65,4 +104,5 @@ def check_editor():
 
 for width in (40, 73, 1000):
     check_export(width)
+check_distant_ends()
 check_editor()
