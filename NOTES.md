@@ -13,6 +13,7 @@ None.
 6. What I typed is there when I come back, and a file that can't be read is never overwritten.
 7. Splitting a turn between two words, with no bracket or pause between them, never changes how an
    overlap with a linked `]` is counted. Only turn numbers may change.
+8. When letters become a pause, everything else that I typed stays exactly as it was.
 
 ## Other rules
 Typing

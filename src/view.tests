@@ -1,4 +1,5 @@
 // A Session runs the view with no terminal.
+import json
 import ./document { Document }
 import ./page { Width }
 import ./reader { expect_page_shows, split_at_column }
@@ -144,6 +145,48 @@ test "the cursor keeps its place when letters become a pause" {
   var desk = Desk.new()
   _ = desk.press("a (0[.5) b{move}{escape}")
   expect page_of(desk.press("!")) == "1 INT: {expected}"
+}
+
+// A saved file in which INT has one turn, of these parts.
+fn file_with(parts: Str) -> Text {
+  json.pretty(
+    `{"width":80,"speakers":["INT","RES"],"turns":[{"speaker":"INT","parts":[` + parts + `]}]}`
+  ) + "\n"
+}
+
+// Returns what's saved after the text is typed, after it's pasted, and after it's read as words.
+fn saved_three_ways(text: Str) -> List<Text> {
+  var typed = Desk.new(), pasted = Desk.new()
+  _ = typed.press(text)
+  _ = pasted.press("\x1b[200~{text}\x1b[201~")
+  opened = Document.decode(file_with(`{"words":"` + text + `"}`))
+  [typed.app.document().encode(), pasted.app.document().encode(), opened.encode()]
+}
+
+test "the digits and dots beside a pause stay as they were" {
+  for saved in saved_three_ways("in 1999(0.5) it was 2.5 miles.(1.2)") {
+    expect saved
+      == file_with(`{"words":"in 1999"},{"pause":5},{"words":" it was 2.5 miles."},{"pause":12}`)
+  }
+}
+
+test "whatever stands around letters that become a pause stays as it was" (choices: List<u8>) {
+  // None of these can spell a pause, even together, since no ( is followed by a number.
+  others = ["7", "0", ".", ")", "(x", "2.5", " ", "é", "(())"]
+  pauses = [("(0.5)", "(0.5)"), ("(.5)", "(0.5)"), ("(999.9)", "(999.9)"), ("((1.2))", "((1.2))")]
+  var text = "", shown = "", count = 0
+  for choice in choices.first_items(20) {
+    other = others[choice % others.size]
+    (typed, written) = pauses.get(choice / others.size % 12) else (other, other)
+    text.add(typed)
+    shown.add(written)
+    if typed != other { count += 1 }
+  }
+
+  for saved in saved_three_ways(text) {
+    expect saved.count(`"pause"`) == count
+    expect text_of(Document.decode(saved).transcript.turns[0].items) == shown
+  }
 }
 
 // How many pauses a reader would see in this text.
