@@ -3,7 +3,7 @@ import json { Json }
 import unicode
 import ./page { Width }
 import ./timeline { MomentId }
-import ./transcript { Name, Transcript, find_unlike_link }
+import ./transcript { Name, Transcript, find_unlike_link, has_marked_pauses, is_marking_pauses }
 import ./turn { Item, Point, Tenths, Turn }
 
 pub data Document { transcript: Transcript, width: Width = 80 }
@@ -79,11 +79,19 @@ pub fn Document.decode(bytes: [u8]) -> Document {
     fail Unreadable { reason: "a [ is linked to a ] in turn {at + 1}" }
   }
 
-  var transcript = Transcript.of(saved.speakers, turns)
+  transcript = Transcript.of(saved.speakers, turns)
     else fail Unreadable { reason: "its links make a moment come before itself" }
+  Document { transcript: with_pauses_marked(transcript), width: saved.width }
+}
+
+fn with_pauses_marked(take transcript: Transcript) -> Transcript {
+  claim has_marked_pauses(result, old transcript)
+
   for turn in 0..transcript.turns.size {
+    invariant is_marking_pauses(transcript, old transcript, turn)
+
     while transcript.mark_pause(turn) is not none {}
   }
 
-  Document { transcript, width: saved.width }
+  transcript
 }

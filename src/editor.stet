@@ -1,10 +1,9 @@
 // A transcript with a cursor in it, and the edits that the typist can make there.
 import ./transcript {
-  Name, Transcript, differs_only_in, has_point, is_joined, is_split, is_unlinked, with_turn,
+  Name, Transcript, differs_only_in, has_marked_pauses, has_point, is_joined, is_marking_pauses,
+  is_split, is_unlinked, with_turn,
 }
-import ./turn {
-  Bracket, Edge, Item, Place, Point, Tenths, Turn, find_spelled_pause, without_pauses,
-}
+import ./turn { Bracket, Edge, Item, Place, Point, Tenths, find_spelled_pause }
 
 pub type Editor {
   pub readonly transcript: Transcript,
@@ -142,13 +141,11 @@ fn is_plain(char: Char) -> Bool { char is not '[' | ']' and not char.is_unsafe_t
 // Makes a pause of all letters that spell one, such as (0.5). Any edit may have brought them
 // together, and they'd count as talk.
 pub fn Editor.mark_pauses(edit self) {
-  spec before = (old @transcript).turns
   claim every turn in @transcript.turns { find_spelled_pause(turn.items) is none }
-  claim @transcript.speakers == (old @transcript).speakers
-  claim differs_only_in_pauses(@transcript.turns, before)
+  claim has_marked_pauses(@transcript, old @transcript)
 
   for turn in 0..@transcript.turns.size {
-    invariant differs_only_in_pauses(@transcript.turns, before)
+    invariant is_marking_pauses(@transcript, old @transcript, turn)
     invariant every done in 0..turn { find_spelled_pause(@transcript.turns[done].items) is none }
 
     while @transcript.mark_pause(turn) is some(spelled) {
@@ -156,16 +153,6 @@ pub fn Editor.mark_pauses(edit self) {
         @cursor.index = spelled.from + 1 + max(@cursor.index - spelled.to, 0)
       }
     }
-  }
-}
-
-// Whether the turns that spelled no pause are as they were, and the others have lost only the
-// digits and marks that pauses are spelled with.
-spec fn differs_only_in_pauses(after: [Frozen<Turn>], before: [Frozen<Turn>]) -> Bool {
-  after.size == before.size and every at, turn in before {
-    after[at].speaker == turn.speaker
-      and without_pauses(after[at].items) == without_pauses(turn.items)
-      and (after[at] == turn or find_spelled_pause(turn.items) is not none)
   }
 }
 

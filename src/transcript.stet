@@ -2,7 +2,10 @@
 import unicode
 import ./chronology { can_be_ordered, is_in_order, is_listed_before, moment_at, order_survives }
 import ./timeline { MomentId, Times }
-import ./turn { Bracket, Edge, Item, Place, Point, SpelledPause, Turn, find_spelled_pause }
+import ./turn {
+  Bracket, Edge, Item, Place, Point, SpelledPause, Turn, find_spelled_pause, nothing_to_replace,
+  one_replaced_first, with_pauses,
+}
 
 pub type Name = Text
   where is_name(it), "a name needs a visible character, and no control characters"
@@ -246,7 +249,16 @@ pub fn Transcript.mark_pause(edit self, turn: Size) -> SpelledPause? {
     identical(self, old self)
   }
 
-  spelled = try find_spelled_pause(@turns[turn].items)
+  // So calling it until it finds none makes just the pauses that the turn spelled.
+  claim with_pauses(@turns[turn].items) == with_pauses(items)
+  claim if result is none { with_pauses(items) == items }
+
+  spelled = find_spelled_pause(@turns[turn].items) else {
+    proof nothing_to_replace(items)
+    return none
+  }
+
+  proof one_replaced_first(items, spelled.from, spelled.to, spelled.tenths)
   place = Place { turn, index: spelled.from }
   for index in spelled.from..spelled.to {
     invariant differs_only_in(@turns, old @turns, turn, items[..spelled.from] + items[index..])
@@ -256,6 +268,27 @@ pub fn Transcript.mark_pause(edit self, turn: Size) -> SpelledPause? {
 
   @insert(place, [:pause(spelled.tenths)])
   spelled
+}
+
+// Whether the only change is that just the letters that spelled a pause are replaced, each by that
+// pause.
+pub spec fn has_marked_pauses(after: Transcript, before: Transcript) -> Bool {
+  after.speakers == before.speakers
+    and after.turns.size == before.turns.size
+    and every at, turn in before.turns {
+      after.turns[at].speaker == turn.speaker and after.turns[at].items == with_pauses(turn.items)
+    }
+}
+
+// Whether that's so of the first `done` turns, and will be of the rest once their pauses are made.
+pub spec fn is_marking_pauses(now: Transcript, before: Transcript, done: Int) -> Bool {
+  now.speakers == before.speakers
+    and now.turns.size == before.turns.size
+    and every at, turn in now.turns {
+      turn.speaker == before.turns[at].speaker
+        and with_pauses(turn.items) == with_pauses(before.turns[at].items)
+        and if at < done { turn.items == with_pauses(turn.items) }
+    }
 }
 
 // Whether the only change is that a turn ends at `place`, and `speaker` has the rest as the next.

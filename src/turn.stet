@@ -62,7 +62,13 @@ pub fn Item.is_space(self) -> Bool { self is :letter(' ') }
 // `speaker` is an index into the transcript's speakers.
 pub data Turn { speaker: Size, items: List<Item> = [] }
 
-pub fn text_of(items: [Item]) -> Text { items.map(item => item.text()).join("") }
+pub fn text_of(items: [Item]) -> Text {
+  claim if every item in items { item is :letter('0'..='9' | '.') } {
+    result == items.map(item => byte_of(item))
+  }
+
+  items.map(item => item.text()).join("")
+}
 
 // The letters from `from` up to `to`, which spell a pause as "(0.5)" does.
 pub data SpelledPause { from: Size, to: Size, tenths: Tenths }
@@ -70,10 +76,16 @@ pub data SpelledPause { from: Size, to: Size, tenths: Tenths }
 pub fn find_spelled_pause(items: [Item]) -> SpelledPause? {
   claim if result is some(spelled) {
     spelled.from < spelled.to <= items.size
-      and every index in spelled.from..spelled.to { is_spelling(items[index]) }
+      and tenths_spelled_by(items[spelled.from..spelled.to]) == spelled.tenths
+  } else {
+    spells_no_pause(items)
   }
 
   for index, item in items {
+    invariant every to in 0..=index {
+      every from in 0..to { tenths_spelled_by(items[from..to]) is none }
+    }
+
     if item is :letter(')') and unclosed_pause(items[..index]) is some((from, tenths)) {
       return SpelledPause { from, to: index + 1, tenths }
     }
@@ -85,6 +97,14 @@ pub fn find_spelled_pause(items: [Item]) -> SpelledPause? {
 // If the items end in something like "(0.5", returns where that starts and the pause that it
 // spells.
 fn unclosed_pause(items: [Item]) -> (Size, Tenths)? {
+  claim if result is some((from, tenths)) {
+    from < items.size and tenths_spelled_by(items[from..] + [Item.letter(')')]) == tenths
+  } else {
+    every from in 0..items.size {
+      tenths_spelled_by(items[from..] + [Item.letter(')')]) is none
+    }
+  }
+
   start = try items.find_last_where(item => item is not :letter('0'..='9' | '.'))
   if items[start] is not :letter('(') { return none }
 
@@ -94,11 +114,64 @@ fn unclosed_pause(items: [Item]) -> (Size, Tenths)? {
   (start, try Tenths.of(try (seconds + tenth).to_int()))
 }
 
-spec fn is_spelling(item: Item) -> Bool { item is :letter('(' | '0'..='9' | '.' | ')') }
+spec fn byte_of(item: Item) -> u8 {
+  if item is :letter(char) and Int(char) < 128 { u8(Int(char)) } else { 0 }
+}
 
-// Leaves out the pauses, and any letters that could be part of one.
-pub spec fn without_pauses(items: [Item]) -> [Item] {
-  items.filter(item => item is not :pause(_) and not is_spelling(item))
+// The pause that these letters spell: a (, any digits, a dot, one digit and a ).
+pub spec fn tenths_spelled_by(letters: [Item]) -> Tenths? {
+  dot = letters.size - 3
+  if dot < 1
+      or letters[0] != :letter('(')
+      or letters[dot] != :letter('.')
+      or letters[dot + 2] != :letter(')') {
+    return none
+  }
+
+  digits = letters[1..dot] + [letters[dot + 1]]
+  if not every digit in digits { digit is :letter('0'..='9') } { return none }
+  tenths = try parsed_int(digits.map(item => byte_of(item)))
+  if 1 <= tenths <= max_tenths { Tenths(tenths) } else { none }
+}
+
+pub spec fn spells_no_pause(items: [Item]) -> Bool {
+  every to in 0..=items.size {
+    every from in 0..to { tenths_spelled_by(items[from..to]) is none }
+  }
+}
+
+// The items, with each run of letters that spells a pause replaced by that pause.
+pub spec fn with_pauses(items: [Item]) -> [Item] {
+  first = items.first() else return []
+  if items.find_where(item => item is :letter(')')) is some(close)
+      and tenths_spelled_by(items[..close + 1]) is some(tenths) {
+    [Item.pause(tenths)] + with_pauses(items[close + 1..])
+  } else {
+    [first] + with_pauses(items[1..])
+  }
+}
+
+pub proof fn nothing_to_replace(items: [Item]) {
+  require spells_no_pause(items)
+  claim with_pauses(items) == items
+
+  if items.size > 0 { nothing_to_replace(items[1..]) }
+}
+
+// It makes no difference if one of the pauses has been made already.
+pub proof fn one_replaced_first(items: [Item], from: Int, to: Int, tenths: Tenths) {
+  require 0 <= from < to <= items.size and tenths_spelled_by(items[from..to]) == tenths
+  claim with_pauses(items[..from] + [Item.pause(tenths)] + items[to..]) == with_pauses(items)
+  decreases items.size
+
+  if from == 0 { return }
+  if items.find_where(item => item is :letter(')')) is some(close)
+      and tenths_spelled_by(items[..close + 1]) is not none {
+    prove close < from
+    one_replaced_first(items[close + 1..], from - close - 1, to - close - 1, tenths)
+  } else {
+    one_replaced_first(items[1..], from - 1, to - 1, tenths)
+  }
 }
 
 // The place just before an item of a turn, or at the turn's end.
