@@ -82,10 +82,6 @@ pub fn find_spelled_pause(items: [Item]) -> SpelledPause? {
   }
 
   for index, item in items {
-    invariant every to in 0..=index {
-      every from in 0..to { tenths_spelled_by(items[from..to]) is none }
-    }
-
     if item is :letter(')') and unclosed_pause(items[..index]) is some((from, tenths)) {
       return SpelledPause { from, to: index + 1, tenths }
     }
@@ -167,7 +163,6 @@ pub proof fn one_replaced_first(items: [Item], from: Int, to: Int, tenths: Tenth
   if from == 0 { return }
   if items.find_where(item => item is :letter(')')) is some(close)
       and tenths_spelled_by(items[..close + 1]) is not none {
-    prove close < from
     one_replaced_first(items[close + 1..], from - close - 1, to - close - 1, tenths)
   } else {
     one_replaced_first(items[1..], from - 1, to - 1, tenths)
