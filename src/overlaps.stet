@@ -2,10 +2,10 @@
 // width can't affect it.
 import ./chronology { is_listed_before, moment_at, rises }
 import ./timeline { MomentId }
-import ./transcript { Brackets, Transcript, has_bracket, has_brackets_until, has_point }
+import ./transcript { Brackets, Transcript, has_bracket, has_brackets_until, has_point, is_split }
 import ./turn { Bracket, Edge, Item, Place, Point, Turn }
 
-part overlap_rules, overlap_proofs
+part overlap_rules, overlap_proofs, overlap_splits
 
 // Two speakers' talk at once, from the linked [ at these places. `incoming` interrupts `holder`,
 // unless they start together.
