@@ -14,6 +14,9 @@ None.
 7. Splitting a turn between two words, with no bracket or pause between them, never changes how an
    overlap with a linked `]` is counted. Only turn numbers may change.
 8. When letters become a pause, everything else that I typed stays exactly as it was.
+9. Every overlap is counted exactly once: as an interruption, a joint start or listening.
+10. A ruling stays with its own `[`, and never passes to another, whatever I correct or relink.
+11. Rulings and the list of listening words never change a word, a link or the alignment.
 
 ## Other rules
 Typing
@@ -29,7 +32,8 @@ Typing
 - A paste is typed as if by hand, with a new turn at each line break. If any of it is refused, all is.
 - Control characters and marks that change the direction of text are refused.
 - Names that differ only in case are one speaker. The first two are INT and RES.
-- Undo goes back 1,000 steps, and a word is one step. It doesn't cover the width or earlier sessions.
+- Undo goes back 1,000 steps. A word is one step, as is a ruling or a new list of listening words. It
+  doesn't cover the width or earlier sessions.
 
 The page
 - Text runs from left to right only.
@@ -47,7 +51,8 @@ The page
 Counts
 - Talk is letters and digits, and a word has at least one. A link counts only if both speakers talk
   after it and before its `]`.
-- "mm hm" and a comment such as ((laughs)) are talk like any other, so an overlap with one is counted.
+- "mm hm" and a comment such as ((laughs)) are talk like any other when overlaps are found, and when
+  it's judged whether a speaker starts or stops at a bracket.
 - Two turns in a row by one speaker stay two turns. A turn that begins at a `[` is a start, and one
   that ends at a `]` is a stop, so a split in those places may change the counts.
 - The interrupter is whoever starts their turn at the `[`, or else resumes there after a pause, or
@@ -69,8 +74,39 @@ Counts
 - With no linked `]`, whoever has fewer letters before their next pause gave way, and the export
   calls that an estimate. It looks only at the turns that hold the `[`: up to the pair's next overlap
   if that begins in both of those turns, and otherwise to their ends.
+- Each line in the list of overlaps quotes what the two say in it, in the order that it names them. With
+  no linked `]`, that's all that an estimate looks at, even past a pause.
+- A quote keeps pauses, drops brackets and outer spaces, and has one space for each run of spaces or
+  change of turn. At its sixth space, ` ...` replaces the rest.
+
+Listening
+- A speaker is listening in an overlap if they start their turn or resume after a pause at the `[`, end
+  their turn or pause at the `]`, and apart from comments say only listening words between the two.
+- With no linked `]`, the second test is skipped, and the third takes all that an estimate looks at, even
+  past a pause.
+- For the third test and the list, a word is a run of letters and digits within one turn. A pause ends
+  one, and a bracket inside the overlap doesn't. An accent or a vowel sign belongs to its letter. Words
+  are compared as names are, so case is ignored.
+- A comment runs from `((` to the next `))`, both inside the overlap. It may run on into the speaker's
+  later turns. A bracket or a change of turn between the two `(` or the two `)` doesn't part them.
+- If either speaker is listening, the overlap counts as listening, and not as an interruption or a joint
+  start. Nobody gives way in it, and it's no estimate. If both are, the listener is the one who came in,
+  or in a joint start the one with the later turn. Only the listener's `Listened` goes up.
+- The list starts as `mm hm hmm mhm uh huh oh ah yeah yep right okay ok`. An answer to Ctrl-L is split
+  into words, which are kept as they were typed. It may be empty.
+- Ctrl-K rules on the `[` just after the cursor, or else on the last one before it in this turn, linked or
+  not, and is refused if there's neither. It goes from no ruling to listening, to not listening, and back.
+- A ruling replaces the three tests for its speaker, in every overlap that begins at its `[`. It never
+  creates an overlap. The export says `(ruled)` if either `[` has one, even if it changed nothing.
+- Deleting a `[` removes its ruling. A `[` keeps its ruling if its turn is given to another speaker.
+- Ctrl-O goes to the next `[` at which someone comes in, listening or not, in the order of the turns. In a
+  joint start that's the later turn's. It passes over a `[` that the cursor is already just before, and
+  goes round at the end.
+- After Ctrl-O or Ctrl-K, the status line gives that bracket's ruling, and how each overlap that begins
+  there is counted. It wraps to at most four rows, and stays until the next key.
 
 Files
+- A file from before there were rulings opens with none, and with the starting list.
 - Changes are saved within a second, and on leaving, even by Ctrl-C or a signal. A new file isn't
   created until something has changed.
 - A file that links a `[` to a `]` is refused, as is one whose links make a moment come before itself.
