@@ -4,7 +4,15 @@ import ./transcript { Transcript }
 import ./turn { Item, Point }
 
 // The numbers are the turns that hold the [.
-pub data Counted { holder: Int, incoming: Int, is_joint: Bool, yielder: Int?, is_estimate: Bool }
+pub data Counted {
+  holder: Int,
+  incoming: Int,
+  is_joint: Bool,
+  yielder: Int?,
+  is_estimate: Bool,
+  // What's quoted for each of those two turns.
+  quotes: Map<Int, Text>,
+}
 
 // Spells a stretch of a turn with an x for each letter or digit, and a dot for each pause.
 fn sounds(items: [Item]) -> Text {
@@ -86,6 +94,25 @@ fn sounds_from(items: [Item], start: Point, stop: Point?) -> Text {
   sounds(items[index_of(items, start)..stop.map(point => index_of(items, point)) else items.size])
 }
 
+// Spells what the speaker of a turn says in an overlap, with no brackets, and with a line break for
+// each change of turn.
+fn said_from(transcript: Transcript, at: Int, start: Point, stop: Point?) -> Text {
+  own = transcript.turns.filter(turn => turn.speaker == transcript.turns[at].speaker)
+  items = if stop is none {
+    copy transcript.turns[at].items
+  } else {
+    own.flat_map(turn => turn.items + [Item.letter('\n')])
+  }
+
+  said = items[index_of(items, start)..stop.map(point => index_of(items, point)) else items.size]
+  said.map(item => item.text()).join("").replace("[", "").replace("]", "")
+}
+
+fn quote_of(said: Str) -> Text {
+  parts = said.words().list()
+  parts.first_items(6).join(" ") + if parts.size > 6 { " ..." } else { "" }
+}
+
 fn count_one(
   transcript: Transcript,
   voices: [List<Item>],
@@ -98,6 +125,7 @@ fn count_one(
   speakers = opening.map(at => turns[at].speaker)
 
   is_estimate = stop?.edge != :ends
+  is_near = stop is some(next) and opening.all(at => turns[at].items.has(:point(next)))
   (talk, strength) = if stop is some(end) and not is_estimate {
     (
       speakers.map(speaker => sounds_from(voices[speaker], start, end)),
@@ -106,7 +134,6 @@ fn count_one(
       ),
     )
   } else {
-    is_near = stop is some(next) and opening.all(at => turns[at].items.has(:point(next)))
     near = opening.map(at => sounds_from(turns[at].items, start, if is_near { stop } else { none }))
     (near, near.map(heard => Int(heard.cut('.').0.size)))
   }
@@ -116,12 +143,15 @@ fn count_one(
   ranks = opening.map(at => rank_before(voices, turns[at].items, start))
   incoming = if ranks[0] < ranks[1] { 0 } else { 1 }
   weakest = if strength[0] < strength[1] { opening[0] } else { opening[1] }
+  limit = if is_near or not is_estimate { stop } else { none }
+  said = opening.map(at => said_from(transcript, at, start, limit))
   Counted {
     holder: opening[1 - incoming],
     incoming: opening[incoming],
     is_joint: ranks == [0, 0],
     yielder: if strength[0] == strength[1] { none } else { weakest },
     is_estimate,
+    quotes: Map.of([0, 1], side => (opening[side], quote_of(said[side]))),
   }
 }
 

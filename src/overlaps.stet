@@ -1,6 +1,7 @@
 // Finds who came in on whom, and who gave way. This reads the turns and never their layout, so the
 // width can't affect it.
 import ./chronology { is_listed_before, moment_at, rises }
+import ./talk { Talk }
 import ./timeline { MomentId }
 import ./transcript { Brackets, Transcript, has_bracket, has_brackets_until, has_point, is_split }
 import ./turn { Bracket, Edge, Item, Place, Point, Turn }
@@ -16,9 +17,19 @@ pub data Overlap {
   gave_way: Side?,
   // Its end isn't linked, so `gave_way` goes by how much each speaker says.
   is_estimate: Bool,
+  // Each speaker's ], or else as far as the estimate looks.
+  holder_end: Place,
+  incoming_end: Place,
 }
 
 pub type Side = holder | incoming
+
+pub fn Overlap.talk(self, side: Side) -> Talk {
+  match side {
+    :holder => Talk { start: @holder, end: @holder_end }
+    :incoming => Talk { start: @incoming, end: @incoming_end }
+  }
+}
 
 pub fn Overlap.yielding_turn(self) -> Size? {
   match try @gave_way {
@@ -233,26 +244,34 @@ fn overlap_from(
 
   start = Link { first: holder, second: incoming }
   limit = find_limit(transcript, brackets, links, start)
-  (gave_way, is_estimate) = if limit is some(end) and point_of(transcript, end).edge is :ends {
-    if not talks_between(transcript, holder, end.first)
-        or not talks_between(transcript, incoming, end.second) {
+  is_estimate = not (limit is some(end) and point_of(transcript, end).edge is :ends)
+  (holder_end, incoming_end) = if limit is some(end) and (not is_estimate or is_near(start, end)) {
+    (end.first, end.second)
+  } else {
+    (end_of_turn(transcript, holder), end_of_turn(transcript, incoming))
+  }
+
+  gave_way = if not is_estimate {
+    if not talks_between(transcript, holder, holder_end)
+        or not talks_between(transcript, incoming, incoming_end) {
       return none
     }
 
-    held = hold_after(transcript, brackets, end.first)
-    added = hold_after(transcript, brackets, end.second)
-    (weaker(Int(held), Int(added)), false)
+    held = hold_after(transcript, brackets, holder_end)
+    added = hold_after(transcript, brackets, incoming_end)
+    weaker(Int(held), Int(added))
   } else {
-    (held, added) = items_to_estimate(transcript, start, limit)
+    held = items_between(transcript, holder, holder_end)
+    added = items_between(transcript, incoming, incoming_end)
     if not held.any(item => item.is_speech()) or not added.any(item => item.is_speech()) {
       return none
     }
 
-    (weaker(letters_before_pause(held), letters_before_pause(added)), true)
+    weaker(letters_before_pause(held), letters_before_pause(added))
   }
 
   starts_together = first_hold is :silent and second_hold is :silent
-  Overlap { holder, incoming, starts_together, gave_way, is_estimate }
+  Overlap { holder, incoming, starts_together, gave_way, is_estimate, holder_end, incoming_end }
 }
 
 fn weaker(holder: Int, incoming: Int) -> Side? {
@@ -277,19 +296,17 @@ fn find_limit(transcript: Transcript, brackets: Brackets, links: Links, start: L
 }
 
 // An estimate keeps to the turns that hold the [, and stops short only if both have the next one.
-fn items_to_estimate(transcript: Transcript, start: Link, next: Link?) -> ([Item], [Item]) {
-  is_near = next?.first.turn == start.first.turn and next?.second.turn == start.second.turn
-  stop = if is_near { next } else { none }
-  (
-    items_between(transcript, start.first, stop?.first),
-    items_between(transcript, start.second, stop?.second),
-  )
+fn is_near(start: Link, next: Link) -> Bool {
+  next.first.turn == start.first.turn and next.second.turn == start.second.turn
 }
 
-// The items after one point, up to another or else to the turn's end.
-fn items_between(transcript: Transcript, from: Place, to: Place?) -> [Item] {
-  items = transcript.turns[from.turn].items[..]
-  items[from.index + 1..(to?.index else items.size)]
+fn end_of_turn(transcript: Transcript, place: Place) -> Place {
+  Place { turn: place.turn, index: transcript.turns[place.turn].items.size }
+}
+
+// The items after one point, up to a later place in the same turn.
+fn items_between(transcript: Transcript, from: Place, to: Place) -> [Item] {
+  transcript.turns[from.turn].items[from.index + 1..to.index]
 }
 
 fn is_heard(item: Item) -> Bool { item.is_speech() or item is :pause(_) }

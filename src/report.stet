@@ -214,5 +214,12 @@ fn describe(transcript: Transcript, overlap: Overlap) -> Text {
     "neither"
   }
 
-  "{start}; {yielder} gave way{if overlap.is_estimate { " (estimate)" } else { "" }}.\n"
+  sides: [Side; 2] = if overlap.starts_together {
+    [:holder, :incoming]
+  } else {
+    [:incoming, :holder]
+  }
+
+  quotes = sides.map(side => "\"{overlap.talk(side).quote(transcript)}\"").join(" / ")
+  "{start}; {yielder} gave way{if overlap.is_estimate { " (estimate)" } else { "" }}. {quotes}\n"
 }

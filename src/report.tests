@@ -34,10 +34,10 @@ test "the export has the transcript, the counts and each overlap" {
     A [ in turn 6 isn't linked.
 
     OVERLAPS
-    A (turn 2) interrupted B (turn 1); B gave way.
-    B (turn 3) interrupted A (turn 2); A gave way.
-    A (turn 4) interrupted B (turn 3); A gave way (estimate).
-    A (turn 5) and B (turn 6) started together; A gave way.
+    A (turn 2) interrupted B (turn 1); B gave way. "when" / "to the-"
+    B (turn 3) interrupted A (turn 2); A gave way. "in" / "that"
+    A (turn 4) interrupted B (turn 3); A gave way (estimate). "mm" / "June, I think"
+    A (turn 5) and B (turn 6) started together; A gave way. "so" / "and"
 
     """
 }
@@ -70,26 +70,45 @@ fn listed(lines: [Str]) -> List<Text> {
 test "an overlap runs on into the later turns of either speaker" {
   (head, tail) = each(("[1going", "to say]2"), ("[1", "going to say]2"))
   expect listed(["A: I was {head}", "A: {tail} something else", "B: [1no no wait]2"])
-    == ["B (turn 3) interrupted A (turn 1); B gave way."]
+    == [`B (turn 3) interrupted A (turn 1); B gave way. "no no wait" / "going to say"`]
   expect listed(["A: I was [1going to]2", "B: [1no no", "B: wait]2 listen"])
-    == ["B (turn 2) interrupted A (turn 1); A gave way."]
+    == [`B (turn 2) interrupted A (turn 1); A gave way. "no no wait" / "going to"`]
   expect listed(["A: I was [1going", "B: [1no no", "A: to]2 (5) say", "B: wait]2 listen"])
-    == ["B (turn 2) interrupted A (turn 1); A gave way."]
+    == [`B (turn 2) interrupted A (turn 1); A gave way. "no no wait" / "going to"`]
 }
 
 test "an overlap doesn't take the end of the next one" {
   expect listed(["A: I was [1going to say", "B: [1no", "A: so [2then]3 we left", "B: [2right]3"])
     == [
-      "B (turn 2) interrupted A (turn 1); B gave way (estimate).",
-      "B (turn 4) interrupted A (turn 3); B gave way.",
+      `B (turn 2) interrupted A (turn 1); B gave way (estimate). "no" / "going to say"`,
+      `B (turn 4) interrupted A (turn 3); B gave way. "right" / "then"`,
     ]
 }
 
 test "a turn that ends at a ] is a stop, and one that begins at a [ is a start" {
   expect listed(["A: I went to the [1shop]2 and then home", "B: [1mm]2", "B: so what happened"])
-    == ["B (turn 2) interrupted A (turn 1); B gave way."]
+    == [`B (turn 2) interrupted A (turn 1); B gave way. "mm" / "shop"`]
   expect listed(["A: I was", "A: [1going to say]2 something else", "B: [1no no wait]2"])
-    == ["A (turn 2) and B (turn 3) started together; B gave way."]
+    == [`A (turn 2) and B (turn 3) started together; B gave way. "going to say" / "no no wait"`]
+}
+
+// What's quoted of A, who is interrupted.
+fn quoted(lines: [Str]) -> Text { listed(lines)[0].cut_text(" / ").1 else "" }
+
+test "a quote keeps pauses, and has no brackets and no spare spaces" {
+  expect quoted(["A: I [1  we[3nt   (5) ]4 on, ]2 it", "B: [1no]2"]) == `"went (0.5) on,"`
+  expect quoted(["A: I [1we", "B: [1no]2", "A: ", "A: nt ", "A:  on]2"]) == `"we nt on"`
+}
+
+test "a quote is cut short at its sixth space" {
+  expect quoted(["A: I [1a b c d e f [3 ]2", "B: [1no]2"]) == `"a b c d e f"`
+  expect quoted(["A: I [1a b c d e f .]2", "B: [1no]2"]) == `"a b c d e f ..."`
+  expect quoted(["A: I [1a b c (5) e f", "A: g]2", "B: [1no]2"]) == `"a b c (0.5) e f ..."`
+}
+
+test "with no linked ], a quote goes as far as the estimate looks" {
+  expect quoted(["A: I [1was (5) going", "A: on", "B: [1no"]) == `"was (0.5) going"`
+  expect quoted(["A: I [1was [2going", "B: [1no [2wait"]) == `"was"`
 }
 
 fn expected_pairs(transcript: Transcript, counted: [Counted]) -> List<Text> {
@@ -139,7 +158,14 @@ fn expected_line(transcript: Transcript, one: Counted) -> Text {
   }
 
   yielder = if one.yielder is some(turn) { transcript.speaker_of(turn) } else { "neither" }
+  (first, second) = if one.is_joint {
+    (one.holder, one.incoming)
+  } else {
+    (one.incoming, one.holder)
+  }
+
   "{start}; {yielder} gave way{if one.is_estimate { " (estimate)" } else { "" }}."
+    + " \"{one.quotes[first]}\" / \"{one.quotes[second]}\""
 }
 
 fn expect_counts(transcript: Transcript, width: Width) {

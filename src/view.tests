@@ -254,8 +254,9 @@ test "splitting a turn inside an overlap doesn't change who gave way" {
   counts = report.counts(desk.app.editor.transcript)
   _ = desk.press("{to_top}{right.repeat(each("I was [going", "I was [").size)}\r")
   expect report.counts(desk.app.editor.transcript) == counts
-  expect report.full_text(desk.app.document())
-    .ends_with("OVERLAPS\nRES (turn 3) interrupted INT (turn 1); RES gave way.\n")
+  expect report.full_text(desk.app.document()).ends_with(
+    "OVERLAPS\nRES (turn 3) interrupted INT (turn 1); RES gave way. \"no no wait\" / \"going to say\"\n"
+  )
 }
 
 test "a bracket waits, highlighted, until another speaker's is typed" {

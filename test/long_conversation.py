@@ -68,8 +68,8 @@ def timed_export(make_turn):
 def check_distant_ends():
     _, usual = timed_export(turn)
     for make_turn, outcome, times in [
-        (split_turn, "; A gave way.\n", TURNS // 4),
-        (open_turn, "; neither gave way (estimate).\n", TURNS // 2),
+        (split_turn, '; A gave way. "well no" / "where we"\n', TURNS // 4),
+        (open_turn, '; neither gave way (estimate). "well no" / "well no"\n', TURNS // 2),
     ]:
         text, seconds = timed_export(make_turn)
         assert text.count(outcome) == text.count(") interrupted ") == times
