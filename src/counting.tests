@@ -1,4 +1,4 @@
-// The counts, worked out slowly from the rules in NOTES.md. This shares no code with overlaps.stet.
+// The counts, worked out slowly from the rules in NOTES.md. This shares no code with the program's.
 import unicode
 import ./transcript { Transcript }
 import ./turn { Item, Point }
@@ -8,6 +8,7 @@ pub data Counted {
   holder: Int,
   incoming: Int,
   is_joint: Bool,
+  listener: Int?,
   yielder: Int?,
   is_estimate: Bool,
   // What's quoted for each of those two turns.
@@ -94,9 +95,9 @@ fn sounds_from(items: [Item], start: Point, stop: Point?) -> Text {
   sounds(items[index_of(items, start)..stop.map(point => index_of(items, point)) else items.size])
 }
 
-// Spells what the speaker of a turn says in an overlap, with no brackets, and with a line break for
+// What the speaker of a turn says in an overlap, with no brackets, and with a line break for
 // each change of turn.
-fn said_from(transcript: Transcript, at: Int, start: Point, stop: Point?) -> Text {
+fn said_from(transcript: Transcript, at: Int, start: Point, stop: Point?) -> List<Item> {
   own = transcript.turns.filter(turn => turn.speaker == transcript.turns[at].speaker)
   items = if stop is none {
     copy transcript.turns[at].items
@@ -105,16 +106,38 @@ fn said_from(transcript: Transcript, at: Int, start: Point, stop: Point?) -> Tex
   }
 
   said = items[index_of(items, start)..stop.map(point => index_of(items, point)) else items.size]
-  said.map(item => item.text()).join("").replace("[", "").replace("]", "")
+  said.filter(item => item is not :point(_))
 }
 
-fn quote_of(said: Str) -> Text {
-  parts = said.words().list()
+fn quote_of(said: [Item]) -> Text {
+  text = said.map(item => item.text()).join("")
+  parts = text.words().list()
   parts.first_items(6).join(" ") + if parts.size > 6 { " ..." } else { "" }
+}
+
+fn without_comments(said: Str) -> Text {
+  // A change of turn doesn't part two parentheses.
+  var rest: Text = said
+  while rest.contains("\n\n") { rest = rest.replace("\n\n", "\n") }
+  rest = rest.replace("\n(", "(").replace("\n)", ")")
+
+  (before, some(inside)) = rest.cut_text("((") else return rest
+  (_, some(after)) = inside.cut_text("))") else return rest
+  before + " " + without_comments(after)
+}
+
+fn is_mark(char: Char) -> Bool { unicode.category(char).label.starts_with("M") }
+
+fn words_of(text: Str) -> List<Text> {
+  unicode
+    .split_where(text, char => sounds([:letter(char)]).is_empty() and not is_mark(char))
+    .map(run => unicode.nfc(unicode.fold_full(unicode.split_prefix_where(run, is_mark).1)))
+    .filter(word => not word.is_empty())
 }
 
 fn count_one(
   transcript: Transcript,
+  list: Str,
   voices: [List<Item>],
   pair: [Int; 2],
   start: Point,
@@ -145,17 +168,26 @@ fn count_one(
   weakest = if strength[0] < strength[1] { opening[0] } else { opening[1] }
   limit = if is_near or not is_estimate { stop } else { none }
   said = opening.map(at => said_from(transcript, at, start, limit))
+  listeners = [incoming, 1 - incoming].filter(side => {
+    letters = said[side].map(item => if item is :pause(_) { " " } else { item.text() }).join("")
+    ranks[side] < 2
+      and (is_estimate or strength[side] < 2)
+      and words_of(without_comments(letters)).all(word => words_of(list).has(word))
+  })
+
+  listener = listeners.first().map(side => opening[side])
   Counted {
     holder: opening[1 - incoming],
     incoming: opening[incoming],
-    is_joint: ranks == [0, 0],
-    yielder: if strength[0] == strength[1] { none } else { weakest },
-    is_estimate,
+    is_joint: ranks == [0, 0] and listener is none,
+    listener,
+    yielder: if strength[0] == strength[1] or listener is not none { none } else { weakest },
+    is_estimate: is_estimate and listener is none,
     quotes: Map.of([0, 1], side => (opening[side], quote_of(said[side]))),
   }
 }
 
-pub fn count_slowly(transcript: Transcript) -> List<Counted> {
+pub fn count_slowly(transcript: Transcript, list: Str) -> List<Counted> {
   voices = List.filled_by(transcript.speakers.size, speaker => {
     transcript.turns.filter(turn => turn.speaker == speaker).flat_map(turn => turn.items)
   })
@@ -166,7 +198,7 @@ pub fn count_slowly(transcript: Transcript) -> List<Counted> {
       points = turning_points(transcript, voices, [first, second])
       for at, point in points {
         if point.edge is :begins
-            and count_one(transcript, voices, [first, second], point, points.get(at + 1))
+            and count_one(transcript, list, voices, [first, second], point, points.get(at + 1))
               is some(one) {
           counted.push(one)
         }

@@ -5,8 +5,9 @@ import ./talk { Talk }
 import ./timeline { MomentId }
 import ./transcript { Brackets, Transcript, has_bracket, has_brackets_until, has_point, is_split }
 import ./turn { Bracket, Edge, Item, Place, Point, Turn }
+import ./word_list { WordList }
 
-part overlap_rules, overlap_proofs, overlap_splits
+part verdicts, overlap_rules, overlap_proofs, overlap_splits
 
 // Two speakers' talk at once, from the linked [ at these places. `incoming` interrupts `holder`,
 // unless they start together.
@@ -20,6 +21,9 @@ pub data Overlap {
   // Each speaker's ], or else as far as the estimate looks.
   holder_end: Place,
   incoming_end: Place,
+  // Whether each starts or resumes at the [, and stops or pauses at the ] if that's linked.
+  holder_stands_alone: Bool,
+  incoming_stands_alone: Bool,
 }
 
 pub type Side = holder | incoming
@@ -31,12 +35,14 @@ pub fn Overlap.talk(self, side: Side) -> Talk {
   }
 }
 
-pub fn Overlap.yielding_turn(self) -> Size? {
-  match try @gave_way {
-    :holder => @holder.turn
-    :incoming => @incoming.turn
+fn Overlap.stands_alone(self, side: Side) -> Bool {
+  match side {
+    :holder => @holder_stands_alone
+    :incoming => @incoming_stands_alone
   }
 }
+
+pub fn Overlap.turn_of(self, side: Side) -> Size { @talk(side).start.turn }
 
 // The places where two speakers reach the same moment.
 data Link { first: Place, second: Place }
@@ -236,10 +242,10 @@ fn overlap_from(
   // Whoever has the weaker hold is coming in, and if they're level, whoever began later.
   (first_hold, second_hold) =
     (hold_before(transcript, brackets, first), hold_before(transcript, brackets, second))
-  (holder, incoming) = if Int(first_hold) < Int(second_hold) {
-    (second, first)
+  (holder, holder_hold, incoming, incoming_hold) = if Int(first_hold) < Int(second_hold) {
+    (second, second_hold, first, first_hold)
   } else {
-    (first, second)
+    (first, first_hold, second, second_hold)
   }
 
   start = Link { first: holder, second: incoming }
@@ -251,7 +257,7 @@ fn overlap_from(
     (end_of_turn(transcript, holder), end_of_turn(transcript, incoming))
   }
 
-  gave_way = if not is_estimate {
+  (gave_way, holder_talks_on, incoming_talks_on) = if not is_estimate {
     if not talks_between(transcript, holder, holder_end)
         or not talks_between(transcript, incoming, incoming_end) {
       return none
@@ -259,7 +265,7 @@ fn overlap_from(
 
     held = hold_after(transcript, brackets, holder_end)
     added = hold_after(transcript, brackets, incoming_end)
-    weaker(Int(held), Int(added))
+    (weaker(Int(held), Int(added)), held is :talking, added is :talking)
   } else {
     held = items_between(transcript, holder, holder_end)
     added = items_between(transcript, incoming, incoming_end)
@@ -267,11 +273,20 @@ fn overlap_from(
       return none
     }
 
-    weaker(letters_before_pause(held), letters_before_pause(added))
+    (weaker(letters_before_pause(held), letters_before_pause(added)), false, false)
   }
 
-  starts_together = first_hold is :silent and second_hold is :silent
-  Overlap { holder, incoming, starts_together, gave_way, is_estimate, holder_end, incoming_end }
+  Overlap {
+    holder,
+    incoming,
+    starts_together: first_hold is :silent and second_hold is :silent,
+    gave_way,
+    is_estimate,
+    holder_end,
+    incoming_end,
+    holder_stands_alone: holder_hold is not :talking and not holder_talks_on,
+    incoming_stands_alone: incoming_hold is not :talking and not incoming_talks_on,
+  }
 }
 
 fn weaker(holder: Int, incoming: Int) -> Side? {

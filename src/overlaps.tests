@@ -1,5 +1,5 @@
 import random
-import ./samples { random_conversation, random_transcript, transcript_of }
+import ./samples { random_conversation, random_remarks, random_transcript, transcript_of }
 
 // Describes each overlap as "B>A, A yields", for B interrupting A, or as "A=B" for a joint start.
 fn found(lines: [Str]) -> List<Text> {
@@ -92,23 +92,34 @@ test "an estimate looks only at the turns that hold the [" {
 }
 
 // All that's counted of each overlap that has a linked ], without its turn numbers.
-fn with_linked_ends(transcript: Transcript) -> List<(Item, Size, Size, Bool, Side?)> {
-  find(transcript).filter(overlap => not overlap.is_estimate).map(overlap => {
-    (holder, incoming) =
-      (transcript.turns[overlap.holder.turn], transcript.turns[overlap.incoming.turn])
-    bracket = holder.items[overlap.holder.index]
-    (bracket, holder.speaker, incoming.speaker, overlap.starts_together, overlap.gave_way)
-  })
+fn with_linked_ends(transcript: Transcript) -> List<(Item, Size, Size, Bool, Side?, Kind)> {
+  judge(transcript, WordList.starting())
+    .filter(verdict => not verdict.overlap.is_estimate)
+    .map(verdict => {
+      overlap = verdict.overlap
+      (holder, incoming) =
+        (transcript.turns[overlap.holder.turn], transcript.turns[overlap.incoming.turn])
+      bracket = holder.items[overlap.holder.index]
+      (
+        bracket,
+        holder.speaker,
+        incoming.speaker,
+        overlap.starts_together,
+        overlap.gave_way,
+        verdict.kind,
+      )
+    })
 }
 
 fn is_between_words(items: [Item], index: Size) -> Bool {
-  items[index].is_space() and [items[..index].reversed(), copy items[index..]].all(side => {
+  is_gap = not items[index].is_speech() and not items[index].is_accent()
+  is_gap and [items[..index].reversed(), copy items[index..]].all(side => {
     side.first_where(item => item.is_speech() or item is not :letter(_)) is some(:letter(_))
   })
 }
 
 test "no split between two words changes how an overlap with a linked ] is counted" (seed: u32) {
-  for whole in [random_transcript(seed), random_conversation(seed, 120)] {
+  for whole in [random_transcript(seed), random_conversation(seed, 120), random_remarks(seed)] {
     counted = with_linked_ends(whole)
     var transcript = copy whole
     for at, turn in reverse whole.turns {
@@ -210,7 +221,8 @@ test "the counts say what happened, however the typist divides it into turns" (s
   for at, overlap in overlaps {
     (interrupter, yielder) = truth[at]
     expect transcript.turns[overlap.incoming.turn].speaker == interrupter
-    expect overlap.yielding_turn() is some(turn) and transcript.turns[turn].speaker == yielder
+    expect overlap.gave_way is some(side)
+      and transcript.turns[overlap.turn_of(side)].speaker == yielder
     expect not overlap.starts_together and not overlap.is_estimate
   }
 }

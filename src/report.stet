@@ -1,31 +1,38 @@
 // The exported text: the aligned transcript, and then its counts.
 import unicode
 import ./document { Document }
-import ./overlaps { Overlap, Side }
+import ./overlaps { Kind, Side, Verdict }
 import ./page { Page }
 import ./transcript { Transcript }
 import ./turn { Place }
+import ./word_list { WordList }
 
 pub fn full_text(document: Document) -> Text {
   transcript = document.transcript
-  found = overlaps.find(transcript)
-  var sections: List<Text> = [Page.new(transcript, document.width).text(), counts(transcript)]
+  found = overlaps.judge(transcript, WordList.starting())
+  var sections: List<Text> = [
+    Page.new(transcript, document.width).text(),
+    tables(transcript, found),
+  ]
   if not found.is_empty() {
-    sections.push("OVERLAPS\n" + found.map(overlap => describe(transcript, overlap)).join(""))
+    sections.push("OVERLAPS\n" + found.map(verdict => line_for(transcript, verdict)).join(""))
   }
 
   sections.join("\n")
 }
 
 pub fn counts(transcript: Transcript) -> Text {
-  found = overlaps.find(transcript)
+  tables(transcript, overlaps.judge(transcript, WordList.starting()))
+}
+
+fn tables(transcript: Transcript, found: [Verdict]) -> Text {
   var sections: List<Text> = [
     "WHO INTERRUPTED WHOM\n" + by_pair(transcript, found),
     "BY SPEAKER\n" + by_speaker(transcript, found),
   ]
 
   var cautions = ""
-  estimates = found.count(overlap => overlap.is_estimate)
+  estimates = found.count(verdict => verdict.is_estimate())
   if estimates > 0 {
     cautions.add(
       "Who gave way is an estimate for {estimates.with_noun("overlap", "overlaps")} with no linked end.\n"
@@ -52,22 +59,22 @@ spec fn is_spoken_by(transcript: Transcript, place: Place, speaker: Int) -> Bool
 
 spec fn interruptions(
   transcript: Transcript,
-  found: [Overlap],
+  found: [Verdict],
   pair: Pair,
   gave_way: Side?,
 ) -> Int {
-  found.count(overlap => {
-    not overlap.starts_together
-      and is_spoken_by(transcript, overlap.incoming, pair.0)
-      and is_spoken_by(transcript, overlap.holder, pair.1)
-      and overlap.gave_way == gave_way
+  found.count(verdict => {
+    verdict.kind == :interruption
+      and is_spoken_by(transcript, verdict.overlap.incoming, pair.0)
+      and is_spoken_by(transcript, verdict.overlap.holder, pair.1)
+      and verdict.overlap.gave_way == gave_way
   })
 }
 
 spec fn are_outcomes_of(
   pairs: Map<Pair, Outcomes>,
   transcript: Transcript,
-  found: [Overlap],
+  found: [Verdict],
 ) -> Bool {
   every pair: Pair {
     outcomes = pairs.get(pair) else Outcomes {}
@@ -77,14 +84,15 @@ spec fn are_outcomes_of(
   }
 }
 
-fn tally_pairs(transcript: Transcript, found: [Overlap]) -> Map<Pair, Outcomes> {
+fn tally_pairs(transcript: Transcript, found: [Verdict]) -> Map<Pair, Outcomes> {
   claim are_outcomes_of(result, transcript, found)
 
   var pairs = Map<Pair, Outcomes>()
-  for done, overlap in found {
+  for done, verdict in found {
     invariant are_outcomes_of(pairs, transcript, found[..done])
 
-    if overlap.starts_together { continue }
+    if verdict.kind is not :interruption { continue }
+    overlap = verdict.overlap
     pair = (
       transcript.turns[overlap.incoming.turn].speaker,
       transcript.turns[overlap.holder.turn].speaker,
@@ -100,7 +108,7 @@ fn tally_pairs(transcript: Transcript, found: [Overlap]) -> Map<Pair, Outcomes> 
   pairs
 }
 
-fn by_pair(transcript: Transcript, found: [Overlap]) -> Text {
+fn by_pair(transcript: Transcript, found: [Verdict]) -> Text {
   pairs = tally_pairs(transcript, found)
   if pairs.is_empty() { return "Nobody was interrupted.\n" }
 
@@ -125,64 +133,79 @@ data Tally {
   was_interrupted: Size = 0,
   started_together: Size = 0,
   gave_way: Size = 0,
+  listened: Size = 0,
 }
 
-spec fn are_tallies_of(tallies: [Tally], transcript: Transcript, found: [Overlap]) -> Bool {
+// How many overlaps of one kind have this speaker on this side.
+spec fn times(
+  transcript: Transcript,
+  found: [Verdict],
+  kind: Kind,
+  side: Side,
+  speaker: Int,
+) -> Int {
+  found.count(verdict => verdict.kind == kind and is_on_side(transcript, verdict, side, speaker))
+}
+
+spec fn is_on_side(transcript: Transcript, verdict: Verdict, side: Side, speaker: Int) -> Bool {
+  place = if side is :holder { verdict.overlap.holder } else { verdict.overlap.incoming }
+  is_spoken_by(transcript, place, speaker)
+}
+
+spec fn are_tallies_of(tallies: [Tally], transcript: Transcript, found: [Verdict]) -> Bool {
   tallies.size == transcript.speakers.size and every speaker, tally in tallies {
-    tally.interrupted == found.count(
-      overlap => not overlap.starts_together and is_spoken_by(transcript, overlap.incoming, speaker)
-    )
-      and tally.was_interrupted == found.count(
-        overlap => not overlap.starts_together and is_spoken_by(transcript, overlap.holder, speaker)
-      )
+    tally.interrupted == times(transcript, found, :interruption, :incoming, speaker)
+      and tally.was_interrupted == times(transcript, found, :interruption, :holder, speaker)
       and tally.started_together
-        == found.count(
-          overlap => overlap.starts_together and is_spoken_by(transcript, overlap.holder, speaker)
-        )
-          + found.count(
-            overlap => overlap.starts_together
-              and is_spoken_by(transcript, overlap.incoming, speaker)
-          )
-      and tally.gave_way == found.count(overlap => {
-        match overlap.gave_way {
-          some(:holder) => is_spoken_by(transcript, overlap.holder, speaker)
-          some(:incoming) => is_spoken_by(transcript, overlap.incoming, speaker)
-          none => false
-        }
+        == times(transcript, found, :joint_start, :holder, speaker)
+          + times(transcript, found, :joint_start, :incoming, speaker)
+      and tally.gave_way == found.count(verdict => {
+        verdict.kind is :interruption | :joint_start
+          and verdict.overlap.gave_way is some(side)
+          and is_on_side(transcript, verdict, side, speaker)
+      })
+      and tally.listened == found.count(verdict => {
+        verdict.kind is :listening(side) and is_on_side(transcript, verdict, side, speaker)
       })
   }
 }
 
-fn tally_speakers(transcript: Transcript, found: [Overlap]) -> List<Tally> {
+fn tally_speakers(transcript: Transcript, found: [Verdict]) -> List<Tally> {
   claim are_tallies_of(result, transcript, found)
 
   var tallies = List.filled(transcript.speakers.size, Tally {})
-  for done, overlap in found {
+  for done, verdict in found {
     invariant are_tallies_of(tallies, transcript, found[..done])
 
-    (holder, incoming) = (
-      transcript.turns[overlap.holder.turn].speaker,
-      transcript.turns[overlap.incoming.turn].speaker,
-    )
-    if overlap.starts_together {
-      tallies[holder].started_together += 1
-      tallies[incoming].started_together += 1
-    } else {
-      tallies[holder].was_interrupted += 1
-      tallies[incoming].interrupted += 1
+    holder = speaker_on(transcript, verdict, :holder)
+    incoming = speaker_on(transcript, verdict, :incoming)
+    match verdict.kind {
+      :interruption => {
+        tallies[holder].was_interrupted += 1
+        tallies[incoming].interrupted += 1
+      }
+      :joint_start => {
+        tallies[holder].started_together += 1
+        tallies[incoming].started_together += 1
+      }
+      :listening(side) => tallies[speaker_on(transcript, verdict, side)].listened += 1
     }
 
-    if overlap.yielding_turn() is some(turn) {
-      tallies[transcript.turns[turn].speaker].gave_way += 1
+    if verdict.gave_way() is some(side) {
+      tallies[speaker_on(transcript, verdict, side)].gave_way += 1
     }
   }
 
   tallies
 }
 
-fn by_speaker(transcript: Transcript, found: [Overlap]) -> Text {
+fn speaker_on(transcript: Transcript, verdict: Verdict, side: Side) -> Size {
+  transcript.turns[verdict.overlap.turn_of(side)].speaker
+}
+
+fn by_speaker(transcript: Transcript, found: [Verdict]) -> Text {
   var rows: List<List<Text>> = [
-    ["Speaker", "Interrupted", "Was interrupted", "Joint starts", "Gave way"],
+    ["Speaker", "Interrupted", "Was interrupted", "Joint starts", "Gave way", "Listened"],
   ]
   for speaker, tally in tally_speakers(transcript, found) {
     if not transcript.turns.any(turn => turn.speaker == speaker) { continue }
@@ -192,34 +215,42 @@ fn by_speaker(transcript: Transcript, found: [Overlap]) -> Text {
       "{tally.was_interrupted}",
       "{tally.started_together}",
       "{tally.gave_way}",
+      "{tally.listened}",
     ])
   }
 
-  unicode.format_table(rows, [:left, :right, :right, :right, :right])
+  unicode.format_table(rows, [:left, :right, :right, :right, :right, :right])
 }
 
 // One line, by which a reader can check a count against the transcript.
-fn describe(transcript: Transcript, overlap: Overlap) -> Text {
-  holder = "{transcript.speaker_of(overlap.holder.turn)} (turn {overlap.holder.turn + 1})"
-  incoming = "{transcript.speaker_of(overlap.incoming.turn)} (turn {overlap.incoming.turn + 1})"
-  start = if overlap.starts_together {
-    "{holder} and {incoming} started together"
-  } else {
-    "{incoming} interrupted {holder}"
+fn line_for(transcript: Transcript, verdict: Verdict) -> Text {
+  quotes = named_order(verdict.kind).map(side => verdict.overlap.talk(side).quote(transcript))
+  "{describe(transcript, verdict)}. \"{quotes[0]}\" / \"{quotes[1]}\"\n"
+}
+
+table named_order(kind: Kind) -> [Side; 2] {
+  :interruption or :listening(:incoming) => [:incoming, :holder]
+  :joint_start or :listening(:holder)    => [:holder, :incoming]
+}
+
+// Says how an overlap is counted.
+fn describe(transcript: Transcript, verdict: Verdict) -> Text {
+  names = named_order(verdict.kind).map(side => {
+    turn = verdict.overlap.turn_of(side)
+    "{transcript.speaker_of(turn)} (turn {turn + 1})"
+  })
+
+  start = match verdict.kind {
+    :interruption => "{names[0]} interrupted {names[1]}"
+    :joint_start => "{names[0]} and {names[1]} started together"
+    :listening(_) => return "{names[0]} listened to {names[1]}"
   }
 
-  yielder = if overlap.yielding_turn() is some(turn) {
-    transcript.speaker_of(turn)
+  yielder = if verdict.gave_way() is some(side) {
+    transcript.speaker_of(verdict.overlap.turn_of(side))
   } else {
     "neither"
   }
 
-  sides: [Side; 2] = if overlap.starts_together {
-    [:holder, :incoming]
-  } else {
-    [:incoming, :holder]
-  }
-
-  quotes = sides.map(side => "\"{overlap.talk(side).quote(transcript)}\"").join(" / ")
-  "{start}; {yielder} gave way{if overlap.is_estimate { " (estimate)" } else { "" }}. {quotes}\n"
+  "{start}; {yielder} gave way{if verdict.is_estimate() { " (estimate)" } else { "" }}"
 }

@@ -15,14 +15,23 @@ fn items_of(text: Str) -> List<Item> {
   var items = List<Item>(), opener: Char? = none
   for char in text.chars {
     digit = Int(char) - Int('0')
+
+    // A ( is a letter unless a digit follows it, and a ) is unless it follows a pause.
+    if opener == '(' and not char.is_digit() {
+      items.push(:letter('('))
+      opener = none
+    }
+
     match opener.take() {
       some('[') => items.push(:point(Point { moment: digit, edge: Edge.begins }))
       some(']') => items.push(:point(Point { moment: digit, edge: Edge.ends }))
       some(_) => items.push(:pause(Tenths(digit)))
       none if char is '[' | ']' | '(' => opener = char
-      none => if char != ')' { items.push(:letter(char)) }
+      none => if char != ')' or items.last() is not some(:pause(_)) { items.push(:letter(char)) }
     }
   }
+
+  if opener == '(' { items.push(:letter('(')) }
 
   items
 }
@@ -100,6 +109,53 @@ pub fn random_conversation(seed: u32, steps: Int) -> Transcript {
   }
 
   Transcript.of(names, turns.map(turn => Frozen.of(turn))) else panic("it was made in order")
+}
+
+const noises: List<Text> = [
+  "mm",
+  "mm ",
+  " hm",
+  "Yeah",
+  "ok",
+  "o",
+  "k",
+  "no ",
+  "7",
+  "\u{301}",
+  " ",
+  "-",
+  "(5)",
+  "(",
+  ")",
+  "((",
+  "))",
+  "((ha ha))",
+]
+
+// A conversation of short remarks and many brackets, in which it's often a near thing who is
+// listening.
+pub fn random_remarks(seed: u32) -> Transcript {
+  var rng = random.new(seed), turns = List.filled_by(2 + rng.below(2), speaker => Turn { speaker })
+  count = turns.size
+  for moment in 0..24 {
+    edge = Edge.all[if rng.below(6) == 0 { 0 } else { moment % 2 }]
+    for speaker in 0..count {
+      // There's less between the overlaps than in them, so that many stand alone.
+      for _ in 0..rng.below(if edge is :begins { 3 } else { 7 }) {
+        if rng.below(if edge is :begins { 2 } else { 6 }) == 0 {
+          turns.push(Turn { speaker })
+        } else {
+          turns[latest_turn(turns, speaker)].items.extend(items_of(noises[rng.below(noises.size)]))
+        }
+      }
+
+      if rng.below(8) > 0 {
+        turns[latest_turn(turns, speaker)].items.push(:point(Point { moment, edge }))
+      }
+    }
+  }
+
+  Transcript.of(speakers, turns.map(turn => Frozen.of(turn))) else panic("it was made in order")
 }
 
 fn latest_turn(turns: [Turn], speaker: Size) -> Size {

@@ -1,6 +1,7 @@
 // What one speaker says in an overlap.
 import ./transcript { Transcript }
 import ./turn { Item, Place }
+import ./word_list { WordList, is_in_word }
 
 // All that a speaker says after the [ at `start` and before `end`, which may be in a later turn.
 pub data Talk { start: Place, end: Place }
@@ -35,4 +36,52 @@ pub fn Talk.quote(self, transcript: Transcript) -> Text {
   }
 
   quote
+}
+
+// Whether every word of it is on the list, apart from comments such as ((laughs)).
+pub fn Talk.has_only(self, words: WordList, transcript: Transcript) -> Bool {
+  var reading = Reading {}
+  for at in @start.turn..=@end.turn {
+    for item in @items_in(transcript, at) {
+      if reading.has_other_word { return false }
+      reading.read(item, words)
+    }
+
+    reading.end_word(words)
+  }
+
+  not reading.has_other_word and not reading.comment_has_other_word
+}
+
+// What's known partway through someone's talk. An other word is one that isn't on the list.
+data Reading {
+  word: Text = "",
+  // A change of turn leaves this alone, so that a split can't part the (( or )) of a comment.
+  last: Char = ' ',
+  has_other_word: Bool = false,
+  is_in_comment: Bool = false,
+  // This counts if no )) follows, since it then wasn't a comment.
+  comment_has_other_word: Bool = false,
+}
+
+fn Reading.read(edit self, item: Item, words: WordList) {
+  char = match item {
+    :letter(letter) => letter
+    :pause(_) => ' '
+    :point(_) => return
+  }
+
+  if is_in_word(char, not @word.is_empty()) { @word.push_char(char) } else { @end_word(words) }
+
+  if @last == '(' and char == '(' { @is_in_comment = true }
+  if @last == ')' and char == ')' { (@is_in_comment, @comment_has_other_word) = (false, false) }
+  @last = char
+}
+
+fn Reading.end_word(edit self, words: WordList) {
+  if not @word.is_empty() and not words.has(@word) {
+    if @is_in_comment { @comment_has_other_word = true } else { @has_other_word = true }
+  }
+
+  @word.clear()
 }
