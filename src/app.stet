@@ -14,6 +14,7 @@ pub table Question | wording: Str {
   speaker          | "Who speaks this turn?"
   rename           | "New name for this speaker:"
   width            | "Width, in columns:"
+  listening_words  | "Listening words:"
 }
 
 // A question on the status line, which takes the keys until it's answered or dismissed.
@@ -50,14 +51,20 @@ pub type App {
 
 pub fn App.new(document: Document) -> App {
   App {
-    editor: Editor.new(document.transcript),
+    editor: Editor.new(document.transcript, document.listening_words),
     width: document.width,
     page: Frozen.of(Page.new(document.transcript, document.width)),
     unlinked: document.transcript.unlinked(),
   }
 }
 
-pub fn App.document(self) -> Document { Document { transcript: @editor.transcript, width: @width } }
+pub fn App.document(self) -> Document {
+  Document {
+    transcript: @editor.transcript,
+    width: @width,
+    listening_words: @editor.listening_words.value,
+  }
+}
 
 fn App.rewrap(edit self, width: Width) { @page = Frozen.of(Page.new(@editor.transcript, width)) }
 
@@ -100,7 +107,10 @@ pub fn App.handle(edit self, event: Event) -> Bool {
 }
 
 fn App.finish_step(edit self, take before: Editor) {
-  if before.transcript == @editor.transcript { return }
+  if before.transcript == @editor.transcript and before.listening_words == @editor.listening_words {
+    return
+  }
+
   @history.record(before)
   @refresh()
 }
@@ -146,7 +156,7 @@ fn App.move_to_row(edit self, row: Int, column: Size) {
 fn App.open_sheet(edit self, event: Event) -> Bool {
   @sheet = match event {
     :key(:char('g'), :ctrl) | :key(:function(1), _) => :help
-    :key(:char('t'), :ctrl) => :counts(Tables { text: report.counts(@editor.transcript) })
+    :key(:char('t'), :ctrl) => :counts(Tables { text: report.counts(@document()) })
     else => return false
   }
 
@@ -162,6 +172,10 @@ fn App.open_prompt(edit self, event: Event) -> Bool {
     :key(:char('n'), :ctrl) => Prompt { question: :speaker }
     :key(:char('r'), :ctrl) => Prompt { question: :rename }
     :key(:char('w'), :ctrl) => Prompt { question: :width }
+    :key(:char('l'), :ctrl) => Prompt {
+      question: :listening_words,
+      answer: @editor.listening_words.text,
+    }
     else => return false
   }
 
@@ -182,6 +196,7 @@ fn App.act_on(edit self, question: Question, answer: Str) {
     :speaker => @editor.choose_speaker(Name.of(answer) else fail Refusal.bad_name)
     :rename => @editor.rename_speaker(Name.of(answer) else fail Refusal.bad_name)
     :width => @width = width_in(answer) else fail Refusal.bad_width
+    :listening_words => @editor.set_listening_words(answer)
   }
 }
 

@@ -5,8 +5,13 @@ import ./page { Width }
 import ./timeline { MomentId }
 import ./transcript { Name, Transcript, find_unlike_link, has_marked_pauses, is_marking_pauses }
 import ./turn { Item, Point, Tenths, Turn }
+import ./word_list { WordList, starting_words }
 
-pub data Document { transcript: Transcript, width: Width = 80 }
+pub data Document {
+  transcript: Transcript,
+  width: Width = 80,
+  listening_words: WordList = WordList.starting(),
+}
 
 pub fn Document.new() -> Document { Document { transcript: Transcript.new() } }
 
@@ -20,8 +25,12 @@ fn are_words(text: Str) -> Bool {
 type Part = words(Words) | pause(Tenths) | begins(MomentId) | ends(MomentId)
 data SavedTurn { speaker: Text, parts: List<Part> }
 
-data Saved { width: Width, speakers: List<Name>, turns: List<SavedTurn> }
-  where speakers.size >= 2 and turns.size > 0, "it needs two speakers and a turn"
+data Saved {
+  width: Width,
+  listening_words: Text = starting_words,
+  speakers: List<Name>,
+  turns: List<SavedTurn>,
+} where speakers.size >= 2 and turns.size > 0, "it needs two speakers and a turn"
 
 Saved is Json { is_saved = true }
 
@@ -32,7 +41,14 @@ pub fn Document.encode(self) -> Text {
     SavedTurn { speaker: @transcript.speakers[turn.speaker], parts: parts_of(turn.items) }
   })
 
-  json.pretty(json.encode(Saved { width: @width, speakers: @transcript.speakers, turns })) + "\n"
+  saved = Saved {
+    width: @width,
+    listening_words: @listening_words.text,
+    speakers: @transcript.speakers,
+    turns,
+  }
+
+  json.pretty(json.encode(saved)) + "\n"
 }
 
 fn parts_of(items: [Item]) -> List<Part> {
@@ -81,7 +97,11 @@ pub fn Document.decode(bytes: [u8]) -> Document {
 
   transcript = Transcript.of(saved.speakers, turns)
     else fail Unreadable { reason: "its links make a moment come before itself" }
-  Document { transcript: with_pauses_marked(transcript), width: saved.width }
+  Document {
+    transcript: with_pauses_marked(transcript),
+    width: saved.width,
+    listening_words: WordList.of(saved.listening_words),
+  }
 }
 
 fn with_pauses_marked(take transcript: Transcript) -> Transcript {

@@ -1,17 +1,32 @@
 import ./samples { random_transcript, transcript_of }
 
-const sample = `{"width":60,"speakers":["A","B","C","D"],"turns":[`
+const list = `"listening_words":"ja genau",`
+
+const sample = `{"width":60,`
+  + list
+  + `"speakers":["A","B","C","D"],"turns":[`
   + `{"speaker":"A","parts":[{"words":"so "},{"begins":1},{"words":"yes"},{"ends":2}]},`
   + `{"speaker":"B","parts":[{"begins":1},{"pause":5},{"ends":2}]}]}`
 
 test "the file holds words, pauses and links, and no padding" {
-  document = Document { transcript: transcript_of(["A: so [1yes]2", "B: [1(5)]2"]), width: 60 }
+  transcript = transcript_of(["A: so [1yes]2", "B: [1(5)]2"])
+  document = Document { transcript, width: 60, listening_words: WordList.of("ja, genau") }
   expect document.encode() == json.pretty(sample) + "\n"
   expect Document.decode(sample) == document
 }
 
-test "a document reads back as it was" (seed: u32, width: Width) {
-  document = Document { transcript: random_transcript(seed), width }
+test "an older file opens with the starting list" {
+  expect Document.decode(sample.replace(list, ""))
+    == Document { ..Document.decode(sample), listening_words: WordList.starting() }
+}
+
+test "a document reads back as it was" (seed: u32, width: Width, typed: Text) {
+  document = Document {
+    transcript: random_transcript(seed),
+    width,
+    listening_words: WordList.of(typed),
+  }
+
   expect Document.decode(document.encode()) == document
 }
 

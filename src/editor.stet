@@ -1,12 +1,15 @@
-// A transcript with a cursor in it, and the edits that the typist can make there.
+// A transcript with a cursor in it, and the edits that the typist can make there. Undo covers all
+// that's here.
 import ./transcript {
   Name, Transcript, differs_only_in, has_marked_pauses, has_point, is_joined, is_marking_pauses,
   is_split, is_unlinked, with_turn,
 }
 import ./turn { Bracket, Edge, Item, Place, Point, Tenths, find_spelled_pause }
+import ./word_list { WordList }
 
 pub type Editor {
   pub readonly transcript: Transcript,
+  pub readonly listening_words: Frozen<WordList>,
   pub readonly cursor: Place,
   // A point that the typist has picked, for the next bracket of its kind to be linked to.
   pub readonly picked: Point? = none,
@@ -26,9 +29,10 @@ pub table Refusal | message: Str {
 }
 
 // The cursor starts at the end, where the typist left off.
-pub fn Editor.new(take transcript: Transcript) -> Editor {
+pub fn Editor.new(take transcript: Transcript, take listening_words: WordList) -> Editor {
   last = transcript.turns.size - 1
-  Editor { cursor: Place { turn: last, index: transcript.turns[last].items.size }, transcript }
+  cursor = Place { turn: last, index: transcript.turns[last].items.size }
+  Editor { transcript, listening_words: Frozen.of(listening_words), cursor }
 }
 
 // The items of the turn that the cursor is in.
@@ -289,6 +293,12 @@ pub fn Editor.rename_speaker(edit self, name: Name) {
   }
 
   if not @transcript.rename(@speaker(), name) { fail Refusal.name_taken }
+}
+
+pub fn Editor.set_listening_words(edit self, typed: Str) {
+  claim identical(@transcript, old @transcript)
+
+  @listening_words = Frozen.of(WordList.of(typed))
 }
 
 // Whether the transcripts differ at most in which moments their brackets have.

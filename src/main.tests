@@ -161,6 +161,26 @@ test "Ctrl-E and --print give the same export" with scenarios {
   })
 }
 
+fn overlaps_printed() -> Text {
+  run_command("talk.json --print").stdout.cut_text("\nOVERLAPS\n").1 else ""
+}
+
+test "the list of listening words is saved with the conversation" with scenarios {
+  on_machine(() => {
+    expected = """
+      INT (turn 2) listened to RES (turn 1). "Genau" / "waren"
+      INT (turn 2) interrupted RES (turn 1); INT gave way. "mm" / "dann"
+
+      """
+    first = start()
+    press(first, "\twir [waren] dort und [dann] weg\r[Genau] [mm]\x0c", "Listening words: mm hm")
+    press(first, "\x15ja, genau\r{export_key}", "Exported to")
+    expect read_file("talk.json.txt") is some(text) and text.ends_with(expected)
+    expect close(first) == 0 and overlaps_printed() == expected
+    press(start(), "\x0c", "Listening words: ja genau")
+  })
+}
+
 test "an export never replaces the conversation" with scenarios {
   on_machine(() => {
     editor = start("talk.json --out ./talk.json")

@@ -5,11 +5,10 @@ import ./overlaps { Kind, Side, Verdict }
 import ./page { Page }
 import ./transcript { Transcript }
 import ./turn { Place }
-import ./word_list { WordList }
 
 pub fn full_text(document: Document) -> Text {
   transcript = document.transcript
-  found = overlaps.judge(transcript, WordList.starting())
+  found = overlaps.judge(transcript, document.listening_words)
   var sections: List<Text> = [
     Page.new(transcript, document.width).text(),
     tables(transcript, found),
@@ -21,8 +20,8 @@ pub fn full_text(document: Document) -> Text {
   sections.join("\n")
 }
 
-pub fn counts(transcript: Transcript) -> Text {
-  tables(transcript, overlaps.judge(transcript, WordList.starting()))
+pub fn counts(document: Document) -> Text {
+  tables(document.transcript, overlaps.judge(document.transcript, document.listening_words))
 }
 
 fn tables(transcript: Transcript, found: [Verdict]) -> Text {

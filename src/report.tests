@@ -1,7 +1,7 @@
 import ./counting { Counted, count_slowly }
 import ./page { Width }
 import ./samples { random_conversation, random_remarks, random_transcript, transcript_of }
-import ./word_list
+import ./word_list { WordList, starting_words }
 
 test "the export has the transcript, the counts and each overlap" {
   transcript = transcript_of([
@@ -47,12 +47,13 @@ test "the export has the transcript, the counts and each overlap" {
 }
 
 test "an overlap in which neither gives way is counted as that" {
-  text = counts(transcript_of(["A: a [1b]2", "B: [1c]2"]))
+  text = counts(Document { transcript: transcript_of(["A: a [1b]2", "B: [1c]2"]) })
   expect text.contains("B    A         1              0         0        1")
 }
 
 test "a conversation with no overlaps says so" {
-  expect counts(transcript_of(["A: hello"])).contains("Nobody was interrupted.")
+  expect counts(Document { transcript: transcript_of(["A: hello"]) })
+    .contains("Nobody was interrupted.")
 }
 
 // The lines under a heading of the export.
@@ -272,9 +273,9 @@ fn expected_line(transcript: Transcript, one: Counted) -> Text {
     + " \"{one.quotes[first]}\" / \"{one.quotes[second]}\""
 }
 
-fn expect_counts(transcript: Transcript, width: Width) {
-  export = full_text(Document { transcript, width })
-  counted = count_slowly(transcript, word_list.starting_words)
+fn expect_counts(transcript: Transcript, width: Width, list: Str = starting_words) {
+  export = full_text(Document { transcript, width, listening_words: WordList.of(list) })
+  counted = count_slowly(transcript, list)
   expect section(export, "OVERLAPS").map(line => Text(line)).sorted()
     == counted.map(one => expected_line(transcript, one)).sorted()
   expect cells(section(export, "WHO INTERRUPTED WHOM")) == expected_pairs(transcript, counted)
@@ -295,4 +296,5 @@ test "the export's list and tables have just what the rules give, at any width" 
   expect_counts(random_transcript(seed), width)
   expect_counts(random_conversation(seed, 200), width)
   expect_counts(random_remarks(seed), width)
+  expect_counts(random_remarks(seed), width, ["", "No, 7/ha", "o k mm\u{301} HM"][seed % 3])
 }

@@ -25,6 +25,7 @@ const help = """
   Ctrl-N  name this turn's speaker
   Ctrl-R  rename a speaker everywhere
   Ctrl-P  pause, or type it as (0.5)
+  Ctrl-L  edit the listening words
   Esc     remove a waiting bracket
   Ctrl-Z  undo
   Ctrl-Y  redo

@@ -7,6 +7,7 @@ import ./report
 import ./samples { random_conversation, random_transcript }
 import ./transcript { Transcript }
 import ./turn { Place, text_of }
+import ./word_list { starting_words }
 
 const left = "\x1b[D"
 const right = "\x1b[C"
@@ -26,6 +27,9 @@ const undo = "\x1a"
 const redo = "\x19"
 const set_width = "\x17"
 const pause = "\x10"
+const edit_list = "\x0c"
+const clear_answer = "\x15"
+const show_counts = "\x14"
 const delete = "\x1b[3~"
 
 // An editor on a screen, at which a test can type.
@@ -149,9 +153,8 @@ test "the cursor keeps its place when letters become a pause" {
 
 // A saved file in which INT has one turn, of these parts.
 fn file_with(parts: Str) -> Text {
-  json.pretty(
-    `{"width":80,"speakers":["INT","RES"],"turns":[{"speaker":"INT","parts":[` + parts + `]}]}`
-  ) + "\n"
+  head = `{"width":80,"listening_words":"` + starting_words + `","speakers":["INT","RES"],`
+  json.pretty(head + `"turns":[{"speaker":"INT","parts":[` + parts + `]}]}`) + "\n"
 }
 
 // Returns what's saved after the text is typed, after it's pasted, and after it's read as words.
@@ -251,9 +254,9 @@ test "brackets are linked as they're typed, and stay aligned through a correctio
 test "splitting a turn inside an overlap doesn't change who gave way" {
   var desk = Desk.new()
   _ = desk.press("I was [going to say] something else\r[no no wait]")
-  counts = report.counts(desk.app.editor.transcript)
+  counts = report.counts(desk.app.document())
   _ = desk.press("{to_top}{right.repeat(each("I was [going", "I was [").size)}\r")
-  expect report.counts(desk.app.editor.transcript) == counts
+  expect report.counts(desk.app.document()) == counts
   expect report.full_text(desk.app.document()).ends_with(
     "OVERLAPS\nRES (turn 3) interrupted INT (turn 1); RES gave way. \"no no wait\" / \"going to say\"\n"
   )
@@ -326,6 +329,7 @@ table Press     | keys: Str {
   enter         | "\r"
   tab           | "\t"
   third_speaker | "\x0eOBS\r"
+  listed_word   | "\x0c x\r"
   backspace     | "\x7f"
   delete        | "\x1b[3~"
   escape        | "\x1b"
@@ -360,6 +364,7 @@ test "whatever is typed, the cursor is on screen and a refusal changes nothing" 
   // A typed pause is five steps, so there can be more than 200.
   _ = desk.press(undo.repeat(300))
   expect desk.app.editor.transcript == Transcript.new()
+  expect desk.app.document() == Document.new()
 }
 
 test "Ctrl-W rewraps the page, and leaves the words alone" {
@@ -397,7 +402,7 @@ test "any window shows the counts row for row, and can be scrolled to their ends
   extra: u8,
 ) {
   transcript = random_conversation(seed, 40)
-  counts = report.counts(transcript)
+  counts = report.counts(Document { transcript })
   lines = counts.lines()
   var desk = desk_with(Document { transcript }, page.min_width + extra % 50, 3 * lines.size)
   first = desk.press("\x14").text()
@@ -519,4 +524,37 @@ test "accents that the screen has no room for are still exported" {
   var desk = Desk.new()
   expect page_of(desk.press("e{"\u{301}".repeat(16)}")) == "1 INT: e{"\u{301}".repeat(15)}"
   expect desk.app.page.text() == "1 INT: e{"\u{301}".repeat(16)}\n"
+}
+
+// The export's list of overlaps, after these keys.
+fn Desk.listed_after(edit self, keys: Str) -> List<Text> {
+  _ = @press(keys)
+  export = report.full_text(@app.document())
+  (export.cut_text("\nOVERLAPS\n").1 else "").lines().map(line => Text(line))
+}
+
+test "Ctrl-L offers the list for editing, and Esc leaves it as it was" {
+  var desk = Desk.new(columns: 80)
+  expect desk.press(edit_list)
+    .text()
+    .contains("Listening words: mm hm hmm mhm uh huh oh ah yeah yep right okay ok")
+  _ = desk.press(" ja{escape}")
+  expect desk.app.document() == Document.new()
+  expect desk.press("{edit_list}, Ja!\r{edit_list}").text().contains("okay ok Ja")
+}
+
+test "the list says who is listening, may be empty, and is undone in one step" {
+  listened: List<Text> = [`RES (turn 2) listened to INT (turn 1). "mm" / "then"`]
+  interrupted: List<Text> = [`RES (turn 2) interrupted INT (turn 1); RES gave way. "mm" / "then"`]
+  var desk = Desk.new(columns: 80)
+  expect desk.listed_after("so [then] we\r[mm]") == listened
+  expect desk.press(show_counts).text().contains("Gave way  Listened")
+  _ = desk.press(escape)
+  expect desk.listed_after("{edit_list}{clear_answer}{each("", "ja")}\r") == interrupted
+  expect desk.press(show_counts).text().contains("RES  INT       1")
+  _ = desk.press(escape)
+
+  // An answer that changes nothing isn't a step.
+  expect desk.listed_after("{edit_list}\r{undo}") == listened
+  expect desk.listed_after(redo) == interrupted
 }
