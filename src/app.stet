@@ -214,6 +214,7 @@ fn App.edit_text(edit self, event: Event) -> Bool {
     :key(:tab, :shift) => @editor.cycle_speaker(-1)
     :key(:backspace, _) => @editor.delete_before()
     :key(:delete, _) => @editor.delete_after()
+    :key(:char('k'), :ctrl) => @editor.cycle_ruling()
     else => return false
   }
 

@@ -4,7 +4,7 @@ import unicode
 import ./page { Width }
 import ./timeline { MomentId }
 import ./transcript { Name, Transcript, find_unlike_link, has_marked_pauses, is_marking_pauses }
-import ./turn { Item, Point, Tenths, Turn }
+import ./turn { Item, Point, Ruling, Tenths, Turn }
 import ./word_list { WordList, starting_words }
 
 pub data Document {
@@ -22,7 +22,13 @@ fn are_words(text: Str) -> Bool {
 }
 
 // Brackets that have the same number are linked.
-type Part = words(Words) | pause(Tenths) | begins(MomentId) | ends(MomentId)
+type Part =
+  | words(Words)
+  | pause(Tenths)
+  | begins(MomentId)
+  | ends(MomentId)
+  | begins_ruled(MomentId, Ruling)
+
 data SavedTurn { speaker: Text, parts: List<Part> }
 
 data Saved {
@@ -59,8 +65,10 @@ fn parts_of(items: [Item]) -> List<Part> {
       match item {
         :letter(_) => {}
         :pause(tenths) => parts.push(:pause(tenths))
-        :point(Point { moment, edge: :begins }) => parts.push(:begins(moment))
-        :point(Point { moment, edge: :ends }) => parts.push(:ends(moment))
+        :point(Point { moment, ruling: some(ruling), .. }) =>
+          parts.push(:begins_ruled(moment, ruling))
+        :point(Point { moment, edge: :begins, .. }) => parts.push(:begins(moment))
+        :point(Point { moment, edge: :ends, .. }) => parts.push(:ends(moment))
       }
     }
   }
@@ -74,6 +82,7 @@ fn items_of(part: Part) -> List<Item> {
     :pause(tenths) => [:pause(tenths)]
     :begins(moment) => [:point(Point { moment, edge: :begins })]
     :ends(moment) => [:point(Point { moment, edge: :ends })]
+    :begins_ruled(moment, ruling) => [:point(Point { moment, edge: :begins, ruling })]
   }
 }
 

@@ -1,4 +1,4 @@
-import ./samples { random_transcript, transcript_of }
+import ./samples { random_transcript, transcript_of, with_random_rulings }
 
 const list = `"listening_words":"ja genau",`
 
@@ -20,9 +20,17 @@ test "an older file opens with the starting list" {
     == Document { ..Document.decode(sample), listening_words: WordList.starting() }
 }
 
+test "a ruling is saved with its own [" {
+  ruled = sample.replace(`[{"begins":1}`, `[{"begins_ruled":[1,"not_listening"]}`)
+  var document = Document.decode(sample)
+  document.transcript.rule(turn.Place { turn: 1, index: 0 }, :not_listening)
+  expect document.encode() == json.pretty(ruled) + "\n"
+  expect Document.decode(ruled) == document
+}
+
 test "a document reads back as it was" (seed: u32, width: Width, typed: Text) {
   document = Document {
-    transcript: random_transcript(seed),
+    transcript: with_random_rulings(random_transcript(seed), seed),
     width,
     listening_words: WordList.of(typed),
   }
@@ -44,6 +52,8 @@ test "a file that breaks a rule is refused, with the reason" {
   expect complaint(`{"ends":2}]}]`, `{"begins":1}]}]`).contains("come before itself")
   expect complaint(`{"ends":2}]}]`, `{"ends":1}]}]`).contains("[ is linked to a ] in turn 2")
   expect complaint(`{"ends":2}]}]`, `{"begins":2}]}]`).contains("[ is linked to a ] in turn 2")
+  expect complaint(`{"ends":2}]}]`, `{"begins_ruled":[2,"listening"]}]}]`)
+    .contains("[ is linked to a ]")
   expect complaint(`"speaker":"B"`, `"speaker":"E"`).contains("turn 2 isn't listed")
   expect complaint(`"C"`, `"a"`).contains("same name")
   expect complaint(`"C"`, `" "`).contains("a name needs")

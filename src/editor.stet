@@ -4,7 +4,7 @@ import ./transcript {
   Name, Transcript, differs_only_in, has_marked_pauses, has_point, is_joined, is_marking_pauses,
   is_split, is_unlinked, with_turn,
 }
-import ./turn { Bracket, Edge, Item, Place, Point, Tenths, find_spelled_pause }
+import ./turn { Bracket, Edge, Item, Place, Point, Ruling, Tenths, find_spelled_pause }
 import ./word_list { WordList }
 
 pub type Editor {
@@ -26,6 +26,7 @@ pub table Refusal | message: Str {
   circular        | "No: a moment would come before itself."
   bad_width       | "The width is 40 to 1000 columns."
   name_taken      | "Another speaker has that name."
+  no_bracket      | "There's no [ to rule on here."
 }
 
 // The cursor starts at the end, where the typist left off.
@@ -313,7 +314,8 @@ spec fn has_only_relinked(after: Transcript, before: Transcript) -> Bool {
           now.items[index] == item
             or (item is :point(was)
               and now.items[index] is :point(point)
-              and point.edge == was.edge)
+              and point.edge == was.edge
+              and point.ruling == was.ruling)
         }
     }
 }
@@ -327,6 +329,7 @@ fn Editor.type_bracket(edit self, edge: Edge) {
     has_only_relinked(@transcript, old @transcript)
       or (@items().get(index) is some(:point(point))
         and point.edge == edge
+        and point.ruling is none
         and has_replaced(self, old self, index, index, [:point(point)]))
   }
 
@@ -335,7 +338,7 @@ fn Editor.type_bracket(edit self, edge: Edge) {
     other = partner else return @pick(here)
     if not @transcript.link(other.moment, here.moment) { fail Refusal.circular }
   } else {
-    point = partner else Point { moment: @transcript.unused_moment(), edge }
+    point = Point { moment: partner?.moment else @transcript.unused_moment(), edge }
     if not @transcript.add_point(@cursor, point) { fail Refusal.circular }
     @cursor.index += 1
   }
@@ -398,4 +401,22 @@ pub fn Editor.cancel_link(edit self) {
   place = @nearest(@transcript.unlinked())?.place else return
   @transcript.remove(place)
   if place.turn == @cursor.turn and place.index < @cursor.index { @cursor.index -= 1 }
+}
+
+table next_ruling(ruling: Ruling?) -> Ruling? {
+  none                 => :listening
+  some(:listening)     => :not_listening
+  some(:not_listening) => none
+}
+
+// Moves on the ruling of the [ just after the cursor, or else of the last one before it in this
+// turn.
+pub fn Editor.cycle_ruling(edit self) {
+  place = @bracket_to_rule() else fail Refusal.no_bracket
+  @transcript.rule(place, next_ruling(@transcript.point_at(place).ruling))
+}
+
+fn Editor.bracket_to_rule(self) -> Place? {
+  index = try @items().first_items(@cursor.index + 1).find_last_where(item => item.is_opening())
+  Place { turn: @cursor.turn, index }
 }

@@ -5,7 +5,8 @@ part of overlaps
 spec fn are_all_linked(turns: [Frozen<Turn>], linked: [Bracket], moment: Int) -> Bool {
   (every at, bracket in linked {
     has_bracket(turns, bracket) and bracket.point.moment == moment and every earlier in 0..at {
-      linked[earlier].place.turn < bracket.place.turn and linked[earlier].point == bracket.point
+      linked[earlier].place.turn < bracket.place.turn
+        and linked[earlier].point.edge == bracket.point.edge
     }
   })
     and every place: Place {

@@ -137,11 +137,7 @@ fn links_around(transcript: Transcript, links: Links, link: Link) -> ([Link], [L
   (shared[..at], shared[at + 1..])
 }
 
-fn point_of(transcript: Transcript, link: Link) -> Point {
-  :point(point) =
-    transcript.turns[link.first.turn].items[link.first.index] else panic("a link is at a point")
-  point
-}
+fn point_of(transcript: Transcript, link: Link) -> Point { transcript.point_at(link.first) }
 
 fn overlaps_at(
   transcript: Transcript,

@@ -1,7 +1,7 @@
 // Builds transcripts for tests.
 import random
 import ./transcript { Name, Transcript }
-import ./turn { Edge, Item, Place, Point, Tenths, Turn }
+import ./turn { Edge, Item, Place, Point, Ruling, Tenths, Turn }
 
 const speakers: List<Name> = ["A", "B", "C", "D"]
 
@@ -156,6 +156,20 @@ pub fn random_remarks(seed: u32) -> Transcript {
   }
 
   Transcript.of(speakers, turns.map(turn => Frozen.of(turn))) else panic("it was made in order")
+}
+
+// Rules on about a third of the brackets that begin overlaps.
+pub fn with_random_rulings(take transcript: Transcript, seed: u32) -> Transcript {
+  var rng = random.new(seed)
+  for _, linked in transcript.brackets() {
+    for bracket in linked {
+      if bracket.point.edge is :begins {
+        transcript.rule(bracket.place, Ruling.all.get(rng.below(6)))
+      }
+    }
+  }
+
+  transcript
 }
 
 fn latest_turn(turns: [Turn], speaker: Size) -> Size {

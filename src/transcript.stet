@@ -3,8 +3,8 @@ import unicode
 import ./chronology { can_be_ordered, is_in_order, is_listed_before, moment_at, order_survives }
 import ./timeline { MomentId, Times }
 import ./turn {
-  Bracket, Edge, Item, Place, Point, SpelledPause, Turn, find_spelled_pause, nothing_to_replace,
-  one_replaced_first, with_pauses,
+  Bracket, Edge, Item, Place, Point, Ruling, SpelledPause, Turn, find_spelled_pause,
+  nothing_to_replace, one_replaced_first, with_pauses,
 }
 
 pub type Name = Text
@@ -29,14 +29,21 @@ pub type Transcript {
   claim every _, time in @times.value { time < @times.value.size }
   claim links_are_alike(@turns)
 
+// Whether there's a point of this moment and edge, whatever its ruling.
 pub spec fn has_point(turns: [Frozen<Turn>], point: Point) -> Bool {
-  any turn in turns { turn.items.has(:point(point)) }
+  any turn in turns { has_point_in(turn.items, point) }
+}
+
+spec fn has_point_in(items: [Item], point: Point) -> Bool {
+  any item in items {
+    item is :point(own) and own.moment == point.moment and own.edge == point.edge
+  }
 }
 
 // Whether a point can be added without linking a [ to a ].
 pub spec fn suits(turns: [Frozen<Turn>], point: Point) -> Bool {
   every other: Point {
-    if has_point(turns, other) and other.moment == point.moment { other == point }
+    if has_point(turns, other) and other.moment == point.moment { other.edge == point.edge }
   }
 }
 
@@ -56,12 +63,12 @@ pub fn find_unlike_link(turns: [Frozen<Turn>]) -> Size? {
     for index, item in turn.items {
       invariant every point: Point {
         (edges.get(point.moment) == point.edge)
-          == (has_point(turns[..at], point) or turn.items[..index].has(:point(point)))
+          == (has_point(turns[..at], point) or has_point_in(turn.items[..index], point))
       }
 
       :point(point) = item else continue
       if edges.put(point.moment, point.edge) is some(edge) and edge != point.edge {
-        prove has_point(turns, point) and has_point(turns, Point { ..point, edge })
+        prove has_point(turns, point) and has_point(turns, Point { moment: point.moment, edge })
         return at
       }
     }
@@ -170,6 +177,11 @@ pub fn Transcript.has(self, place: Place) -> Bool {
   place.turn < @turns.size and place.index <= @turns[place.turn].items.size
 }
 
+pub fn Transcript.point_at(self, place: Place) -> Point {
+  :point(point) = @turns[place.turn].items[place.index] else panic("the place is at a point")
+  point
+}
+
 // Whether `after` is `before`, but for one turn that now has these items.
 pub spec fn differs_only_in(
   after: [Frozen<Turn>],
@@ -231,6 +243,25 @@ pub fn Transcript.remove(edit self, place: Place) {
   if removed is :point(_) {
     @times = Frozen.of(chronology.find_times(@turns) else panic("fewer points can't make a circle"))
   }
+}
+
+// Sets or removes the ruling on the [ that follows `place`.
+pub fn Transcript.rule(edit self, place: Place, ruling: Ruling?) {
+  require place.turn < @turns.size and place.index < @turns[place.turn].items.size
+  require @turns[place.turn].items[place.index].is_opening()
+  spec items = (old @turns)[place.turn].items
+  claim @speakers == old @speakers and identical(@times, old @times)
+  claim items[place.index] is :point(was)
+    and differs_only_in(
+      @turns,
+      old @turns,
+      place.turn,
+      items.with_item_at(place.index, :point(Point { ..was, ruling })),
+    )
+
+  point = @point_at(place)
+  @turns[place.turn].edit_value(turn => turn.items[place.index] = :point(Point { ..point, ruling }))
+  proof order_survives(old @turns, @turns, @times.value, now => now)
 }
 
 // Makes a pause of the first letters in a turn that spell one, and returns where they were.
@@ -512,7 +543,8 @@ fn merged(turns: [Frozen<Turn>], kept: MomentId, dropped: MomentId) -> List<Froz
       and turn.items.size == turns[at].items.size
       and every index, item in turns[at].items {
         if item is :point(point) and point.moment == dropped {
-          turn.items[index] == :point(Point { moment: kept, edge: point.edge })
+          turn.items[index]
+            == :point(Point { moment: kept, edge: point.edge, ruling: point.ruling })
         } else {
           turn.items[index] == item
         }

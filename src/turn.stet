@@ -11,8 +11,13 @@ pub table Edge | bracket: Str {
   ends         | "]"
 }
 
-// A point where an overlap begins or ends. Points that have the same moment are linked.
-pub data Point { moment: MomentId, edge: Edge }
+// What the trainer says of a speaker, in the overlaps that begin at one of their brackets.
+pub type Ruling = listening | not_listening
+
+// A point where an overlap begins or ends. Points that have the same moment are linked, but each
+// has its own ruling.
+pub data Point { moment: MomentId, edge: Edge, ruling: Ruling? = none }
+  where edge is :begins or ruling is none
 
 // One thing in a turn. Spaces and punctuation are letters too.
 pub type Item = letter(Char) | pause(Tenths) | point(Point)
@@ -45,6 +50,8 @@ test "a pause is as wide as its text" {
 pub fn Item.moment(self) -> MomentId? {
   if self is :point(point) { point.moment } else { none }
 }
+
+pub fn Item.is_opening(self) -> Bool { self is :point(point) and point.edge is :begins }
 
 // Whether the item is something that was said, and not spacing, punctuation or a mark.
 pub fn Item.is_speech(self) -> Bool {

@@ -4,7 +4,7 @@ import extra/term_ui as ui
 import extra/tui { Color, Frame, Style }
 import ./app { App, Tables }
 import ./page
-import ./turn { Item }
+import ./turn { Item, Ruling }
 
 const speaker_colors: [Color; 4] = [:cyan, :green, :magenta, :blue]
 
@@ -25,6 +25,7 @@ const help = """
   Ctrl-N  name this turn's speaker
   Ctrl-R  rename a speaker everywhere
   Ctrl-P  pause, or type it as (0.5)
+  Ctrl-K  rule on a [: listening or not
   Ctrl-L  edit the listening words
   Esc     remove a waiting bracket
   Ctrl-Z  undo
@@ -121,10 +122,18 @@ fn item_style(item: Item, app: App) -> Style {
     :letter(_) => Style {}
     :pause(_) => Style { italic: true, color: :magenta }
     :point(point) => {
-      is_waiting = app.editor.picked == point or app.unlinked.any(bracket => bracket.point == point)
-      Style { color: :yellow, bold: true, reverse: is_waiting }
+      is_waiting = app.editor.picked?.moment == point.moment
+        or app.unlinked.any(bracket => bracket.point == point)
+      Style { ..bracket_style(point.ruling), bold: true, reverse: is_waiting }
     }
   }
+}
+
+// These differ on a screen with no colors too.
+table bracket_style(ruling: Ruling?) -> Style {
+  none                 => Style { color: :yellow }
+  some(:listening)     => Style { color: :green, underline: true }
+  some(:not_listening) => Style { color: :red, underline: true, italic: true }
 }
 
 fn speaker_style(speaker: Size) -> Style {

@@ -4,9 +4,9 @@ import ./document { Document }
 import ./page { Width }
 import ./reader { expect_page_shows, split_at_column }
 import ./report
-import ./samples { random_conversation, random_transcript }
+import ./samples { random_conversation, random_transcript, with_random_rulings }
 import ./transcript { Transcript }
-import ./turn { Place, text_of }
+import ./turn { Item, Place, Point, text_of }
 import ./word_list { starting_words }
 
 const left = "\x1b[D"
@@ -27,6 +27,7 @@ const undo = "\x1a"
 const redo = "\x19"
 const set_width = "\x17"
 const pause = "\x10"
+const rule = "\x0b"
 const edit_list = "\x0c"
 const clear_answer = "\x15"
 const show_counts = "\x14"
@@ -329,6 +330,7 @@ table Press     | keys: Str {
   enter         | "\r"
   tab           | "\t"
   third_speaker | "\x0eOBS\r"
+  ruling        | "\x0b"
   listed_word   | "\x0c x\r"
   backspace     | "\x7f"
   delete        | "\x1b[3~"
@@ -557,4 +559,117 @@ test "the list says who is listening, may be empty, and is undone in one step" {
   // An answer that changes nothing isn't a step.
   expect desk.listed_after("{edit_list}\r{undo}") == listened
   expect desk.listed_after(redo) == interrupted
+}
+
+// Spells the ruling of each [ in order, with L for listening, N for not listening and - for none.
+fn rulings_in(items: [Item]) -> Text {
+  items
+    .filter(item => item.is_opening())
+    .map(item => match item {
+      :point(Point { ruling: some(:listening), .. }) => "L"
+      :point(Point { ruling: some(:not_listening), .. }) => "N"
+      else => "-"
+    })
+    .join("")
+}
+
+fn Desk.items(self) -> List<Item> { @app.editor.transcript.turns.flat_map(turn => turn.items) }
+
+fn rulings_after(keys: Str) -> Text {
+  var desk = Desk.new()
+  _ = desk.press(keys)
+  rulings_in(desk.items())
+}
+
+test "each Ctrl-K moves a ruling on, and is a step to undo" {
+  for presses, expected in ["--", "-L", "-N", "--", "-L"] {
+    expect rulings_after("{shop}{rule.repeat(presses)}") == expected
+    expect rulings_after("{shop}{rule.repeat(presses + 2)}{undo}{undo}") == expected
+    expect rulings_after("{shop}{rule.repeat(presses)}{undo}{redo}") == expected
+  }
+}
+
+test "Ctrl-K takes the [ just after the cursor, or else the last before it in this turn" {
+  expect rulings_after("a [b] [c{home}{right.repeat(each(2, 3, 5))}{rule}") == "L-"
+  expect rulings_after("a [b] [c{home}{right.repeat(each(6, 8))}{rule}") == "-L"
+
+  keys = each("", "a [b{home}{right}", "a [b\rc]")
+  expect frame_after(keys + rule).text().contains("no [ to rule on")
+  expect rulings_after(keys + rule) == rulings_after(keys)
+}
+
+test "a ruling isn't passed on by a link, and goes when its [ is deleted" {
+  expect rulings_after("a [b{rule}\r[c") == "L-"
+  expect rulings_after("a [{rule}[b\r[c") == "L-"
+  expect rulings_after("a [[{rule}b\r[c") == "L-"
+  expect rulings_after("a [b\r[{rule}{backspace}[") == "--"
+
+  // This links two brackets that were both waiting.
+  expect rulings_after("a [b{rule}\r\t[c{rule}{rule}\t{home}[") == "LN"
+}
+
+test "a ruled [ looks different, even without colors, and takes no extra column" {
+  var desk = Desk.new(), looks = List<Style>()
+  plain = page_of(desk.press(shop))
+  for _ in 0..3 {
+    frame = desk.press(rule)
+    expect page_of(frame) == plain
+    run = frame.runs()[1].first_where(run => run.text == "[") else panic("it isn't drawn")
+    looks.push_unique(Style { ..run.style, color: :usual })
+  }
+
+  expect looks.size == 3
+}
+
+test "a picked [ stays highlighted when it's ruled on, as do those that are linked to it" {
+  expect ui.highlighted_text(frame_after("{shop}{home}[{rule}")).count("[") == 2
+}
+
+// Where the cursor is among the items of all the turns.
+fn Desk.offset(self) -> Int {
+  cursor = @app.editor.cursor
+  @app.editor.transcript.turns[..cursor.turn].sum(turn => turn.items.size) + cursor.index
+}
+
+fn without_ruling(item: Item) -> Item {
+  if item is :point(point) { :point(Point { ..point, ruling: none }) } else { item }
+}
+
+test "no correction moves a ruling, and no ruling or list changes the page" (
+  seed: u32,
+  presses: Presses,
+) {
+  transcript = random_conversation(seed, 30)
+  var plain = desk_with(Document { transcript }, 44, 20)
+  var ruled = desk_with(Document { transcript: with_random_rulings(transcript, seed) }, 44, 20)
+  for press in presses {
+    // Rulings are steps, so undo would take the two desks to different places.
+    if press is :undo | :redo { continue }
+    before = ruled.items()
+    _ = ruled.press(press.keys)
+
+    // The other desk gets a question that's dismissed, since any key ends a run of Up and Down.
+    _ = plain.press(
+      if press is :ruling | :listed_word { "{set_width}{escape}" } else { press.keys }
+    )
+    after = ruled.items()
+    expect after.map(without_ruling) == plain.items()
+    expect ruled.app.page.text() == plain.app.page.text()
+
+    (was, now) = (rulings_in(before), rulings_in(after))
+    passed = rulings_in(after[..ruled.offset()]).size
+    if now.size > was.size {
+      expect now == "{was[..passed - 1]}-{was[passed - 1..]}"
+    } else if now.size < was.size {
+      gone = if press is :escape {
+        before.filter(item => item.is_opening()).find_where(item => not after.has(item)) else 0
+      } else {
+        passed
+      }
+
+      expect now == was[..gone] + was[gone + 1..]
+    } else if press is not :ruling {
+      expect now == was
+    }
+  }
 }
