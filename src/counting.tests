@@ -1,7 +1,8 @@
 // The counts, worked out slowly from the rules in NOTES.md. This shares no code with the program's.
 import unicode
+import ./samples { without_ruling }
 import ./transcript { Transcript }
-import ./turn { Item, Point }
+import ./turn { Item, Point, Ruling, Turn }
 
 // The numbers are the turns that hold the [.
 pub data Counted {
@@ -11,6 +12,7 @@ pub data Counted {
   listener: Int?,
   yielder: Int?,
   is_estimate: Bool,
+  is_ruled: Bool,
   // What's quoted for each of those two turns.
   quotes: Map<Int, Text>,
 }
@@ -135,8 +137,12 @@ fn words_of(text: Str) -> List<Text> {
     .filter(word => not word.is_empty())
 }
 
+// The ruling on each turn's [ at each moment.
+type Rulings = Map<(Int, Int), Ruling>
+
 fn count_one(
   transcript: Transcript,
+  rulings: Rulings,
   list: Str,
   voices: [List<Item>],
   pair: [Int; 2],
@@ -169,6 +175,7 @@ fn count_one(
   limit = if is_near or not is_estimate { stop } else { none }
   said = opening.map(at => said_from(transcript, at, start, limit))
   listeners = [incoming, 1 - incoming].filter(side => {
+    if rulings.get((opening[side], start.moment)) is some(ruling) { return ruling == :listening }
     letters = said[side].map(item => if item is :pause(_) { " " } else { item.text() }).join("")
     ranks[side] < 2
       and (is_estimate or strength[side] < 2)
@@ -183,11 +190,28 @@ fn count_one(
     listener,
     yielder: if strength[0] == strength[1] or listener is not none { none } else { weakest },
     is_estimate: is_estimate and listener is none,
+    is_ruled: opening.any(at => rulings.has((at, start.moment))),
     quotes: Map.of([0, 1], side => (opening[side], quote_of(said[side]))),
   }
 }
 
-pub fn count_slowly(transcript: Transcript, list: Str) -> List<Counted> {
+pub fn count_slowly(ruled: Transcript, list: Str) -> List<Counted> {
+  var rulings = Rulings()
+  for at, turn in ruled.turns {
+    for item in turn.items {
+      if item is :point(point) and point.ruling is some(ruling) {
+        rulings[(at, point.moment)] = ruling
+      }
+    }
+  }
+
+  // Overlaps are found as if there were no rulings.
+  turns = ruled.turns.map(turn => Frozen.of(Turn {
+    speaker: turn.speaker,
+    items: turn.items.map(without_ruling),
+  }))
+
+  transcript = Transcript.of(ruled.speakers, turns) else panic("it has the same links")
   voices = List.filled_by(transcript.speakers.size, speaker => {
     transcript.turns.filter(turn => turn.speaker == speaker).flat_map(turn => turn.items)
   })
@@ -198,8 +222,15 @@ pub fn count_slowly(transcript: Transcript, list: Str) -> List<Counted> {
       points = turning_points(transcript, voices, [first, second])
       for at, point in points {
         if point.edge is :begins
-            and count_one(transcript, list, voices, [first, second], point, points.get(at + 1))
-              is some(one) {
+            and count_one(
+              transcript,
+              rulings,
+              list,
+              voices,
+              [first, second],
+              point,
+              points.get(at + 1),
+            ) is some(one) {
           counted.push(one)
         }
       }

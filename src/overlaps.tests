@@ -1,5 +1,7 @@
 import random
-import ./samples { random_conversation, random_remarks, random_transcript, transcript_of }
+import ./samples {
+  random_conversation, random_remarks, random_transcript, transcript_of, with_random_rulings,
+}
 
 // Describes each overlap as "B>A, A yields", for B interrupting A, or as "A=B" for a joint start.
 fn found(lines: [Str]) -> List<Text> {
@@ -119,7 +121,8 @@ fn is_between_words(items: [Item], index: Size) -> Bool {
 }
 
 test "no split between two words changes how an overlap with a linked ] is counted" (seed: u32) {
-  for whole in [random_transcript(seed), random_conversation(seed, 120), random_remarks(seed)] {
+  remarks = with_random_rulings(random_remarks(seed), seed)
+  for whole in [random_transcript(seed), random_conversation(seed, 120), remarks] {
     counted = with_linked_ends(whole)
     var transcript = copy whole
     for at, turn in reverse whole.turns {

@@ -224,7 +224,9 @@ fn by_speaker(transcript: Transcript, found: [Verdict]) -> Text {
 // One line, by which a reader can check a count against the transcript.
 fn line_for(transcript: Transcript, verdict: Verdict) -> Text {
   quotes = named_order(verdict.kind).map(side => verdict.overlap.talk(side).quote(transcript))
-  "{describe(transcript, verdict)}. \"{quotes[0]}\" / \"{quotes[1]}\"\n"
+  brackets = [verdict.overlap.holder, verdict.overlap.incoming]
+  is_ruled = brackets.any(place => transcript.point_at(place).ruling is not none)
+  "{describe(transcript, verdict)}{if is_ruled { " (ruled)" } else { "" }}. \"{quotes[0]}\" / \"{quotes[1]}\"\n"
 }
 
 table named_order(kind: Kind) -> [Side; 2] {

@@ -1,6 +1,8 @@
 import ./counting { Counted, count_slowly }
 import ./page { Width }
-import ./samples { random_conversation, random_remarks, random_transcript, transcript_of }
+import ./samples {
+  random_conversation, random_remarks, random_transcript, transcript_of, with_random_rulings,
+}
 import ./word_list { WordList, starting_words }
 
 test "the export has the transcript, the counts and each overlap" {
@@ -247,10 +249,11 @@ fn expected_speakers(transcript: Transcript, counted: [Counted]) -> List<Text> {
 }
 
 fn expected_line(transcript: Transcript, one: Counted) -> Text {
+  end = if one.is_ruled { " (ruled)." } else { "." }
   if one.listener is some(listener) {
     other = one.holder + one.incoming - listener
     return "{transcript.speaker_of(listener)} (turn {listener + 1}) listened to "
-      + "{transcript.speaker_of(other)} (turn {other + 1})."
+      + "{transcript.speaker_of(other)} (turn {other + 1}){end}"
       + " \"{one.quotes[listener]}\" / \"{one.quotes[other]}\""
   }
 
@@ -269,7 +272,7 @@ fn expected_line(transcript: Transcript, one: Counted) -> Text {
     (one.incoming, one.holder)
   }
 
-  "{start}; {yielder} gave way{if one.is_estimate { " (estimate)" } else { "" }}."
+  "{start}; {yielder} gave way{if one.is_estimate { " (estimate)" } else { "" }}{end}"
     + " \"{one.quotes[first]}\" / \"{one.quotes[second]}\""
 }
 
@@ -297,4 +300,5 @@ test "the export's list and tables have just what the rules give, at any width" 
   expect_counts(random_conversation(seed, 200), width)
   expect_counts(random_remarks(seed), width)
   expect_counts(random_remarks(seed), width, ["", "No, 7/ha", "o k mm\u{301} HM"][seed % 3])
+  expect_counts(with_random_rulings(random_remarks(seed), seed), width)
 }

@@ -172,6 +172,10 @@ pub fn with_random_rulings(take transcript: Transcript, seed: u32) -> Transcript
   transcript
 }
 
+pub fn without_ruling(item: Item) -> Item {
+  if item is :point(point) { :point(Point { ..point, ruling: none }) } else { item }
+}
+
 fn latest_turn(turns: [Turn], speaker: Size) -> Size {
   turns.find_last_where(turn => turn.speaker == speaker) else panic("everyone starts with a turn")
 }

@@ -18,7 +18,9 @@ fn kind_of(transcript: Transcript, words: WordList, overlap: Overlap) -> Kind {
 }
 
 fn is_listening(transcript: Transcript, words: WordList, overlap: Overlap, side: Side) -> Bool {
-  overlap.stands_alone(side) and overlap.talk(side).has_only(words, transcript)
+  talk = overlap.talk(side)
+  if transcript.point_at(talk.start).ruling is some(ruling) { return ruling is :listening }
+  overlap.stands_alone(side) and talk.has_only(words, transcript)
 }
 
 // Nobody gives way to a listener, and a listener has no floor to give up.

@@ -4,7 +4,7 @@ import ./document { Document }
 import ./page { Width }
 import ./reader { expect_page_shows, split_at_column }
 import ./report
-import ./samples { random_conversation, random_transcript, with_random_rulings }
+import ./samples { random_conversation, random_transcript, with_random_rulings, without_ruling }
 import ./transcript { Transcript }
 import ./turn { Item, Place, Point, text_of }
 import ./word_list { starting_words }
@@ -631,10 +631,6 @@ fn Desk.offset(self) -> Int {
   @app.editor.transcript.turns[..cursor.turn].sum(turn => turn.items.size) + cursor.index
 }
 
-fn without_ruling(item: Item) -> Item {
-  if item is :point(point) { :point(Point { ..point, ruling: none }) } else { item }
-}
-
 test "no correction moves a ruling, and no ruling or list changes the page" (
   seed: u32,
   presses: Presses,
@@ -672,4 +668,40 @@ test "no correction moves a ruling, and no ruling or list changes the page" (
       expect now == was
     }
   }
+}
+
+test "a ruling replaces the tests for its speaker, even one who holds the floor" {
+  var desk = Desk.new()
+  expect desk.listed_after("I waited [two hours] there\r[oh no]{up}{end}{rule}")
+    == [`INT (turn 1) listened to RES (turn 2) (ruled). "two hours" / "oh no"`]
+  expect desk.listed_after("{to_bottom}{rule}")
+    == [`RES (turn 2) listened to INT (turn 1) (ruled). "oh no" / "two hours"`]
+}
+
+test "a ruling holds in every overlap at its [, and leaves the other speaker to the tests" {
+  var desk = Desk.new()
+  _ = desk.press("we [went home] early\r[yeah]\r{choose_speaker}Obs\r")
+  _ = desk.press("{up}{home}[{to_bottom}[time is up{up}{end}]{to_bottom}]")
+  expect desk.listed_after(rule.repeat(2)) == [
+    `RES (turn 2) listened to INT (turn 1). "yeah" / "went home"`,
+    `Obs (turn 3) interrupted INT (turn 1); Obs gave way (ruled). "time is up" / "went home"`,
+    `RES (turn 2) listened to Obs (turn 3) (ruled). "yeah" / "time is up"`,
+  ]
+  expect desk.listed_after(rule.repeat(2))[1..] == [
+    `Obs (turn 3) listened to INT (turn 1) (ruled). "time is up" / "went home"`,
+    `Obs (turn 3) listened to RES (turn 2) (ruled). "time is up" / "yeah"`,
+  ]
+}
+
+test "an overlap with no linked ] is an estimate again if it's ruled not to be listening" {
+  var desk = Desk.new()
+  expect desk.listed_after("\tso [we went (0.5) down to the old clinic\r[uh huh{rule}{rule}") == [
+    `INT (turn 2) interrupted RES (turn 1); INT gave way (estimate) (ruled). "uh huh" / "we went (0.5) down to the ..."`,
+  ]
+}
+
+test "a ruling never creates an overlap" {
+  var desk = Desk.new()
+  keys = each("so [then]", "so [then]\r[(0.5)]")
+  expect desk.listed_after(keys + rule.repeat(each(1, 2))).is_empty()
 }
