@@ -4,6 +4,7 @@ import extra/tui { Event }
 import ./document { Document }
 import ./editor { Editor, Refusal }
 import ./history { History }
+import ./overlaps { Verdict }
 import ./page { Page, Width }
 import ./report
 import ./transcript { Name }
@@ -45,6 +46,8 @@ pub type App {
   pub sheet: Sheet? = none,
   // What the last key has to report, such as why it was refused.
   pub notice: Text = "",
+  // If the last key went to a [ or ruled on one, its ruling and how it's counted.
+  pub readonly standing: Text? = none,
   // Why the last save failed. It stays on the screen until one succeeds.
   pub save_problem: Text? = none,
 }
@@ -90,6 +93,7 @@ pub fn App.fit_screen(edit self, columns: Size, rows: Size) {
 // Returns false if the event means nothing to the editor.
 pub fn App.handle(edit self, event: Event) -> Bool {
   @notice.clear()
+  @standing = none
   was_typing_word = replace(edit @is_typing_word, false)
   if @move_cursor(event) or @open_prompt(event) or @open_sheet(event) or @travel(event) {
     return true
@@ -141,10 +145,26 @@ fn App.move_cursor(edit self, event: Event) -> Bool {
     :key(:end, :plain) => @editor.move_to(@page.place_at(row, @page.width))
     :key(:home, :ctrl) => @editor.move_to(Place { turn: 0, index: 0 })
     :key(:end, :ctrl) => @editor.move_to(@editor.end_of(@editor.transcript.turns.size - 1))
+    :key(:char('o'), :ctrl) => @move_to_next_overlap()
     else => return false
   }
 
   true
+}
+
+fn App.verdicts(self) -> List<Verdict> {
+  overlaps.judge(@editor.transcript, @editor.listening_words.value)
+}
+
+fn App.move_to_next_overlap(edit self) {
+  verdicts = @verdicts()
+  place = overlaps.next_entry(verdicts, @editor.cursor) else {
+    @notice = "There are no overlaps."
+    return
+  }
+
+  @editor.move_to(place)
+  @standing = report.standing(@editor.transcript, verdicts, place)
 }
 
 // The cursor stops at the page's first and last rows.
@@ -214,7 +234,10 @@ fn App.edit_text(edit self, event: Event) -> Bool {
     :key(:tab, :shift) => @editor.cycle_speaker(-1)
     :key(:backspace, _) => @editor.delete_before()
     :key(:delete, _) => @editor.delete_after()
-    :key(:char('k'), :ctrl) => @editor.cycle_ruling()
+    :key(:char('k'), :ctrl) => {
+      place = @editor.cycle_ruling()
+      @standing = report.standing(@editor.transcript, @verdicts(), place)
+    }
     else => return false
   }
 

@@ -411,9 +411,11 @@ table next_ruling(ruling: Ruling?) -> Ruling? {
 
 // Moves on the ruling of the [ just after the cursor, or else of the last one before it in this
 // turn.
-pub fn Editor.cycle_ruling(edit self) {
+// Returns that bracket's place.
+pub fn Editor.cycle_ruling(edit self) -> Place {
   place = @bracket_to_rule() else fail Refusal.no_bracket
   @transcript.rule(place, next_ruling(@transcript.point_at(place).ruling))
+  place
 }
 
 fn Editor.bracket_to_rule(self) -> Place? {

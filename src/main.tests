@@ -181,6 +181,30 @@ test "the list of listening words is saved with the conversation" with scenarios
   })
 }
 
+test "a ruling outlasts corrections and quitting, and goes with its own [" with scenarios {
+  on_machine(() => {
+    (to_top, right, delete, next_overlap) = ("\x1b[1;5H", "\x1b[C", "\x1b[3~", "\x0f")
+    first = start()
+    press(
+      first,
+      "\tI waited [two hours] there\r[oh no]{to_top}{next_overlap}\x0b",
+      "Ruled listening",
+    )
+    press(first, "{to_top}{right.repeat(9)}{delete}{to_top}{right.repeat(2)}[", "I [waited two")
+    press(first, "{right.repeat(10)}\r{next_overlap}\x12Ann\r\x1740\r", "3 Ann")
+    expect close(first) == 0
+    expect overlaps_printed()
+      == `Ann (turn 3) listened to RES (turn 1) (ruled). "oh no" / "waited two hours"` + "\n"
+
+    second = start()
+    press(second, next_overlap, "Ruled listening")
+    press(second, "{delete}[{next_overlap}", "No ruling")
+    expect close(second) == 0
+    expect overlaps_printed()
+      == `Ann (turn 3) interrupted RES (turn 1); Ann gave way. "oh no" / "waited two hours"` + "\n"
+  })
+}
+
 test "an export never replaces the conversation" with scenarios {
   on_machine(() => {
     editor = start("talk.json --out ./talk.json")

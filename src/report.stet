@@ -255,3 +255,18 @@ fn describe(transcript: Transcript, verdict: Verdict) -> Text {
 
   "{start}; {yielder} gave way{if verdict.is_estimate() { " (estimate)" } else { "" }}"
 }
+
+// Gives the ruling on the [ at this place, and how each overlap that begins there is counted.
+pub fn standing(transcript: Transcript, found: [Verdict], place: Place) -> Text {
+  ruling = match transcript.point_at(place).ruling {
+    none => "No ruling"
+    some(:listening) => "Ruled listening"
+    some(:not_listening) => "Ruled not listening"
+  }
+
+  own = found.filter(
+    verdict => verdict.overlap.holder == place or verdict.overlap.incoming == place
+  )
+  if own.is_empty() { return "{ruling}. No overlap is counted at this [." }
+  "{ruling}. {own.map(verdict => describe(transcript, verdict)).join(". ")}."
+}

@@ -29,3 +29,10 @@ pub fn Verdict.gave_way(self) -> Side? {
 }
 
 pub fn Verdict.is_estimate(self) -> Bool { @overlap.is_estimate and @kind is not :listening(_) }
+
+// Returns the first [ after `place` at which someone comes in, going round at the end.
+pub fn next_entry(verdicts: [Verdict], place: Place) -> Place? {
+  verdicts.map(verdict => verdict.overlap.incoming).min_by(entry => {
+    ((entry.turn, entry.index) <= (place.turn, place.index), entry.turn, entry.index)
+  })
+}

@@ -13,6 +13,9 @@ const usual_keys = "^G help  ^Q quit  [ ] overlap  Tab speaker  ^P pause  ^T cou
 // How many columns Left and Right scroll the counts by.
 const sideways_step = 10
 
+// A [ that several speakers share has a sentence for each of them.
+const max_standing_rows = 4
+
 const help = """
   LINKING OVERLAPS
   Type [ where an overlap begins, and again at the same moment in the other speaker's turn. Type ] in both turns where it ends. A highlighted bracket is waiting for its partner.
@@ -25,6 +28,7 @@ const help = """
   Ctrl-N  name this turn's speaker
   Ctrl-R  rename a speaker everywhere
   Ctrl-P  pause, or type it as (0.5)
+  Ctrl-O  go to the next overlap
   Ctrl-K  rule on a [: listening or not
   Ctrl-L  edit the listening words
   Esc     remove a waiting bracket
@@ -34,6 +38,9 @@ const help = """
   Ctrl-T  show the counts
   Ctrl-E  export
   Ctrl-Q  quit
+
+  LISTENING
+  Someone who says only listening words, such as mm hm, or a comment such as ((laughs)), isn't counted as interrupting. Ctrl-K overrules that guess: once for listening (a green [), twice for not listening (a red one), and again for no ruling. A ruled [ is underlined.
 
   Your work is saved as you type.
   """
@@ -94,6 +101,12 @@ fn table_area(edit tables: Tables) {
 }
 
 fn status_line(edit app: App) {
+  if app.standing is some(standing) {
+    return ui.column(height: :at_most(max_standing_rows), () => ui.text(standing, style: Style {
+      color: :yellow,
+    }))
+  }
+
   edit prompt = app.prompt else return ui.label(status(app), style: Style { color: :yellow })
 
   var is_answered = false

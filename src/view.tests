@@ -4,7 +4,9 @@ import ./document { Document }
 import ./page { Width }
 import ./reader { expect_page_shows, split_at_column }
 import ./report
-import ./samples { random_conversation, random_transcript, with_random_rulings, without_ruling }
+import ./samples {
+  random_conversation, random_transcript, transcript_of, with_random_rulings, without_ruling,
+}
 import ./transcript { Transcript }
 import ./turn { Item, Place, Point, text_of }
 import ./word_list { starting_words }
@@ -27,6 +29,7 @@ const undo = "\x1a"
 const redo = "\x19"
 const set_width = "\x17"
 const pause = "\x10"
+const next_overlap = "\x0f"
 const rule = "\x0b"
 const edit_list = "\x0c"
 const clear_answer = "\x15"
@@ -50,8 +53,20 @@ fn frame_after(keys: Str) -> Frame {
   desk.press(keys)
 }
 
+// The status line is the last row but one, unless it gives a ruling and has wrapped.
+fn status_row(frame: Frame) -> Int {
+  frame.text().lines().find_where(row => row.starts_with("No ruling.") or row.starts_with("Ruled "))
+    else frame.rows - 2
+}
+
+fn status_of(frame: Frame) -> Text {
+  frame.text().lines()[status_row(frame)..frame.rows - 1].map(row => row.trim()).join(" ")
+}
+
 // The part of the screen that shows the transcript.
-fn page_of(frame: Frame) -> Text { frame.text().lines()[..frame.rows - 2].join("\n").trim_end() }
+fn page_of(frame: Frame) -> Text {
+  frame.text().lines()[..status_row(frame)].join("\n").trim_end()
+}
 
 fn page_after(keys: Str) -> Text { page_of(frame_after(keys)) }
 
@@ -331,6 +346,7 @@ table Press     | keys: Str {
   tab           | "\t"
   third_speaker | "\x0eOBS\r"
   ruling        | "\x0b"
+  next_overlap  | "\x0f"
   listed_word   | "\x0c x\r"
   backspace     | "\x7f"
   delete        | "\x1b[3~"
@@ -704,4 +720,53 @@ test "a ruling never creates an overlap" {
   var desk = Desk.new()
   keys = each("so [then]", "so [then]\r[(0.5)]")
   expect desk.listed_after(keys + rule.repeat(each(1, 2))).is_empty()
+}
+
+test "the trainer goes to an overlap and rules on it" {
+  guessed = "INT (turn 2) interrupted RES (turn 1); INT gave way"
+  listened = "INT (turn 2) listened to RES (turn 1)"
+  quotes = `. "oh no" / "two hours"`
+  var desk = Desk.new(columns: each(40, 80))
+  expect desk.listed_after("\tI waited [two hours] there\r[oh no]") == [guessed + quotes]
+  expect status_of(desk.press(to_top + next_overlap)) == "No ruling. {guessed}."
+  expect desk.app.editor.cursor == Place { turn: 1, index: 0 }
+
+  expect status_of(desk.press(rule)) == "Ruled listening. {listened}."
+  expect desk.listed_after("") == ["{listened} (ruled){quotes}"]
+  expect status_of(desk.press(rule)) == "Ruled not listening. {guessed}."
+  expect desk.listed_after("") == ["{guessed} (ruled){quotes}"]
+  expect status_of(desk.press(rule)) == "No ruling. {guessed}."
+  expect desk.listed_after("") == [guessed + quotes]
+  expect desk.listed_after(undo) == ["{guessed} (ruled){quotes}"]
+  expect not desk.press("").text().contains("uling")
+}
+
+test "Ctrl-O visits each [ at which someone comes in, in the order of the turns, and goes round" {
+  transcript = transcript_of([
+    "A: so [1then]2 [3mm]4 [9",
+    "B: [1no]2 I went to [3the]4 shop",
+    "A: [5mm]6",
+    "B: [5well]6 it [7was",
+    "C: [5hush]6",
+  ])
+  var desk = desk_with(Document { transcript }, 80, 24)
+  for (turn, index) in [(0, 10), (1, 0), (3, 0), (4, 0), (0, 10)] {
+    _ = desk.press(next_overlap)
+    expect desk.app.editor.cursor == Place { turn, index }
+  }
+
+  expect status_of(desk.press("{next_overlap}{next_overlap}"))
+    == "No ruling. A (turn 3) listened to B (turn 4). B (turn 4) and C (turn 5) started together; C gave way."
+}
+
+test "the status line says if there are no overlaps, or none at a ruled [" {
+  var desk = Desk.new()
+  frame = desk.press("so [then{next_overlap}")
+  expect status_of(frame) == "There are no overlaps." and frame.cursor == (15, 0)
+  expect status_of(desk.press(rule)) == "Ruled listening. No overlap is counted at this [."
+}
+
+test "the help names the keys for listening" {
+  var desk = Desk.new(columns: 80, rows: 24)
+  expect desk.press("\x07").text().contains(each("Ctrl-O", "Ctrl-K", "Ctrl-L"))
 }
