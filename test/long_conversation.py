@@ -36,6 +36,13 @@ def open_turn(at):
     return {"speaker": f"B{at}", "parts": start}
 
 
+def listening_turn(at):
+    """Every word of B's has to be looked up."""
+    moment = at // 2 * 2
+    overlap = [{"begins": moment}, {"words": ["where", "Mm hm ((laughs)) yeah"][at % 2]}, {"ends": moment + 1}]
+    return {"speaker": "AB"[at % 2], "parts": overlap if at % 2 else [{"words": WORDS}] + overlap}
+
+
 def write(width, make_turn=turn):
     turns = [make_turn(at) for at in range(TURNS)]
     speakers = sorted({one["speaker"] for one in turns})
@@ -76,6 +83,13 @@ def check_distant_ends():
         assert seconds < 10 * usual, f"{make_turn.__name__} took {seconds} s, and not about {usual}"
 
 
+def check_listening():
+    _, usual = timed_export(turn)
+    text, seconds = timed_export(listening_turn)
+    assert text.count(") listened to A (") == TURNS // 2 and "Nobody was interrupted." in text
+    assert seconds < 10 * usual, f"listening took {seconds} s, and not about {usual}"
+
+
 def wait_for(terminal, text):
     output = b""
     while text.encode() not in output:
@@ -95,14 +109,21 @@ def check_editor():
         os.write(terminal, keys.encode())
         wait_for(terminal, "Exported")
         print(f"{1000 * (time.monotonic() - started) / len(keys):.0f} ms a key")
-        os.write(terminal, b"\x11")
+        # A terminal could keep Ctrl-O or Ctrl-L for itself.
+        os.write(terminal, b"\x0f\x0b\x0c")
+        wait_for(terminal, "okay")
+        os.write(terminal, b" good\r\x11")
         assert editor.wait(60) == 0
     finally:
         editor.kill()
-    assert "10001 A: yes I [see\n10002 B:       [good\n" in export()
+    text = export()
+    assert "10001 A: yes I [see\n10002 B:       [good\n" in text
+    assert "B (turn 2) listened to A (turn 1) (ruled)." in text
+    assert "B (turn 10002) listened to A (turn 10001)." in text
 
 
 for width in (40, 73, 1000):
     check_export(width)
 check_distant_ends()
+check_listening()
 check_editor()
