@@ -229,11 +229,39 @@ spec fn ends_rightly(turns: [Frozen<Turn>], overlap: Overlap, next: Link?) -> Bo
     (true, first_breath(held) - first_breath(added))
   }
 
-  overlap.is_estimate == is_estimate and match overlap.gave_way {
-    some(:holder) => lead < 0
-    some(:incoming) => lead > 0
-    none => lead == 0
+  overlap.is_estimate == is_estimate
+    and has_right_ends(turns, overlap, next)
+    and match overlap.gave_way {
+      some(:holder) => lead < 0
+      some(:incoming) => lead > 0
+      none => lead == 0
+    }
+}
+
+// Whether an overlap says rightly where each speaker's talk in it ends, and who passes the first
+// two tests of listening.
+spec fn has_right_ends(turns: [Frozen<Turn>], overlap: Overlap, next: Link?) -> Bool {
+  (holder, incoming) = (overlap.holder, overlap.incoming)
+  (holder_end, incoming_end) = (overlap.holder_end, overlap.incoming_end)
+  ends_there = if next is some(stop)
+      and (not overlap.is_estimate
+        or (stop.first.turn == holder.turn and stop.second.turn == incoming.turn)) {
+    holder_end == stop.first and incoming_end == stop.second
+  } else {
+    is_turns_end(turns, holder, holder_end) and is_turns_end(turns, incoming, incoming_end)
   }
+
+  ends_there
+    and overlap.holder_stands_alone
+      == (entrance(turns, holder) != :talking
+        and (overlap.is_estimate or exit(turns, holder_end) != :talking))
+    and overlap.incoming_stands_alone
+      == (entrance(turns, incoming) != :talking
+        and (overlap.is_estimate or exit(turns, incoming_end) != :talking))
+}
+
+spec fn is_turns_end(turns: [Frozen<Turn>], start: Place, end: Place) -> Bool {
+  end.turn == start.turn and end.index == items_at(turns, start).size
 }
 
 // Whether the list has, once each, just the overlaps whose holder and incoming speaker are wanted.

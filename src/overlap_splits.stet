@@ -75,7 +75,13 @@ spec fn link_origin(cut: Place, link: Link) -> Link {
 }
 
 spec fn moved_overlap(cut: Place, overlap: Overlap) -> Overlap {
-  Overlap { ..overlap, holder: moved(cut, overlap.holder), incoming: moved(cut, overlap.incoming) }
+  Overlap {
+    ..overlap,
+    holder: moved(cut, overlap.holder),
+    incoming: moved(cut, overlap.incoming),
+    holder_end: moved(cut, overlap.holder_end),
+    incoming_end: moved(cut, overlap.incoming_end),
+  }
 }
 
 spec fn overlap_origin(cut: Place, overlap: Overlap) -> Overlap {
@@ -83,6 +89,8 @@ spec fn overlap_origin(cut: Place, overlap: Overlap) -> Overlap {
     ..overlap,
     holder: origin(cut, overlap.holder),
     incoming: origin(cut, overlap.incoming),
+    holder_end: origin(cut, overlap.holder_end),
+    incoming_end: origin(cut, overlap.incoming_end),
   }
 }
 
