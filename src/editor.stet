@@ -413,6 +413,25 @@ table next_ruling(ruling: Ruling?) -> Ruling? {
 // turn.
 // Returns that bracket's place.
 pub fn Editor.cycle_ruling(edit self) -> Place {
+  spec items = (old self).items()
+  spec cursor = old @cursor
+  claim fails == every index, item in items { index > cursor.index or not item.is_opening() }
+  claim if fails { identical(self, old self) }
+
+  // It changes just that bracket's ruling, and so no word or link.
+  claim if succeeds {
+    at = result.index
+    result.turn == cursor.turn
+      and at <= cursor.index
+      and (every index, item in items { not (at < index <= cursor.index and item.is_opening()) })
+      and items.get(at) is some(:point(was))
+      and was.edge is :begins
+      and has_replaced(self, old self, at, at + 1, [
+        :point(Point { ..was, ruling: next_ruling(was.ruling) }),
+      ])
+      and @cursor == cursor
+  }
+
   place = @bracket_to_rule() else fail Refusal.no_bracket
   @transcript.rule(place, next_ruling(@transcript.point_at(place).ruling))
   place

@@ -286,3 +286,29 @@ spec fn has_just(
       }
     }
 }
+
+spec fn ruling_at(turns: [Frozen<Turn>], place: Place) -> Ruling? {
+  if items_at(turns, place).get(place.index) is some(:point(point)) { point.ruling } else { none }
+}
+
+// A ruling replaces the three tests, of which `stands_alone` is the first two.
+spec fn listens(turns: [Frozen<Turn>], words: WordList, talk: Talk, stands_alone: Bool) -> Bool {
+  match ruling_at(turns, talk.start) {
+    some(:listening) => true
+    some(:not_listening) => false
+    none => stands_alone and has_only_listed(turns, talk, words)
+  }
+}
+
+spec fn right_kind(turns: [Frozen<Turn>], words: WordList, overlap: Overlap) -> Kind {
+  held = Talk { start: overlap.holder, end: overlap.holder_end }
+  added = Talk { start: overlap.incoming, end: overlap.incoming_end }
+  match (
+    listens(turns, words, held, overlap.holder_stands_alone),
+    listens(turns, words, added, overlap.incoming_stands_alone),
+  ) {
+    (false, false) => if overlap.starts_together { :joint_start } else { :interruption }
+    (true, false) => :listening(:holder)
+    (_, true) => :listening(:incoming)
+  }
+}

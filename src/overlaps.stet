@@ -1,10 +1,10 @@
 // Finds who came in on whom, and who gave way. This reads the turns and never their layout, so the
 // width can't affect it.
 import ./chronology { is_listed_before, moment_at, rises }
-import ./talk { Talk }
+import ./talk { Talk, has_only_listed }
 import ./timeline { MomentId }
 import ./transcript { Brackets, Transcript, has_bracket, has_brackets_until, has_point, is_split }
-import ./turn { Bracket, Edge, Item, Place, Point, Turn }
+import ./turn { Bracket, Edge, Item, Place, Point, Ruling, Turn }
 import ./word_list { WordList }
 
 part verdicts, overlap_rules, overlap_proofs, overlap_splits

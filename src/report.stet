@@ -169,12 +169,20 @@ spec fn are_tallies_of(tallies: [Tally], transcript: Transcript, found: [Verdict
   }
 }
 
+// Whether the columns add up to this many overlaps. A joint start is in two speakers' rows.
+spec fn counts_each_once(tallies: [Tally], total: Int) -> Bool {
+  tallies.sum(tally => 2 * tally.interrupted + tally.started_together + 2 * tally.listened)
+    == 2 * total
+}
+
 fn tally_speakers(transcript: Transcript, found: [Verdict]) -> List<Tally> {
   claim are_tallies_of(result, transcript, found)
+  claim counts_each_once(result, found.size)
 
   var tallies = List.filled(transcript.speakers.size, Tally {})
   for done, verdict in found {
     invariant are_tallies_of(tallies, transcript, found[..done])
+    invariant counts_each_once(tallies, done)
 
     holder = speaker_on(transcript, verdict, :holder)
     incoming = speaker_on(transcript, verdict, :incoming)

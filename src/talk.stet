@@ -1,7 +1,9 @@
 // What one speaker says in an overlap.
 import ./transcript { Transcript }
-import ./turn { Item, Place }
+import ./turn { Item, Place, Turn }
 import ./word_list { WordList, is_in_word }
+
+part talk_rules
 
 // All that a speaker says after the [ at `start` and before `end`, which may be in a later turn.
 pub data Talk { start: Place, end: Place }
@@ -10,6 +12,8 @@ const max_quoted_words = 6
 
 // The part of it that's in one turn, which is nothing if that's someone else's.
 fn Talk.items_in(self, transcript: Transcript, at: Size) -> [Item] {
+  claim if @start.turn <= at <= @end.turn { result == said_in(transcript.turns, self, at) }
+
   turn = transcript.turns[at]
   if turn.speaker != transcript.turns[@start.turn].speaker { return [] }
   from = if at == @start.turn { @start.index + 1 } else { 0 }
@@ -40,10 +44,24 @@ pub fn Talk.quote(self, transcript: Transcript) -> Text {
 
 // Whether every word of it is on the list, apart from comments such as ((laughs)).
 pub fn Talk.has_only(self, words: WordList, transcript: Transcript) -> Bool {
+  spec turns = transcript.turns
+  claim result == has_only_listed(turns, self, words)
+
   var reading = Reading {}
-  for at in @start.turn..=@end.turn {
-    for item in @items_in(transcript, at) {
-      if reading.has_other_word { return false }
+  for at in @start.turn..@end.turn + 1 {
+    invariant agrees(reading, heard_before(turns, self, words, at))
+
+    spec earlier = heard_before(turns, self, words, at)
+    items = @items_in(transcript, at)
+    for done, item in items {
+      invariant agrees(reading, after_items(earlier, items[..done], words))
+
+      if reading.has_other_word {
+        proof other_word_outlasts_items(earlier, items, words, done)
+        proof other_word_outlasts_turns(turns, self, words, at + 1, @end.turn + 1)
+        return false
+      }
+
       reading.read(item, words)
     }
 
@@ -55,7 +73,7 @@ pub fn Talk.has_only(self, words: WordList, transcript: Transcript) -> Bool {
 
 // What's known partway through someone's talk. An other word is one that isn't on the list.
 data Reading {
-  word: Text = "",
+  word: List<Char> = [],
   // A change of turn leaves this alone, so that a split can't part the (( or )) of a comment.
   last: Char = ' ',
   has_other_word: Bool = false,
@@ -71,7 +89,7 @@ fn Reading.read(edit self, item: Item, words: WordList) {
     :point(_) => return
   }
 
-  if is_in_word(char, not @word.is_empty()) { @word.push_char(char) } else { @end_word(words) }
+  if is_in_word(char, not @word.is_empty()) { @word.push(char) } else { @end_word(words) }
 
   if @last == '(' and char == '(' { @is_in_comment = true }
   if @last == ')' and char == ')' { (@is_in_comment, @comment_has_other_word) = (false, false) }

@@ -28,7 +28,11 @@ pub fn WordList.of(typed: Str) -> WordList {
 
 pub fn WordList.starting() -> WordList { WordList.of(starting_words) }
 
-pub fn WordList.has(self, word: Str) -> Bool { @keys.has(unicode.name_key(word)) }
+pub fn WordList.has(self, word: [Char]) -> Bool {
+  var text = ""
+  for char in word { text.push_char(char) }
+  @keys.has(unicode.name_key(text))
+}
 
 test "a list has the runs of letters and digits that it's given" {
   expect WordList.of(" ja,genau!  Mm-hm ((b4))").text == "ja genau Mm hm b4"
@@ -38,8 +42,8 @@ test "a list has the runs of letters and digits that it's given" {
 
 test "a word is found whatever its case, and however its accents were typed" {
   words = WordList.of("Äh sí ΣΑΦΏΣ")
-  expect words.has(each("äH", "SI\u{301}", "σαφώς"))
-  expect not words.has(each("ah", "si", "ä", "äh sí", ""))
+  expect words.has(each("äH", "SI\u{301}", "σαφώς").char_list())
+  expect not words.has(each("ah", "si", "ä", "äh sí", "").char_list())
 }
 
 test "a list that's offered for editing and left alone stays the same" (typed: Text) {
