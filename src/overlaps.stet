@@ -1,13 +1,13 @@
 // Finds who came in on whom, and who gave way. This reads the turns and never their layout, so the
 // width can't affect it.
 import ./chronology { is_listed_before, moment_at, rises }
-import ./talk { Talk, has_only_listed }
+import ./talk { Heard, Talk, after_items, after_word, has_only_listed, heard_before, said_in }
 import ./timeline { MomentId }
 import ./transcript { Brackets, Transcript, has_bracket, has_brackets_until, has_point, is_split }
 import ./turn { Bracket, Edge, Item, Place, Point, Ruling, Turn }
-import ./word_list { WordList }
+import ./word_list { WordList, is_in_word }
 
-part verdicts, overlap_rules, overlap_proofs, overlap_splits
+part verdicts, overlap_rules, overlap_proofs, overlap_splits, verdict_splits
 
 // Two speakers' talk at once, from the linked [ at these places. `incoming` interrupts `holder`,
 // unless they start together.
