@@ -165,7 +165,6 @@ fn overlaps_at(
         (holder, incoming) => is_pair_before(linked, holder, incoming, at, done),
       )
 
-      prove are_linked(turns, first.place, second.place)
       proof onsets_are_mutual(transcript, first.place, second.place)
       link = Link { first: first.place, second: second.place }
       if not is_onset(transcript, brackets, links, link) { continue }

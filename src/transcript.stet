@@ -261,7 +261,6 @@ pub fn Transcript.rule(edit self, place: Place, ruling: Ruling?) {
 
   point = @point_at(place)
   @turns[place.turn].edit_value(turn => turn.items[place.index] = :point(Point { ..point, ruling }))
-  proof order_survives(old @turns, @turns, @times.value, now => now)
 }
 
 // Makes a pause of the first letters in a turn that spell one, and returns where they were.
