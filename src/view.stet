@@ -101,13 +101,12 @@ fn table_area(edit tables: Tables) {
 }
 
 fn status_line(edit app: App) {
+  style = Style { color: :yellow }
   if app.standing is some(standing) {
-    return ui.column(height: :at_most(max_standing_rows), () => ui.text(standing, style: Style {
-      color: :yellow,
-    }))
+    return ui.column(height: :at_most(max_standing_rows), () => ui.text(standing, style: style))
   }
 
-  edit prompt = app.prompt else return ui.label(status(app), style: Style { color: :yellow })
+  edit prompt = app.prompt else return ui.label(status(app), style: style)
 
   var is_answered = false
   ui.row(gap: 1, () => {
