@@ -1,7 +1,9 @@
 # Notes
 
 ## Open questions
-None.
+- Should every merge go through? Two speakers may be linked to each other, or their links may not fit
+  one person's order of turns. Merging them would have to drop a link (against rule 12) or leave a
+  moment before itself (against rule 3), so for now it's refused, and nothing changes.
 
 ## Rules that must always hold
 1. Points that I've linked stand in the same column of the same group of rows, at any supported
@@ -17,6 +19,8 @@ None.
 9. Every overlap is counted exactly once: as an interruption, a joint start or listening.
 10. A ruling stays with its own `[`, and never passes to another, whatever I correct or relink.
 11. Rulings and the list of listening words never change a word, a link or the alignment.
+12. A merge of two speakers changes no word, pause, link or ruling.
+13. In a merge, everyone else keeps their own name and their own turns.
 
 ## Other rules
 Typing
@@ -32,8 +36,20 @@ Typing
 - A paste is typed as if by hand, with a new turn at each line break. If any of it is refused, all is.
 - Control characters and marks that change the direction of text are refused.
 - Names that differ only in case are one speaker. The first two are INT and RES.
-- Undo goes back 1,000 steps. A word is one step, as is a ruling or a new list of listening words. It
-  doesn't cover the width or earlier sessions.
+- Undo goes back 1,000 steps. A word is one step, as is a ruling, a merge or a new list of listening
+  words. It doesn't cover the width or earlier sessions.
+
+Merging
+- Answering Ctrl-R with another speaker's name, ignoring case, gives them every turn of this turn's
+  speaker, even if they had none. They keep their spelling, and their place in Tab's order.
+- The old name is forgotten, so giving it to Ctrl-N later adds a new speaker.
+- Turns keep their numbers, two in a row stay two, and the cursor stays where it is. Overlaps are found
+  and counted as if those turns had had that name all along. Waiting brackets go on waiting.
+- The status line says `RSE is now RES (2 turns).` or `(1 turn)`, and counts empty turns too.
+- A merge is refused if a moment would then come before itself, and at no other time.
+- A merge may leave just one speaker. Enter then starts another turn of theirs, Tab says that there's
+  nobody else, and the file is saved and opened as usual.
+- Colors and the margin's numbers for speakers go by Tab's order, so a merge may change them.
 
 The page
 - Text runs from left to right only.
