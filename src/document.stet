@@ -36,7 +36,7 @@ data Saved {
   listening_words: Text = starting_words,
   speakers: List<Name>,
   turns: List<SavedTurn>,
-} where speakers.size >= 2 and turns.size > 0, "it needs two speakers and a turn"
+} where speakers.size > 0 and turns.size > 0, "it needs a speaker and a turn"
 
 Saved is Json { is_saved = true }
 

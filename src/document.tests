@@ -38,6 +38,12 @@ test "a document reads back as it was" (seed: u32, width: Width, typed: Text) {
   expect Document.decode(document.encode()) == document
 }
 
+test "a file may have just one speaker" {
+  alone = sample.replace(`,"B","C","D"`, "").cut_text(`,{"speaker":"B"`).0 + "]}"
+  expect Document.decode(alone).transcript.speakers == ["A"]
+  expect Document.decode(alone).encode() == json.pretty(alone) + "\n"
+}
+
 test "a pause that's in a file's words is read as a pause" {
   spelled = each(`{"words":"(0.5)"}`, `{"words":"(0"},{"words":".5)"}`)
   expect Document.decode(sample.replace(`{"pause":5}`, spelled)) == Document.decode(sample)
@@ -55,6 +61,7 @@ test "a file that breaks a rule is refused, with the reason" {
   expect complaint(`{"ends":2}]}]`, `{"begins_ruled":[2,"listening"]}]}]`)
     .contains("[ is linked to a ]")
   expect complaint(`"speaker":"B"`, `"speaker":"E"`).contains("turn 2 isn't listed")
+  expect complaint(`"A","B","C","D"`, "").contains("needs a speaker")
   expect complaint(`"C"`, `"a"`).contains("same name")
   expect complaint(`"C"`, `" "`).contains("a name needs")
   expect complaint(`"yes"`, each(`"y[s"`, `"y\u001bs"`)).contains("words can't have")

@@ -21,6 +21,7 @@ pub type Editor {
 pub table Refusal | message: Str {
   unprintable     | "Control characters can't be part of a transcript."
   two_speakers    | "Only one speaker's turns can be joined. Tab changes the speaker."
+  one_speaker     | "There's only one speaker. Ctrl-N adds another."
   bad_name        | "A name needs a visible character, and no control characters."
   bad_pause       | "A pause is 1 to 9999 tenths of a second."
   circular        | "No: a moment would come before itself."
@@ -259,6 +260,8 @@ spec fn has_only_reassigned(after: Editor, before: Editor) -> Bool {
 pub fn Editor.cycle_speaker(edit self, direction: Int) {
   claim if fails { identical(self, old self) } else { has_only_reassigned(self, old self) }
   claim @transcript.speakers == (old @transcript).speakers
+
+  if @transcript.speakers.size == 1 { fail Refusal.one_speaker }
 
   // Skip anyone who couldn't have spoken this turn, so that the rest can still be reached.
   for steps in 1..@transcript.speakers.size {

@@ -250,6 +250,15 @@ test "speakers are added and renamed" {
   expect frame_after("{rename} \r").text().contains("A name needs")
 }
 
+test "a lone speaker takes each new turn, until Ctrl-N adds another" {
+  file = `{"width":80,"speakers":["INT"],"turns":[{"speaker":"INT","parts":[{"words":"a"}]}]}`
+  var desk = desk_with(Document.decode(file), 80, 12)
+  frame = desk.press("\rb{each("\t", back_tab)}")
+  expect page_of(frame) == "1 INT: a\n2 INT: b"
+  expect status_of(frame) == "There's only one speaker. Ctrl-N adds another."
+  expect page_of(desk.press("{choose_speaker}Al\r\rc\t")) == "1 INT: a\n2 Al:  b\n3 Al:  c"
+}
+
 test "a long name is shortened in the margin" {
   expect page_after("a{rename}The second interviewer\r") == "1 The second in…: a"
 }
