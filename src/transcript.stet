@@ -434,6 +434,30 @@ pub fn Transcript.set_speaker(edit self, turn: Size, speaker: Size) -> Bool {
   @adopt(turns)
 }
 
+// Gives all the turns of `dropped` to `kept`, and takes `dropped` off the list of speakers. Returns
+// false, and changes nothing, if a moment would then come before itself.
+pub fn Transcript.merge_speakers(edit self, kept: Size, dropped: Size) -> Bool {
+  require kept < @speakers.size and dropped < @speakers.size and kept != dropped
+
+  var speakers = @speakers
+  _ = speakers.remove(dropped)
+  turns = @turns.map(turn => {
+    speaker = speaker_after_merge(turn.speaker, kept, dropped)
+
+    // Turns that don't change stay shared with earlier copies of the transcript.
+    if speaker == turn.speaker { turn } else { Frozen.of(Turn { speaker, items: turn.items }) }
+  })
+
+  self = Transcript.of(speakers, turns) else return false
+  true
+}
+
+// Those who were listed after `dropped` each move up a place.
+fn speaker_after_merge(speaker: Size, kept: Size, dropped: Size) -> Size {
+  owner = if speaker == dropped { kept } else { speaker }
+  if owner > dropped { owner - 1 } else { owner }
+}
+
 pub type Brackets = Map<MomentId, List<Bracket>>
 
 pub spec fn has_bracket(turns: [Frozen<Turn>], bracket: Bracket) -> Bool {

@@ -38,3 +38,18 @@ test "a turn can't be given to the speaker that it overlaps" {
   var transcript = transcript_of(["A: [1a", "B: [1b"])
   expect not transcript.set_speaker(1, 0) and transcript.set_speaker(1, 2)
 }
+
+test "a merge gives one speaker's turns to another, and the rest keep theirs" {
+  (kept, dropped, names) = each((3, 1, "ADCD"), (1, 3, "ABCB"), (1, 0, "BBCD"))
+  var transcript = transcript_of(["A: a", "B: b", "C: c", "D: d"])
+  expect transcript.merge_speakers(kept, dropped) and transcript.speakers.size == 3
+  expect List.filled_by(4, turn => Text(transcript.speaker_of(turn))).join("") == names
+}
+
+test "two speakers aren't merged if a moment would then come before itself" {
+  // In the second, A and B share no link, but C hears B first.
+  before = transcript_of(each(["A: [1a", "B: [1b", "C: c"], ["A: [1a", "B: [2b", "C: [2c[1"]))
+  var transcript = copy before
+  expect not transcript.merge_speakers(0, 1) and not transcript.merge_speakers(1, 0)
+  expect transcript == before
+}
