@@ -2,7 +2,7 @@
 import unicode
 import extra/tui { Event }
 import ./document { Document }
-import ./editor { Editor, Refusal }
+import ./editor { Editor, Merge, Refusal }
 import ./history { History }
 import ./overlaps { Verdict }
 import ./page { Page, Width }
@@ -214,10 +214,18 @@ fn App.act_on(edit self, question: Question, answer: Str) {
   match question {
     :pause => @editor.add_pause(tenths_in(answer) else fail Refusal.bad_pause)
     :speaker => @editor.choose_speaker(Name.of(answer) else fail Refusal.bad_name)
-    :rename => @editor.rename_speaker(Name.of(answer) else fail Refusal.bad_name)
+    :rename => {
+      name = Name.of(answer) else fail Refusal.bad_name
+      if @editor.rename_speaker(name) is some(merge) { @notice = notice_of(merge) }
+    }
     :width => @width = width_in(answer) else fail Refusal.bad_width
     :listening_words => @editor.set_listening_words(answer)
   }
+}
+
+fn notice_of(merge: Merge) -> Text {
+  noun = if merge.turn_count == 1 { "turn" } else { "turns" }
+  "{merge.dropped} is now {merge.kept} ({merge.turn_count} {noun})."
 }
 
 fn width_in(answer: Str) -> Width? { Width.of(try answer.to_int()) }

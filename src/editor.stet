@@ -26,7 +26,6 @@ pub table Refusal | message: Str {
   bad_pause       | "A pause is 1 to 9999 tenths of a second."
   circular        | "No: a moment would come before itself."
   bad_width       | "The width is 40 to 1000 columns."
-  name_taken      | "Another speaker has that name."
   no_bracket      | "There's no [ to rule on here."
 }
 
@@ -287,16 +286,37 @@ pub fn Editor.choose_speaker(edit self, name: Name) {
   if not @transcript.set_speaker(@cursor.turn, speaker) { fail Refusal.circular }
 }
 
-// Renames the turn's speaker, in all of their turns.
-pub fn Editor.rename_speaker(edit self, name: Name) {
+// Who was merged into whom, and how many turns changed hands.
+pub data Merge { dropped: Name, kept: Name, turn_count: Size }
+
+// Renames the turn's speaker, in all of their turns. If another speaker has the name, this merges
+// the two, and returns what it did.
+pub fn Editor.rename_speaker(edit self, name: Name) -> Merge? {
   claim if fails { identical(self, old self) }
-  claim if succeeds {
+  claim if succeeds and result is none {
     @transcript.turns == (old @transcript).turns
       and @transcript.speakers
         == (old @transcript).speakers.with_item_at((old self).speaker(), name)
   }
 
-  if not @transcript.rename(@speaker(), name) { fail Refusal.name_taken }
+  if @transcript.find_speaker(name) is some(other) and other != @speaker() {
+    return @merge_into(other)
+  }
+
+  @transcript.rename(@speaker(), name)
+  none
+}
+
+fn Editor.merge_into(edit self, kept: Size) -> Merge {
+  dropped = @speaker()
+  merge = Merge {
+    dropped: @transcript.speakers[dropped],
+    kept: @transcript.speakers[kept],
+    turn_count: @transcript.turns.count(turn => turn.speaker == dropped),
+  }
+
+  if not @transcript.merge_speakers(kept, dropped) { fail Refusal.circular }
+  merge
 }
 
 pub fn Editor.set_listening_words(edit self, typed: Str) {

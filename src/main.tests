@@ -205,6 +205,32 @@ test "a ruling outlasts corrections and quitting, and goes with its own [" with 
   })
 }
 
+test "a merge is saved, and the export is the same after opening the file again" with scenarios {
+  on_machine(() => {
+    first = start()
+    press(first, "how was it\rit was fine\rgo on\r\x0eRSE\rwell I [waited] a while", "4 RSE")
+    press(first, "\r[how long]\rtwo hours\x12RES\r", "RSE is now RES (2 turns).")
+    press(first, export_key, "Exported to")
+    exported = read_file("talk.json.txt") else ""
+    expect close(first) == 0 and read_file("talk.json") is some(file) and not file.contains("RSE")
+
+    second = start("talk.json --out again")
+    press(second, export_key, "Exported to")
+    expect read_file("again") == exported and not exported.contains("RSE")
+    expect overlaps_printed()
+      == `INT (turn 5) interrupted RES (turn 4); INT gave way. "how long" / "waited"` + "\n"
+  })
+}
+
+test "so is a merge of the only two speakers" with scenarios {
+  on_machine(() => {
+    first = start()
+    press(first, "one\rtwo\x12INT\r", "RES is now INT (1 turn).")
+    expect close(first) == 0 and words_in("talk.json") == "one/two"
+    press(start(), "\rthree", "3 INT: three")
+  })
+}
+
 test "an export never replaces the conversation" with scenarios {
   on_machine(() => {
     editor = start("talk.json --out ./talk.json")

@@ -158,19 +158,12 @@ pub fn Transcript.find_or_add_speaker(edit self, name: Name) -> Size {
   @speakers.size - 1
 }
 
-// Returns false if another speaker has the name.
-pub fn Transcript.rename(edit self, speaker: Size, name: Name) -> Bool {
-  claim @turns == old @turns
-  claim result == (((old self).find_speaker(name) else speaker) == speaker)
-  claim if result {
-    @speakers == (old @speakers).with_item_at(speaker, name)
-  } else {
-    identical(self, old self)
-  }
+// No other speaker may have the name.
+pub fn Transcript.rename(edit self, speaker: Size, name: Name) {
+  proved require (@find_speaker(name) else speaker) == speaker
+  claim @turns == old @turns and @speakers == (old @speakers).with_item_at(speaker, name)
 
-  if @find_speaker(name) is some(other) and other != speaker { return false }
   @speakers[speaker] = name
-  true
 }
 
 pub fn Transcript.has(self, place: Place) -> Bool {

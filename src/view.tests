@@ -246,7 +246,7 @@ test "a turn is split and joined without its words changing hands" {
 test "speakers are added and renamed" {
   expect page_after("a\rb{choose_speaker}Zoë\r\rc{rename}Al\r") == "1 Al:  a\n2 Zoë: b\n3 Al:  c"
   expect page_after("a{choose_speaker}res\r") == "1 RES: a"
-  expect frame_after("{rename}res\r").text().contains("Another speaker")
+  expect status_of(frame_after("{rename}res\r")) == "INT is now RES (1 turn)."
   expect frame_after("{rename} \r").text().contains("A name needs")
 }
 
@@ -778,4 +778,129 @@ test "the status line says if there are no overlaps, or none at a ruled [" {
 test "the help names the keys for listening" {
   var desk = Desk.new(columns: 80, rows: 24)
   expect desk.press("\x07").text().contains(each("Ctrl-O", "Ctrl-K", "Ctrl-L"))
+}
+
+// Types each turn, as in "RSE: two hours", under its own name.
+fn desk_after_typing(turns: [Str]) -> Desk {
+  var desk = Desk.new(columns: 80, rows: 24)
+  for at, line in turns {
+    (name, some(words)) = line.cut_text(": ") else panic("it has no name")
+    _ = desk.press("{if at > 0 { "\r" } else { "" }}{choose_speaker}{name}\r{words}")
+  }
+
+  desk
+}
+
+// Who speaks each turn.
+fn Desk.names(self) -> Text {
+  transcript = @app.editor.transcript
+  transcript.turns.map(turn => transcript.speakers[turn.speaker]).join(" ")
+}
+
+fn Desk.names_after(edit self, keys: Str) -> Text {
+  _ = @press(keys)
+  @names()
+}
+
+fn Desk.export(self) -> Text { report.full_text(@app.document()) }
+
+fn interview_with(name: Str) -> Desk {
+  desk_after_typing([
+    "INT: how was it",
+    "RES: it was fine",
+    "INT: go on",
+    "{name}: well I [waited] a while",
+    "INT: [how long]",
+    "{name}: two hours",
+  ])
+}
+
+test "Ctrl-R with another speaker's name, in any case, merges the two" {
+  var desk = interview_with("RSE")
+  frame = desk.press("{left}{rename}{each("RES", "res")}\r")
+  expect status_of(frame) == "RSE is now RES (2 turns)." and not page_of(frame).contains("RSE")
+  expect desk.names() == "INT RES INT RES INT RES"
+  expect desk.app.editor.cursor == Place { turn: 5, index: 8 }
+  expect desk.export() == interview_with("RES").export() and not desk.export().contains("RSE")
+  expect desk.listed_after("")
+    == [`INT (turn 5) interrupted RES (turn 4); INT gave way. "how long" / "waited"`]
+}
+
+test "a merge is one step for undo" {
+  var desk = interview_with("RSE")
+  expect desk.names_after("{rename}res\r{undo}") == "INT RES INT RSE INT RSE"
+  expect desk.app.editor == interview_with("RSE").app.editor
+  expect desk.names_after(redo) == "INT RES INT RES INT RES"
+}
+
+test "after a merge, Tab doesn't offer the old name, and Ctrl-N takes it as new" {
+  var desk = interview_with("RSE")
+  expect desk.names_after("{rename}RES\r\t") == "INT RES INT RES INT INT"
+  expect desk.names_after("\t") == "INT RES INT RES INT RES"
+  expect desk.names_after("{choose_speaker}rse\r") == "INT RES INT RES INT rse"
+}
+
+test "the speaker who was named keeps their place in Tab's order" {
+  var desk = desk_after_typing(["INT: one", "RES: two", "Obs: three", "Kid: four"])
+  expect status_of(desk.press("{up}{up}{rename}Kid\r")) == "RES is now Kid (1 turn)."
+  expect desk.names_after(to_top) == "INT Kid Obs Kid"
+  for name in ["Obs", "Kid", "INT"] { expect desk.names_after("\t") == "{name} Kid Obs Kid" }
+}
+
+test "merged speakers are counted as one, and keep their rulings" {
+  var desk = desk_after_typing([
+    "INT: so [tell me] more",
+    "RES: [well]",
+    "INT: and [after that]",
+    "RSE: [no wait] I forgot",
+    "INT: take [your time] now",
+    "RSE: [I see]",
+  ])
+  expect desk.listed_after("{rule}{rename}RES\r") == [
+    `RES (turn 2) interrupted INT (turn 1); RES gave way. "well" / "tell me"`,
+    `RES (turn 4) interrupted INT (turn 3); INT gave way. "no wait" / "after that"`,
+    `RES (turn 6) listened to INT (turn 5) (ruled). "I see" / "your time"`,
+  ]
+  expect report.counts(desk.app.document()) == """
+    WHO INTERRUPTED WHOM
+    Who  Whom  Times  Won the floor  Gave way  Neither
+    RES  INT       2              1         1        0
+
+    BY SPEAKER
+    Speaker  Interrupted  Was interrupted  Joint starts  Gave way  Listened
+    INT                0                2             0         1         0
+    RES                2                0             0         1         1
+
+    """
+}
+
+test "an overlap that a mistyped name had cut short runs on after the merge" {
+  var desk = desk_after_typing(["RES: we [went down", "RSE: to the]", "INT: [which clinic] was it"])
+  expect desk.listed_after("") == [
+    `INT (turn 3) interrupted RES (turn 1); RES gave way (estimate). "which clinic was it" / "went down"`,
+  ]
+  expect desk.listed_after("{up}{rename}RES\r")
+    == [`INT (turn 3) interrupted RES (turn 1); RES gave way. "which clinic" / "went down to the"`]
+  expect desk.names() == "RES RES INT"
+}
+
+test "a speaker's own name only changes its case, and one with no turns can be merged into" {
+  var desk = desk_after_typing(["INT: hello", "Ann: hi"])
+  expect status_of(desk.press("{rename}ANN\r")) == "" and desk.names() == "INT ANN"
+  expect status_of(desk.press("{rename}res\r")) == "ANN is now RES (1 turn)."
+  expect desk.names() == "INT RES"
+}
+
+test "a merge counts empty turns, and leaves waiting brackets as they are" {
+  var desk = desk_after_typing(["RES: a [b", "RSE: ", "RSE: c]"])
+  expect status_of(desk.press("{rename}RES\r")) == "RSE is now RES (2 turns)."
+  expect desk.names() == "RES RES RES" and desk.app.unlinked.size == 2
+}
+
+test "a merge of two speakers who overlap is refused, and isn't a step" {
+  var desk = desk_after_typing(["INT: so [then]", "RES: [no]"])
+  before = copy desk.app.editor
+  expect status_of(desk.press("{rename}INT\r")) == "No: a moment would come before itself."
+  expect desk.app.editor == before
+  expect page_of(desk.press(undo)) == "1 INT: so [then]\n2 RES:    [no"
 }
