@@ -1,14 +1,16 @@
 // A Session runs the view with no terminal.
 import json
+import random
 import ./document { Document }
 import ./page { Width }
 import ./reader { expect_page_shows, split_at_column }
 import ./report
 import ./samples {
-  random_conversation, random_transcript, transcript_of, with_random_rulings, without_ruling,
+  random_conversation, random_remarks, random_transcript, transcript_of, with_random_rulings,
+  without_ruling,
 }
 import ./transcript { Transcript }
-import ./turn { Item, Place, Point, text_of }
+import ./turn { Item, Place, Point, Turn, text_of }
 import ./word_list { starting_words }
 
 const left = "\x1b[D"
@@ -354,6 +356,8 @@ table Press     | keys: Str {
   enter         | "\r"
   tab           | "\t"
   third_speaker | "\x0eOBS\r"
+  rename_first  | "\x12int\r"
+  rename_third  | "\x12OBS\r"
   ruling        | "\x0b"
   next_overlap  | "\x0f"
   listed_word   | "\x0c x\r"
@@ -384,7 +388,8 @@ test "whatever is typed, the cursor is on screen and a refusal changes nothing" 
     expect frame.cursor is some((column, row)) and 0 <= column < 40 and 0 <= row < 4
     expect desk.app.page.text() == page.Page.new(editor.transcript, 40).text()
     expect desk.app.unlinked == editor.transcript.unlinked()
-    expect desk.app.notice.is_empty() or editor == before
+    has_merged = press is :rename_first | :rename_third and desk.app.notice.contains(" is now ")
+    expect desk.app.notice.is_empty() or has_merged or editor == before
     expect Document.decode(desk.app.document().encode()).encode() == desk.app.document().encode()
   }
 
@@ -903,4 +908,68 @@ test "a merge of two speakers who overlap is refused, and isn't a step" {
   expect status_of(desk.press("{rename}INT\r")) == "No: a moment would come before itself."
   expect desk.app.editor == before
   expect page_of(desk.press(undo)) == "1 INT: so [then]\n2 RES:    [no"
+}
+
+// Gives some turns of one speaker, including `turn`, to a new one who is listed at any place.
+fn with_typo(transcript: Transcript, turn: Size, edit rng: random.Rng) -> Transcript {
+  var names = copy transcript.speakers, turns = List<Frozen<Turn>>()
+  names.insert(rng.below(names.size + 1), "typo")
+  for at, each_turn in transcript.turns {
+    is_own = each_turn.speaker == transcript.turns[turn].speaker
+    name = if at == turn or (is_own and rng.below(2) == 0) {
+      "typo"
+    } else {
+      transcript.speaker_of(at)
+    }
+
+    speaker = names.find_where(known => known == name) else panic("every name is listed")
+    turns.push(Frozen.of(Turn { speaker, items: each_turn.items }))
+  }
+
+  Transcript.of(names, turns) else panic("another speaker only loosens the order")
+}
+
+test "merging a mistyped name gives the conversation that was meant" (seed: u32) {
+  var rng = random.new(seed)
+  for plain in [random_transcript(seed), random_conversation(seed, 100), random_remarks(seed)] {
+    meant = with_random_rulings(plain, seed)
+    turn = rng.below(meant.turns.size)
+    typed = with_typo(meant, turn, edit rng)
+    var desk = desk_with(Document { transcript: typed }, 80, 24)
+    _ = desk.press(to_top)
+    while desk.app.editor.cursor.turn != turn { _ = desk.press(down) }
+
+    name = meant.speaker_of(turn)
+    count = typed.turns.count(each_turn => typed.speakers[each_turn.speaker] == "typo")
+    expect status_of(desk.press("{rename}{name.upper_ascii()}\r"))
+      == "typo is now {name} ({count.with_noun("turn")})."
+    expect desk.app.document() == Document { transcript: meant }
+    expect desk.export() == report.full_text(Document { transcript: meant })
+    expect desk.app.page.text() == page.Page.new(meant, 80).text()
+
+    _ = desk.press(undo)
+    expect desk.app.editor.transcript == typed
+  }
+}
+
+test "any merge does what replacing the name in the file would, or is refused as that file is" (
+  seed: u32,
+) {
+  transcript = with_random_rulings(random_transcript(seed), seed)
+  dropped = transcript.speaker_of(transcript.turns.size - 1)
+  for kept in transcript.speakers {
+    if kept == dropped { continue }
+    var desk = desk_with(Document { transcript }, 80, 24)
+    file =
+      desk.app.document().encode().replace("\"speaker\": \"{dropped}\"", "\"speaker\": \"{kept}\"")
+    status = status_of(desk.press("{rename}{kept}\r"))
+    edited = Document.decode(file) catch _ {
+      expect status.contains("before itself") and desk.app.editor.transcript == transcript
+      continue
+    }
+
+    expect desk.export() == report.full_text(edited)
+    expect desk.app.editor.transcript.speakers
+      == transcript.speakers.filter(name => name != dropped)
+  }
 }

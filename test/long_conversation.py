@@ -97,11 +97,15 @@ def wait_for(terminal, text):
         output += os.read(terminal, 1 << 16)
 
 
-def check_editor():
-    write(80)
+def start_editor():
     terminal, child_end = pty.openpty()
     fcntl.ioctl(terminal, termios.TIOCSWINSZ, struct.pack("HHHH", 24, 80, 0, 0))
-    editor = subprocess.Popen([PROGRAM, "long.json"], stdin=child_end, stdout=child_end)
+    return terminal, subprocess.Popen([PROGRAM, "long.json"], stdin=child_end, stdout=child_end)
+
+
+def check_editor():
+    write(80)
+    terminal, editor = start_editor()
     try:
         wait_for(terminal, "quit")
         keys = "\ryes I [see\r[good\x05"
@@ -122,8 +126,34 @@ def check_editor():
     assert "B (turn 10002) listened to A (turn 10001)." in text
 
 
+def mistyped_turn(at):
+    """Half of B's turns, with the last, are under a name that's listed first, so everyone moves up."""
+    return {**turn(at), "speaker": "0"} if at % 4 == 3 else turn(at)
+
+
+def check_merge():
+    write(80)
+    meant = export()
+    write(80, mistyped_turn)
+    terminal, editor = start_editor()
+    try:
+        wait_for(terminal, "quit")
+        os.write(terminal, b"\x12A\r")
+        wait_for(terminal, "itself")
+        started = time.monotonic()
+        os.write(terminal, b"\x12b\r")
+        wait_for(terminal, f"({TURNS // 4}")
+        print(f"{1000 * (time.monotonic() - started):.0f} ms for a merge")
+        os.write(terminal, b"\x11")
+        assert editor.wait(60) == 0
+    finally:
+        editor.kill()
+    assert export() == meant
+
+
 for width in (40, 73, 1000):
     check_export(width)
 check_distant_ends()
 check_listening()
 check_editor()
+check_merge()
