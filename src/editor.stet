@@ -1,8 +1,9 @@
 // A transcript with a cursor in it, and the edits that the typist can make there. Undo covers all
 // that's here.
+import ./chronology { can_be_ordered }
 import ./transcript {
-  Name, Transcript, differs_only_in, has_marked_pauses, has_point, is_joined, is_marking_pauses,
-  is_split, is_unlinked, with_turn,
+  Name, Transcript, differs_only_in, handed_over, has_marked_pauses, has_point, is_joined,
+  is_marking_pauses, is_merged, is_split, is_unlinked, with_turn,
 }
 import ./turn { Bracket, Edge, Item, Place, Point, Ruling, Tenths, find_spelled_pause }
 import ./word_list { WordList }
@@ -292,11 +293,25 @@ pub data Merge { dropped: Name, kept: Name, turn_count: Size }
 // Renames the turn's speaker, in all of their turns. If another speaker has the name, this merges
 // the two, and returns what it did.
 pub fn Editor.rename_speaker(edit self, name: Name) -> Merge? {
+  spec before = old @transcript
+  spec own = (old self).speaker()
+  spec named = before.find_speaker(name) else own
+  claim fails == (named != own and not can_be_ordered(handed_over(before.turns, named, own)))
   claim if fails { identical(self, old self) }
-  claim if succeeds and result is none {
-    @transcript.turns == (old @transcript).turns
-      and @transcript.speakers
-        == (old @transcript).speakers.with_item_at((old self).speaker(), name)
+  claim identical(self, Editor { ..old self, transcript: @transcript })
+  claim if named == own {
+    succeeds
+      and result is none
+      and @transcript.turns == before.turns
+      and @transcript.speakers == before.speakers.with_item_at(own, name)
+  }
+
+  claim if succeeds and named != own {
+    is_merged(@transcript, before, named, own)
+      and result is some(merge)
+      and merge.dropped == before.speakers[own]
+      and merge.kept == before.speakers[named]
+      and merge.turn_count == before.turns.count(turn => turn.speaker == own)
   }
 
   if @transcript.find_speaker(name) is some(other) and other != @speaker() {

@@ -427,10 +427,42 @@ pub fn Transcript.set_speaker(edit self, turn: Size, speaker: Size) -> Bool {
   @adopt(turns)
 }
 
+// The turns as they'd be if those of `dropped` had been given to `kept` all along.
+pub spec fn handed_over(turns: [Frozen<Turn>], kept: Size, dropped: Size) -> [Frozen<Turn>] {
+  turns.map(turn => {
+    Frozen.of(Turn {
+      speaker: if turn.speaker == dropped { kept } else { turn.speaker },
+      items: turn.items,
+    })
+  })
+}
+
+// Whether the only change is that `dropped` is off the list, and their turns have `kept`'s name.
+pub spec fn is_merged(after: Transcript, before: Transcript, kept: Size, dropped: Size) -> Bool {
+  after.speakers == before.speakers.without(dropped)
+    and after.turns.size == before.turns.size
+    and every at, turn in before.turns {
+      owner = if turn.speaker == dropped { kept } else { turn.speaker }
+      after.turns[at].items == turn.items
+        and after.speakers[after.turns[at].speaker] == before.speakers[owner]
+    }
+}
+
 // Gives all the turns of `dropped` to `kept`, and takes `dropped` off the list of speakers. Returns
 // false, and changes nothing, if a moment would then come before itself.
 pub fn Transcript.merge_speakers(edit self, kept: Size, dropped: Size) -> Bool {
   require kept < @speakers.size and dropped < @speakers.size and kept != dropped
+  claim result == can_be_ordered(handed_over(old @turns, kept, dropped))
+  claim if result { is_merged(self, old self, kept, dropped) } else { identical(self, old self) }
+
+  // Nobody else gains or loses a turn, and no one person's turns are left with two speakers.
+  claim every at, turn in old @turns {
+    every other_at, other in old @turns {
+      if turn.speaker == other.speaker or (turn.speaker != kept and turn.speaker != dropped) {
+        (@turns[at].speaker == @turns[other_at].speaker) == (turn.speaker == other.speaker)
+      }
+    }
+  }
 
   var speakers = @speakers
   _ = speakers.remove(dropped)
