@@ -26,7 +26,7 @@ const help = """
   Enter   next turn, or split this one
   Tab     change this turn's speaker
   Ctrl-N  name this turn's speaker
-  Ctrl-R  rename a speaker everywhere
+  Ctrl-R  rename or merge a speaker
   Ctrl-P  pause, or type it as (0.5)
   Ctrl-O  go to the next overlap
   Ctrl-K  rule on a [: listening or not
@@ -38,6 +38,9 @@ const help = """
   Ctrl-T  show the counts
   Ctrl-E  export
   Ctrl-Q  quit
+
+  MERGING SPEAKERS
+  Ctrl-R renames this turn's speaker everywhere. Answer with another speaker's name to merge the two: that speaker gets all of these turns, and the old name is gone. Two who overlap each other can't be merged.
 
   LISTENING
   Someone who says only listening words, such as mm hm, or a comment such as ((laughs)), isn't counted as interrupting. Ctrl-K overrules that guess: once for listening (a green [), twice for not listening (a red one), and again for no ruling. A ruled [ is underlined.

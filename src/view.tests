@@ -973,3 +973,8 @@ test "any merge does what replacing the name in the file would, or is refused as
       == transcript.speakers.filter(name => name != dropped)
   }
 }
+
+test "the help says that Ctrl-R can merge" {
+  var desk = Desk.new(columns: each(40, 80), rows: 24)
+  expect desk.press("\x07").text().contains("Ctrl-R  rename or merge a speaker")
+}
