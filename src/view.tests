@@ -936,7 +936,9 @@ test "merging a mistyped name gives the conversation that was meant" (seed: u32)
     turn = rng.below(meant.turns.size)
     typed = with_typo(meant, turn, edit rng)
     var desk = desk_with(Document { transcript: typed }, 80, 24)
-    _ = desk.press(to_top)
+
+    // A turn may be drawn above the first, so this starts from the top row and not the first turn.
+    _ = desk.press(up.repeat(desk.app.page.rows.size))
     while desk.app.editor.cursor.turn != turn { _ = desk.press(down) }
 
     name = meant.speaker_of(turn)
