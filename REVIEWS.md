@@ -63,3 +63,71 @@ Other
 - **A refused merge doesn't say which link is in the way** (the open question in NOTES.md).
 - **One very long turn takes a lot of memory.** After pasting 62 KB with no line break, 1,200 keys took
   the program to 755 MB.
+
+## 2027-01-09, of a5c7ad8
+This is a second look at the same code, so all of the above is still open. I ran the built program on a
+terminal, and tried rescues, a stalled terminal, kill -9, moved folders, 26 odd file names, keys and pastes
+in the questions, Esc, other transcription marks, and typing into 10,000 turns. In 300 sessions of random
+keys, undoing everything gave the empty conversation, and redoing it gave the same file. All but the
+refused characters up to U+1FFFF were saved and read back. By glibc's widths, all but 146 of the assigned
+ones keep the export aligned, and those are rare signs such as U+0600 and U+2630.
+
+### Bugs, worst first
+1. **Of two rescues in the same second, one is lost.** From one folder, open usb/a/talk.json and
+   usb/b/talk.json. Rename usb, as if the drive had been pulled out, type `one` in the first and `two` in the
+   second, and close both terminals at once, as logging out does. Each should be rescued, since NOTES.md
+   says that the work goes to the working folder, and that folder could be written. In three tries out of
+   three there was one rescued file, and the other's typing was nowhere. Three editors on one file also
+   lost one's work.
+2. **Nothing is rescued if the terminal has stopped taking output.** Open 300 turns, have another program
+   add a line break to the file, and type `late`. Stop reading the terminal, as a hung connection does,
+   page up and down until its buffer is full, and send SIGTERM. NOTES.md says that the work goes to a rescued
+   file, even on a signal. The program ended after 12 s with no such file, and `late` was lost.
+3. **A burst of plain keys stops the saving.** Open the 10,000 turns of test/long_conversation.py, and
+   send `and so we went there ` 50 times as keys, as a terminal that doesn't mark pastes would. It should be
+   saved within a second, as NOTES.md says, and the same text as a marked paste takes 0.15 s. It took 43 s
+   (6 s with 2,000 turns). Nothing had been saved after 10 s, and closing the terminal then lost it all,
+   with no rescued copy. Unlike the first review's bug 1, this needs no bracket or paste.
+4. **Esc removes a turn's first waiting bracket, and not the nearest.** Type `I [went] to the [`, and press
+   Esc. The last `[` should go, since README.md says that Esc "Removes the nearest bracket that's still
+   waiting". It left `I went] to the [`. So an overlap that was marked is lost, and the next speaker's `[`
+   is linked to the unwanted one.
+5. **Padding splits a word if punctuation follows the `]` in it.** `well [I don]'t know / [no that is wrong]`
+   should be padded before `don`, as `do]n't` is before `do`. NOTES.md allows padding inside a word only if
+   it has two brackets or doesn't fit. The export has `[I don           ]'t know`. The stretched `ye]:ah`
+   and `well]-known` are split too.
+6. **Case isn't ignored for Turkish İ and ı.** With a speaker `Işık`, answer Ctrl-R in another's turn with
+   `IŞIK`. NOTES.md says that this merges them, but the counts had a row for each. With `iyi` added by
+   Ctrl-L, `so [then] we / [İyi]` should be listening, as `[iyi]` is. It was an interruption.
+
+### For the owner to decide
+I saw each of these. They follow README.md and NOTES.md, or neither rules them out, but they could hurt.
+
+Lost or exposed work
+- **A rescue after the terminal is closed goes unannounced.** The next session shows the older text, and
+  doesn't mention the rescued file. Until the program ends there's no such file, so kill -9 lost all that
+  was typed since another program changed the conversation's file.
+- **A private conversation's copies aren't private.** With the file at mode 600, its export and its rescued
+  copy were both 644.
+- **Swapping two names merges them, without asking.** In `how was it / fine / go on`, answering Ctrl-R with
+  `RES` gives RES every turn. After quitting, nothing says whose they were.
+
+Counts that mislead
+- **Speaking after a long silence is interrupting.** In `how was it (3.0) [I mean] / [it was] fine`, RES
+  interrupted INT, though nobody had spoken for 3 s. If INT's turn is split at the `[`, they started together.
+- **`[[`, a usual mark for a joint start, leaves its bracket picked.** After `[[I think so / [[well no`, the
+  next `[` of either speaker is refused, as is a paste that has one. A third speaker's `[mm`, three turns
+  later, was linked to turn 1 and counted as listening to both.
+- **Blank lines in a paste give one speaker everything.** Pasting turns with a blank line between each two
+  gave them all to INT, and the blank ones to RES. Pasted labels such as `RES:` stay as words.
+- **A number in parentheses is always a pause, and the micropause `(.)` never is.** In
+  `my grade [was] (3.5) / [no way] really` INT gave way, and `we went [down] there / [mm] (.) so` is an
+  interruption.
+
+Other
+- **Talk that isn't linked can look simultaneous.** If a turn has more than a line of words before its
+  first `[`, they're printed row by row under the start of the turn that it cuts into, even if the `[` is
+  four lines further down.
+- **Backspace does nothing in a turn if the terminal sends it as Ctrl-H,** though it works in a question.
+- **`--print --out FILE` prints, and writes no FILE,** with no warning.
+- **Many pauses in one turn are slow to paste:** 8 s for 5,000 in 135 KB, against 0.05 s with none.
