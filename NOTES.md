@@ -1,10 +1,5 @@
 # Notes
 
-## Open questions
-- Should every merge go through? Two speakers may be linked to each other, or their links may not fit
-  one person's order of turns. Merging them would have to drop a link (against rule 12) or leave a
-  moment before itself (against rule 3), so for now it's refused, and nothing changes.
-
 ## Rules that must always hold
 1. Points that I've linked stand in the same column of the same group of rows, at any supported
    width, however I correct the words.
