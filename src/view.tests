@@ -297,7 +297,32 @@ test "a bracket waits, highlighted, until another speaker's is typed" {
   expect page_after("a [b{escape}") == "1 INT: a b"
 }
 
+test "Esc takes back the bracket that was just typed, and leaves the overlap before it" {
+  var desk = Desk.new(columns: 80)
+  expect status_of(desk.press("I [went] to the [{escape}")).starts_with("Turn 1 has a ] waiting")
+  expect text_of(desk.items()) == "I [went] to the "
+  expect desk.listed_after("\r[no]")
+    == [`RES (turn 2) interrupted INT (turn 1); RES gave way. "no" / "went"`]
+}
+
+test "in the cursor's turn Esc removes the nearest bracket, or in a tie the one before" {
+  expect page_after("I [went] to the [shop]{escape}") == "1 INT: I [went] to the [shop"
+  expect page_after("I [went] to the [shop]{home}{escape}") == "1 INT: I went] to the [shop]"
+  expect page_after("[ab]{left}{left}{escape}") == "1 INT: ab]"
+
+  // A pause is one thing, and so is a letter with its accent.
+  between = each("(0.5)", "e\u{301}")
+  expect page_after("[{between}b]{left}{left}{escape}") == "1 INT: {between}b]"
+}
+
+test "Esc removes the last bracket of an earlier turn, and the first of a later one" {
+  expect page_after("I [went] to the [\rok{escape}") == "1 INT: I [went] to the\n2 RES: ok"
+  expect page_after("ok\rI [went] to the [{to_top}{escape}") == "1 INT: ok\n2 RES: I went] to the ["
+}
+
 test "several waiting brackets are linked in order" {
+  expect page_after("I [went] to the [shop]\r[no]")
+    == "1 INT: I [went] to the [shop]\n2 RES:   [no··]"
   expect page_after("[a] b [c]\r[x]\r\t[y]") == "1 INT: [a] b [c]\n2 RES: [x]\n3 RES:       [y]"
 }
 
