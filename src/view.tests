@@ -320,6 +320,55 @@ test "Esc removes the last bracket of an earlier turn, and the first of a later 
   expect page_after("ok\rI [went] to the [{to_top}{escape}") == "1 INT: ok\n2 RES: I went] to the ["
 }
 
+// Ranks every waiting bracket by how many turns away it is, and then by how much lies in between.
+fn nearest_waiting(app: App) -> Place? {
+  cursor = app.editor.cursor
+  app.unlinked.map(bracket => bracket.place).min_by(place => {
+    items = app.editor.transcript.turns[place.turn].items[..]
+    from = if place.turn == cursor.turn {
+      cursor.index
+    } else if place.turn < cursor.turn {
+      items.size
+    } else {
+      0
+    }
+
+    between = if place.index < from {
+      items[place.index + 1..from]
+    } else {
+      items[from..place.index]
+    }
+
+    (
+      (place.turn - cursor.turn).abs(),
+      place.turn,
+      between.count(item => not item.is_accent()),
+      place.index,
+    )
+  })
+}
+
+test "wherever the cursor is, the status line names the nearest waiting bracket, and Esc removes it" (
+  seed: u32,
+) {
+  var rng = random.new(seed), desk = Desk.new(columns: 80)
+  parts = ["[a", "]a", "[", "]", "a", " ", "(0.5)", "e\u{301}", "\r", "\r\t"]
+  _ = desk.press(List.filled_by(20, _ => parts[rng.below(parts.size)]).join(""))
+  if desk.app.editor.picked is not none { _ = desk.press(escape) }
+
+  loop {
+    status = status_of(desk.press(to_top + right.repeat(rng.below(25))))
+    place = nearest_waiting(desk.app) else break
+    var expected = copy desk.app.editor.transcript
+    bracket = expected.point_at(place).edge.bracket
+    expect status.starts_with("Turn {place.turn + 1} has a {bracket} waiting")
+
+    expected.remove(place)
+    _ = desk.press(escape)
+    expect desk.app.editor.transcript == expected
+  }
+}
+
 test "several waiting brackets are linked in order" {
   expect page_after("I [went] to the [shop]\r[no]")
     == "1 INT: I [went] to the [shop]\n2 RES:   [no··]"
