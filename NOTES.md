@@ -21,6 +21,10 @@
 Typing
 - A new bracket is linked to the one that was picked, or else to the first of its kind that's waiting
   in the nearest turn of another speaker. Square brackets can't be typed as plain text.
+- Unless a bracket is picked, Esc removes a waiting one from the nearest turn that has any, or in a tie
+  the earlier turn. In an earlier turn that's the last, and in a later turn the first. In the cursor's
+  turn it's the one with the fewest letters, spaces, pauses and brackets in between, not counting accents,
+  or in a tie the one before the cursor. The status line speaks of that bracket.
 - Enter at a turn's end chooses the last other person who spoke. Tab skips any speaker for whom the
   turn's links would be impossible.
 - The order of turns doesn't bind different speakers, so a link may show that a turn began before the

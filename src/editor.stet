@@ -409,12 +409,24 @@ fn Editor.partner(self, edge: Edge) -> Point? {
     bracket.point.edge == edge and @transcript.turns[bracket.place.turn].speaker != @speaker()
   })
 
-  @nearest(waiting)?.point
+  @first_in_nearest_turn(waiting)?.point
 }
 
 // Of brackets in their listed order, returns the first in the turn that's nearest to the cursor.
-pub fn Editor.nearest(self, brackets: [Bracket]) -> Bracket? {
+fn Editor.first_in_nearest_turn(self, brackets: [Bracket]) -> Bracket? {
   brackets.min_by(bracket => (bracket.place.turn - @cursor.turn).abs())
+}
+
+// Returns the bracket in that same turn that's nearest to the cursor, or in a tie the earlier one.
+pub fn Editor.nearest(self, brackets: [Bracket]) -> Bracket? {
+  first = try @first_in_nearest_turn(brackets)
+  in_turn = brackets.filter(bracket => bracket.place.turn == first.place.turn)
+  before = in_turn.last_where(bracket => bracket.place < @cursor) else return first
+  after = in_turn.first_where(bracket => bracket.place >= @cursor) else return before
+
+  behind = @items()[before.place.index + 1..@cursor.index].count(item => not item.is_accent())
+  ahead = @items()[@cursor.index..after.place.index].count(item => not item.is_accent())
+  if behind <= ahead { before } else { after }
 }
 
 // Lets go of the picked point, or else removes the nearest bracket that's waiting for a link.

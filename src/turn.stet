@@ -179,5 +179,7 @@ pub proof fn one_replaced_first(items: [Item], from: Int, to: Int, tenths: Tenth
 // The place just before an item of a turn, or at the turn's end.
 pub data Place { turn: Size, index: Size }
 
+pub Place is Ordered
+
 // A point, and the place just before it.
 pub data Bracket { place: Place, point: Point }
