@@ -4,6 +4,7 @@ import extra/tui
 import server/scenarios {
   HostProcess, becomes_true, main_host, read_file, run_command, start_command, write_file,
 }
+import ./samples { transcript_of }
 import ./turn
 
 const quit = "\x11"
@@ -238,6 +239,33 @@ test "an export never replaces the conversation" with scenarios {
     _ = tasks.sleep(each(0s, 2s))
     press(editor, export_key, "Not exported")
     expect close(editor) == 0 and words_in("talk.json") == "hello"
+  })
+}
+
+const replaces_conversation = "Not exported, since that would replace a conversation."
+
+// A file with one turn, as the editor would save it.
+fn conversation(words: Str) -> Text {
+  Document { transcript: transcript_of(["A: {words}"]) }.encode()
+}
+
+test "nor does it replace another conversation" with scenarios {
+  on_machine(() => {
+    (option, name) = each((" --out b/talk.json", "b/talk.json"), ("", "talk.json.txt"))
+    write_file("a/talk.json", conversation("mine"))
+    write_file(name, conversation("theirs"))
+    press(start("a/talk.json{option}"), export_key, replaces_conversation)
+    expect read_file(name) == conversation("theirs")
+  })
+}
+
+test "an export replaces the one before it" with scenarios {
+  on_machine(() => {
+    editor = start("talk.json --out notes.txt")
+    press(editor, "one{export_key}", "Exported to")
+    press(editor, " two", "one two")
+    press(editor, export_key, "Exported to")
+    expect read_file("notes.txt") is some(text) and text.starts_with("1 INT: one two\n")
   })
 }
 
