@@ -1,4 +1,6 @@
 // These tests run the real main on a simulated machine, where waiting takes no time.
+import file_details
+import sim
 import tasks
 import extra/tui
 import server/scenarios {
@@ -256,6 +258,82 @@ test "nor does it replace another conversation" with scenarios {
     write_file(name, conversation("theirs"))
     press(start("a/talk.json{option}"), export_key, replaces_conversation)
     expect read_file(name) == conversation("theirs")
+  })
+}
+
+fn make_link(target: Path, at: Path) {
+  file_details.make_symlink(target, at) catch e { panic("can't make the link: {e}") }
+}
+
+test "an export replaces any file but one that would open, however that's named" with scenarios {
+  on_machine(() => {
+    theirs = conversation("theirs")
+    contents = each(
+      theirs,
+      "\u{feff} {theirs}",
+      `{"width":80,"speakers":["A"],"turns":[{"speaker":"A","parts":[]}]}`,
+      theirs.trim_suffix("}\n"),
+      "\{}",
+      "",
+    )
+    write_file("b/other", contents)
+    make_link("b/other", "link")
+    would_open = run_command("b/other --print").exit_code == 0
+
+    editor = start("talk.json --out {each("b/other", "./b/../b/other", "link")}")
+    press(editor, export_key, if would_open { replaces_conversation } else { "Exported to" })
+    expect (read_file("b/other") == contents) == would_open
+  })
+}
+
+test "an export leaves alone a file that it can't read, which may be a conversation"
+    with scenarios {
+  on_machine(() => {
+    write_file("other", conversation("theirs"))
+    file_details.chmod("other", 0o200) catch e { panic("can't set the mode: {e}") }
+    press(start("talk.json --out other"), export_key, "Not exported")
+    expect read_file("other") == conversation("theirs")
+  })
+}
+
+test "an export doesn't take the place of a new conversation's file, through any link"
+    with scenarios {
+  on_machine(() => {
+    make_link("real", "link")
+    make_link("link", "far")
+    (file, out) = (each("real", "link", "far"), each("real", "link", "far"))
+    editor = start("{file} --out {out}")
+    press(editor, export_key, "Not exported, since that would replace the conversation's own file.")
+    press(editor, "hello", "hello")
+    expect close(editor) == 0 and words_in("real") == "hello"
+  })
+}
+
+test "an export doesn't replace a conversation that's first saved while it's under way"
+    with scenarios {
+  on_machine(() => {
+    editor = start("talk.json --out other")
+    theirs = Document { transcript: transcript_of(["A: theirs"]) }
+    operation = each(1..=40)
+    (_, was_saved) = sim.pause_at_file_operation(
+      operation,
+      1m,
+      () => press(editor, export_key, "xported"),
+      _ => {
+        {
+          var other = Storage.open("other")
+          other.save("other", theirs)
+        } catch _ {
+          return false
+        }
+
+        true
+      },
+    )
+
+    if operation == 1 { expect was_saved == true }
+    if operation == 40 { expect was_saved is none }
+    expect (words_in("other") == "theirs") == (was_saved == true)
   })
 }
 
