@@ -16,6 +16,7 @@
 11. Rulings and the list of listening words never change a word, a link or the alignment.
 12. A merge of two speakers changes no word, pause, link or ruling.
 13. In a merge, everyone else keeps their own name and their own turns.
+14. Neither an export nor a rescue ever takes the place of a conversation.
 
 ## Other rules
 Typing
@@ -128,4 +129,5 @@ Files
 - A file that another program has changed isn't overwritten. The screen says so, as for any failed save.
 - If the last save fails, the work goes to FILE.rescued-TIME in the working folder, or else is printed,
   and the program exits with 1, or by the signal that stopped it.
-- An export replaces the one before it, but never the conversation's own file.
+- An export is refused if it would replace a file that opens as a conversation, or one that can't be
+  read, or would go to the conversation's own file, even through a link and before that exists.

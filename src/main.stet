@@ -2,6 +2,7 @@
 //
 // Edits the conversation in FILE on the terminal, and saves it there as it changes.
 import cli
+import file_details
 import io
 import screen_io { ScreenIo }
 import terminal
@@ -64,14 +65,23 @@ fn rescue(file: cli.File, work: Document) -> LogLine {
   "your work is in {name}"
 }
 
+// Where a save would go, even by a link to a file that isn't there yet. If the link can't be
+// followed, as when its drive has gone, a save wouldn't follow it either.
+fn destination(path: Path) -> Path {
+  file_details.resolve_link(path) catch _ { path }
+}
+
 // Returns what to tell the typist.
 fn export(options: Options, work: Document) -> Text {
   path: Path = if options.out is some(out) { out.path() } else { "./{name_of(options.file)}.txt" }
-  if io.is_within(path, options.file.path()) {
+  if io.is_within(destination(path), destination(options.file.path())) {
     return "Not exported, since that would replace the conversation's own file."
   }
 
-  io.save(path, report.full_text(work))
+  storage.save_export(path, report.full_text(work)) catch storage.IsConversation(_) {
+    return "Not exported, since that would replace a conversation."
+  }
+
   "Exported to {path.display()}"
 }
 

@@ -347,6 +347,13 @@ test "an export replaces the one before it" with scenarios {
   })
 }
 
+test "an export can go to a device, even if the conversation's link leads nowhere" with scenarios {
+  on_machine(() => {
+    make_link("usb/talk.json", "link")
+    press(start("{each("talk.json", "link")} --out /dev/null"), export_key, "Exported to /dev/null")
+  })
+}
+
 test "an export that fails says so, and the editor carries on" with scenarios {
   on_machine(() => {
     editor = start("talk.json --out missing/notes")
