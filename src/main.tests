@@ -101,8 +101,32 @@ test "two editors on one file lose neither's work" with scenarios {
     expect becomes_true(5s, () => words_in("talk.json") == "mine")
     press(second, "yours", "Not saved: another program has changed the file")
     expect close(second) == 1 and close(first) == 0
-    rescued = second.stderr().trim().cut_last(' ').1 else ""
-    expect words_in("talk.json") == "mine" and words_in(rescued) == "yours"
+    expect words_in("talk.json") == "mine" and words_in(rescued_by(second)) == "yours"
+  })
+}
+
+fn pull_out_drive() {
+  io.rename("usb", "gone") catch e { panic("can't rename it: {e}") }
+}
+
+// The name of the file that an editor says it has rescued its work to.
+fn rescued_by(editor: HostProcess) -> Text {
+  editor.stderr().trim().cut_text("your work is in ").1 else "(nowhere)"
+}
+
+test "two rescues in the same second get a file each" with scenarios {
+  on_machine(() => {
+    for folder in ["a", "b"] { write_file("usb/{folder}/talk.json", conversation("")) }
+    (first, second) = (start("usb/a/talk.json"), start("usb/b/talk.json"))
+    pull_out_drive()
+    press(first, "one", "one")
+    press(second, "two", "two")
+
+    name = "talk.json.rescued-{Clock.now().seconds()}"
+    for editor in [first, second] { editor.signal(:hup) }
+    for editor in [first, second] { _ = editor.wait_for_exit(10s) }
+    expect words_in(rescued_by(first)) == "one" and words_in(rescued_by(second)) == "two"
+    expect [rescued_by(first), rescued_by(second)].sorted() == [name, "{name}-2"]
   })
 }
 
