@@ -111,7 +111,7 @@ fn pull_out_drive() {
 
 // The name of the file that an editor says it has rescued its work to.
 fn rescued_by(editor: HostProcess) -> Text {
-  editor.stderr().trim().cut_text("your work is in ").1 else "(nowhere)"
+  (editor.stderr().cut_text("your work is in ").1 else "(nowhere)").trim().replace("\"", "")
 }
 
 test "two rescues in the same second get a file each" with scenarios {
@@ -127,6 +127,36 @@ test "two rescues in the same second get a file each" with scenarios {
     for editor in [first, second] { _ = editor.wait_for_exit(10s) }
     expect words_in(rescued_by(first)) == "one" and words_in(rescued_by(second)) == "two"
     expect [rescued_by(first), rescued_by(second)].sorted() == [name, "{name}-2"]
+  })
+}
+
+test "each editor's work is rescued to a file of its own, whatever the name and whatever has it"
+    with scenarios {
+  on_machine(() => {
+    // A name can have 255 bytes, so the last two leave no room for a number, or for the time.
+    name = each("talk.json", "n".repeat(236), "話".repeat(85))
+    editors = List.filled_by(3, at => start("usb/{at}/{name}"))
+    for at, editor in editors { press(editor, "editor {at}", "editor {at}") }
+
+    taken = "talk.json.rescued-{Clock.now().seconds()}"
+    write_file(taken, conversation("earlier"))
+    write_file("{taken}-2/notes", "")
+    make_link("nothing", "./{taken}-3")
+
+    is_quitting = each(true, false)
+    for editor in editors {
+      if is_quitting { editor.type_text(quit) } else { editor.signal(:hup) }
+    }
+
+    for at, editor in editors {
+      _ = editor.wait_for_exit(10s)
+      expect words_in(rescued_by(editor)) == "editor {at}"
+    }
+
+    expect words_in(taken) == "earlier" and read_file("nothing") is none
+    if name == "talk.json" {
+      expect editors.map(rescued_by).sorted() == ["{taken}-4", "{taken}-5", "{taken}-6"]
+    }
   })
 }
 
