@@ -17,6 +17,7 @@
 12. A merge of two speakers changes no word, pause, link or ruling.
 13. In a merge, everyone else keeps their own name and their own turns.
 14. Neither an export nor a rescue ever takes the place of a conversation.
+15. Work that can't be saved is rescued to a file of its own, if the working folder can be written.
 
 ## Other rules
 Typing
@@ -129,5 +130,7 @@ Files
 - A file that another program has changed isn't overwritten. The screen says so, as for any failed save.
 - If the last save fails, the work goes to FILE.rescued-TIME in the working folder, or else is printed,
   and the program exits with 1, or by the signal that stopped it.
+- A rescue never replaces a file. If its name is taken it adds `-2`, or `-3`, and so on, and if that's too
+  long for the disk it shortens the FILE part. The message names the file that it wrote.
 - An export is refused if it would replace a file that opens as a conversation, or one that can't be
   read, or would go to the conversation's own file, even through a link and before that exists.

@@ -54,10 +54,31 @@ fn name_of(file: cli.File) -> Str {
   last else whole
 }
 
+// Returns the name of the new file, which is in the working folder.
+fn save_copy(file: cli.File, work: Document) -> Text {
+  contents = work.encode()
+  time = Clock.now().seconds()
+  var stem: Text = name_of(file), number = 1
+  loop {
+    name = "{stem}.rescued-{time}" + if number > 1 { "-{number}" } else { "" }
+    io.save_new("./{name}", contents) catch e {
+      match e.reason {
+        :exists => number += 1
+        // The name is too long for this disk.
+        :invalid if not stem.is_empty() => _ = stem.pop()
+        else => fail e
+      }
+
+      continue
+    }
+
+    return name
+  }
+}
+
 // Puts work that couldn't be saved in a new file, or failing that on the terminal.
 fn rescue(file: cli.File, work: Document) -> LogLine {
-  name = "{name_of(file)}.rescued-{Clock.now().seconds()}"
-  io.save_new("./{name}", work.encode()) catch _ {
+  name = save_copy(file, work) catch _ {
     Console.print(work.encode())
     return "your work is printed above"
   }
