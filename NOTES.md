@@ -132,5 +132,7 @@ Files
   and the program exits with 1, or by the signal that stopped it.
 - A rescue never replaces a file. If its name is taken it adds `-2`, or `-3`, and so on, and if that's too
   long for the disk it shortens the FILE part. The message names the file that it wrote.
+- If the editor hasn't stopped a second after a signal, as when the terminal isn't taking output, the work
+  is saved or rescued then, with no message. If it stops after all, it may rescue a second copy.
 - An export is refused if it would replace a file that opens as a conversation, or one that can't be
   read, or would go to the conversation's own file, even through a link and before that exists.

@@ -5,6 +5,7 @@ import cli
 import file_details
 import io
 import screen_io { ScreenIo }
+import tasks
 import terminal
 import extra/term_ui as ui
 import ./app { App }
@@ -26,6 +27,9 @@ const save_interval = 1s
 
 // How long the program has to finish after a signal such as SIGTERM.
 const time_to_stop = 5s
+
+// How much of that the editor has, before its work is saved without it.
+const time_to_take_over = 1s
 
 type Failure { message: LogLine }
 type State { app: App, storage: Storage }
@@ -120,18 +124,68 @@ fn print_export(file: cli.File) {
   }
 }
 
+// A signal can't stop the editor while it waits for a terminal that isn't taking output. So another
+// task stands by with a copy of its state, which is none once the editor has stopped.
+shared port Standby = StateCopy { set, get }
+
+type StateCopy { state: State? = none }
+
+fn StateCopy.set(edit self, take state: State?) { @state = state }
+
+fn StateCopy.get(self) -> State? { @state }
+
+// Saves or rescues the work if the editor outlasts a signal. Returns the storage if it was saved.
+fn stand_by(file: cli.File, stopped: tasks.Notify) -> Storage? {
+  _ = tasks.sleep(forever)
+  as_cleanup(() => {
+    _ = stopped.wait_until(time_to_take_over, () => Standby.get() is none)
+    var state = try Standby.get()
+    work = state.app.document()
+    state.storage.save(file.path(), work) catch _ {
+      // If this fails too, there's no terminal to print the work on.
+      _ = save_copy(file, work) catch _ {}
+      return none
+    }
+
+    state.storage
+  })
+}
+
+fn run_view(options: Options, edit state: State, stopped: tasks.Notify) -> ui.Ending {
+  // With the mouse off, the terminal's own selection can copy from the page.
+  screen_options = ui.Options { uses_mouse: false }
+  ending = ui.run(
+    edit state,
+    screen_options,
+    (edit draft, edit provider) => with ui.View = edit provider {
+      view.show(edit draft.app)
+      export_on_request(options, edit draft.app)
+      autosave(options.file, edit draft)
+      Standby.set(draft)
+    },
+  )
+
+  Standby.set(none)
+  stopped.wake_all()
+  ending
+}
+
+fn run_with_standby(options: Options, edit state: State) -> ui.Ending {
+  stopped = tasks.Notify.new()
+  (ending, saved) = with Standby = StateCopy {} {
+    tasks.race(() => run_view(options, edit state, stopped), () => stand_by(options.file, stopped))
+  }
+
+  if saved is some(storage) { state.storage = storage }
+  ending
+}
+
 fn edit_on_screen(options: Options) -> ui.Ending {
   file = options.file
   storage = open(file)
   var state = State { app: App.new(storage.saved), storage }
   (ending, received) = terminal.full_screen(time_to_stop, screen => with ScreenIo = screen.io() {
-    // With the mouse off, the terminal's own selection can copy from the page.
-    screen_options = ui.Options { uses_mouse: false }
-    ui.run(edit state, screen_options, (edit draft, edit provider) => with ui.View = edit provider {
-      view.show(edit draft.app)
-      export_on_request(options, edit draft.app)
-      autosave(file, edit draft)
-    })
+    run_with_standby(options, edit state)
   }) catch e {
     fail Failure { message: "can't use the terminal: {e}" }
   }
