@@ -75,6 +75,45 @@ test "padding goes before a word that a point cuts into, and before a lead-in" {
     """
 }
 
+// The first speaker's row, when the second says [no that is wrong].
+fn padded(words: Str) -> Text {
+  text_of(["A: {words}", "B: [1no that is wrong]2"], 80).lines()[0]
+}
+
+test "a ] cuts into a word if a letter or digit follows it, even after punctuation" {
+  expect padded("well [1I don]2't know") == "1 A: well [I            don]'t know"
+  expect padded("well [1oh ye]2::ah so") == "1 A: well [oh            ye]::ah so"
+  expect padded("so [1a well]2-known man") == "1 A: so [a           well]-known man"
+  expect padded("so [1at 10]2:30") == "1 A: so [at            10]:30"
+}
+
+test "padding comes just before a ] that ends its word, or whose word has two brackets" {
+  expect padded("so [1I went]2, and") == "1 A: so [I went          ], and"
+  expect padded("so [1a well]2- known man") == "1 A: so [a well          ]- known man"
+  expect padded("so [1I went]2(5)and") == "1 A: so [I went          ](0.5)and"
+  expect padded("well [1don]2't know") == "1 A: well [don             ]'t know"
+  expect padded("well [1I don]2't[3cha") == "1 A: well [I don           ]'t[cha"
+}
+
+test "it does too if the word doesn't fit on a line" {
+  expect padded("[1a well]2-{"m".repeat(90)}") == "1 A: [a well          ]-{"m".repeat(56)}"
+
+  // Here there's room for all that follows the ] on the next line.
+  expect padded("[1a well]2-{"m".repeat(70)}") == "1 A: [a well"
+}
+
+test "if two linked words can't both be whole, the one with punctuation at its ] is parted" {
+  (ours, theirs) = ("a".repeat(20), "b".repeat(20))
+  expect text_of(["A: [1so {ours}]2's", "B: [1x y]2{theirs}"]) == """
+    1 A: [so {ours}
+    2 B: [x
+
+      A:  ]'s
+      B: y]{theirs}
+
+    """
+}
+
 test "a point goes to the next line if either speaker's word wouldn't fit" {
   expect text_of(["A: it was nearly the end of a [1day", "B: [1unbelievable"]) == """
     1 A: it was nearly the end of a

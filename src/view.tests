@@ -278,6 +278,14 @@ test "brackets are linked as they're typed, and stay aligned through a correctio
     == "1 INT: back to the [shop·····] today\n2 RES:             [oh really]"
 }
 
+test "the screen and the export pad before a word that has punctuation after its ]" {
+  var desk = Desk.new()
+  expect page_of(desk.press("well [I don]'t know\r[no that is wrong]"))
+    == "1 INT: well [I ···········don]'t know\n2 RES:      [no that is wrong]"
+  expect desk.export()
+    .starts_with("1 INT: well [I            don]'t know\n2 RES:      [no that is wrong]\n")
+}
+
 test "splitting a turn inside an overlap doesn't change who gave way" {
   var desk = Desk.new()
   _ = desk.press("I was [going to say] something else\r[no no wait]")
