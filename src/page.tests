@@ -1,5 +1,5 @@
 import ./reader { expect_page_shows }
-import ./samples { random_conversation, random_transcript, transcript_of }
+import ./samples { random_conversation, random_remarks, random_transcript, transcript_of }
 import ./transcript { Name }
 
 fn page_of(words: Str, width: Width) -> Page {
@@ -179,6 +179,12 @@ test "so does a reader of a conversation with odd names, at any width" (seed: u3
   for columns in [width, Width(min_width + width % 20)] {
     expect_page_shows(Page.new(transcript, columns).text(), transcript, columns)
   }
+}
+
+test "so does a reader of short remarks that are run together" (seed: u32, extra: u8) {
+  transcript = random_remarks(seed)
+  width = Width(min_width + Int(extra) % 60)
+  expect_page_shows(Page.new(transcript, width).text(), transcript, width)
 }
 
 test "so does a reader of more than a hundred turns" {

@@ -1,7 +1,7 @@
 // Reads a page back as a person would, from its text alone.
 import unicode
 import ./transcript { Transcript }
-import ./turn { text_of }
+import ./turn { Bracket, Item, text_of }
 
 // A bracket is at a column of a group of rows, and blank rows divide the groups.
 data Position { group: Int, column: Int }
@@ -83,6 +83,38 @@ fn expect_words(printed: Str, typed: Str, line_columns: Int) {
   expect parts.is_empty()
 }
 
+// The items on each side of the one at `index`, as far as the nearest that `is_end` accepts.
+fn around(items: [Item], index: Size, is_end: fn(Item) -> Bool) -> (List<Item>, List<Item>) {
+  start = (items[..index].find_last_where(is_end) else -1) + 1
+  rest = items[index + 1..]
+  (items[start..index], rest[..rest.find_where(is_end) else rest.size])
+}
+
+// The columns that it takes to stack the words of these linked brackets, with a space after them.
+fn columns_to_stack(transcript: Transcript, linked: [Bracket]) -> Int {
+  var left = 0, right = 0
+  for bracket in linked {
+    items = transcript.turns[bracket.place.turn].items[..]
+    (before, after) = around(items, bracket.place.index, item => item.is_space())
+    left = max(left, before.sum(item => item.width()))
+    right = max(right, after.sum(item => item.width()))
+  }
+
+  left + "] ".size + right
+}
+
+// If the bracket at `index` is its word's only one, and has letters of it on both sides, the word
+// has to be in one piece. `printed` has what a reader finds before and after that bracket.
+fn expect_whole_word(items: [Item], index: Size, printed: (Str, Str)) {
+  (before, after) = around(items, index, item => item.is_space() or item is :pause(_))
+
+  // The columns that a joined emoji doesn't use come before a bracket in its word.
+  if (before + after).any(item => item is :point(_) or item.joins_emoji()) { return }
+  if before.any(item => item.is_speech()) and after.any(item => item.is_speech()) {
+    expect printed.0.ends_with(text_of(before)) and printed.1.starts_with(text_of(after))
+  }
+}
+
 // Expects `text` to show every turn as it was typed, with linked brackets above one another.
 pub fn expect_page_shows(text: Str, transcript: Transcript, width: Int) {
   expect text.lines().all(row => unicode.display_width(row) <= width)
@@ -98,9 +130,16 @@ pub fn expect_page_shows(text: Str, transcript: Transcript, width: Int) {
   for at, turn in transcript.turns {
     reading = readings[at]
     expect reading.name == names[turn.speaker]
-    expect_words(reading.rows.join(" "), text_of(turn.items), width - margin)
+    printed = reading.rows.join(" ")
+    expect_words(printed, text_of(turn.items), width - margin)
 
+    between_brackets = printed.replace("]", "[").split('[').map(part => Text(part))
     for nth, moment in turn.items.filter_map(item => item.moment()) {
+      if columns_to_stack(transcript, brackets[moment]) <= width - margin {
+        index = turn.items.find_where(item => item.moment() == moment) else panic("it's from here")
+        expect_whole_word(turn.items, index, (between_brackets[nth], between_brackets[nth + 1]))
+      }
+
       position = reading.brackets[nth]
       expect anchors.get_or_insert(moment, position) == position
 

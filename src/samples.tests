@@ -47,6 +47,8 @@ const vocabulary: List<Text> = [
   "so",
   "well,",
   "really",
+  "don't",
+  "ye::ah",
   "話す",
   "cafe\u{301}",
   "unbelievable",
