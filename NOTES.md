@@ -18,6 +18,7 @@
 13. In a merge, everyone else keeps their own name and their own turns.
 14. Neither an export nor a rescue ever takes the place of a conversation.
 15. Work that can't be saved is rescued to a file of its own, if the working folder can be written.
+16. Padding never parts the letters of a word that has one bracket, if the linked words fit on a line.
 
 ## Other rules
 Typing
@@ -56,8 +57,13 @@ The page
 - Text runs from left to right only.
 - The width starts at 80, and is saved with the file. A narrower window is wrapped to fit, which
   doesn't affect the export. The counts are never wrapped, and Left and Right scroll them on the screen.
-- Padding goes before a word that a bracket cuts into. It falls inside a word only if that has two
-  brackets, as in `[sh  ]op`, or if the linked words can't all fit on one line.
+- Padding goes before a word that a bracket cuts into. A `]` does if a letter or digit follows it before
+  the next space or pause, as in `don]'t` but not `went],`, or if it parts a letter from its accent or
+  vowel sign. A pause ends a word, but padding goes before all that's joined to the word with no space,
+  unless that has another bracket.
+- Padding falls inside a word only if that has two brackets, as in `[sh  ]op`, or if the linked words can't
+  all fit on one line, with whatever is joined to them and a space after. In a word that has two brackets
+  or doesn't fit, a `]` cuts in only if a letter or digit comes straight after it.
 - A word that's too long for a line is broken without a hyphen, even inside an emoji that's made of several.
 - An emoji that's made of several, such as one with a skin tone, is given the columns of them all.
   Those that it doesn't use follow its word, or come before a bracket or pause inside that word.

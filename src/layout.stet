@@ -313,6 +313,7 @@ fn anchor_for(strands: [Strand], turns: [Size], width: TextWidth) -> Spot {
     earliest = max(earliest, strands[turn].pen())
     wanted = strands[turn].room_wanted()
     room.word_before = max(room.word_before, wanted.word_before)
+    room.fallback_before = max(room.fallback_before, wanted.fallback_before)
     room.lead_in = max(room.lead_in, wanted.lead_in)
     room.after = max(room.after, wanted.after)
   }
@@ -321,6 +322,8 @@ fn anchor_for(strands: [Strand], turns: [Size], width: TextWidth) -> Spot {
     (room.lead_in, room.after)
   } else if room.word_before + room.after <= width {
     (room.word_before, room.after)
+  } else if room.fallback_before + room.after <= width {
+    (room.fallback_before, room.after)
   } else {
     (0, 1)
   }

@@ -87,6 +87,11 @@ test "a ] cuts into a word if a letter or digit follows it, even after punctuati
   expect padded("so [1at 10]2:30") == "1 A: so [at            10]:30"
 }
 
+test "a pause ends a word, and a vowel sign doesn't" {
+  expect padded("[1so(5)don]2't") == "1 A: [so(0.5)      don]'t"
+  expect padded("[1I कित]2ा").ends_with(" कित]ा")
+}
+
 test "padding comes just before a ] that ends its word, or whose word has two brackets" {
   expect padded("so [1I went]2, and") == "1 A: so [I went          ], and"
   expect padded("so [1a well]2- known man") == "1 A: so [a well          ]- known man"

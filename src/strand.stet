@@ -1,6 +1,7 @@
 // One turn as it's being set into lines. A strand holds a position for each item and no text, so
 // whatever gaps it leaves can't get into the words.
 import ./turn { Item, Point, Turn }
+import ./word_list { is_in_word }
 
 // The columns that are left for words, beside the speakers' names.
 pub type TextWidth = Int where 8 <= it <= 1000
@@ -130,6 +131,8 @@ pub fn Strand.flow(edit self) {
 pub data Room {
   // For the start of the point's word.
   word_before: Size = 0,
+  // What will do instead if the linked words don't fit, which is none for a word such as don]'t.
+  fallback_before: Size = 0,
   // For all that the turn says before its first point, or else the same as `word_before`.
   lead_in: Size = 0,
   // For the point and the rest of its word.
@@ -142,6 +145,7 @@ pub fn Strand.room_wanted(self) -> Room {
   items = @turn.items[..]
   Room {
     word_before: @columns_since(@word_start()),
+    fallback_before: @columns_since(@fallback_start()),
     lead_in: @columns_since(@lead_in_start()),
     after: rest_of_word(items, @next()),
   }
@@ -158,8 +162,44 @@ spec fn Strand.has_no_point_since(self, start: Int) -> Bool {
 }
 
 // Where the word that the next point cuts into starts. Padding goes there, so that it doesn't split
-// the word. That can't be done for a word with two points, nor is it before a ] that ends a word.
+// the word.
 fn Strand.word_start(self) -> Size {
+  proved require @is_at_point()
+  claim @has_no_point_since(result)
+
+  if @one_point_word_start() is some(start)
+      and @columns_since(start) + rest_of_word(@turn.items, @next()) <= @width {
+    return start
+  }
+
+  @fallback_start()
+}
+
+// Returns none unless the next point is the only one in its word, which a space or a pause ends,
+// and some of that word's letters follow it.
+fn Strand.one_point_word_start(self) -> Size? {
+  proved require @is_at_point()
+  claim if result is some(start) { @has_no_point_since(start) }
+
+  (before, after) = (@turn.items[..@next()], @turn.items[@next() + 1..])
+  end = after.find_where(item => item.is_space() or item is not :letter(_)) else after.size
+  if after.get(end) is some(:point(_)) or not continues_word(after[..end]) { return none }
+
+  stop = before.find_last_where(item => item.is_space() or item is :point(_)) else return 0
+  if before[stop].is_space() { return stop + 1 }
+  pause = try before[stop..].find_last_where(item => item is :pause(_))
+  stop + pause + 1
+}
+
+// Whether there's a letter or a digit here, or an accent or vowel sign for the letter before.
+fn continues_word(items: [Item]) -> Bool {
+  items.any(item => item.is_speech())
+    or (items.first() is some(:letter(char)) and is_in_word(char, true))
+}
+
+// For any other word, or if there's no room, a ] cuts in only if a letter or digit comes straight
+// after it. A word's second point always has its padding just before it.
+fn Strand.fallback_start(self) -> Size {
   proved require @is_at_point()
   claim @has_no_point_since(result)
 
