@@ -10,6 +10,7 @@ import ./samples { transcript_of }
 import ./turn
 
 const quit = "\x11"
+const enter_screen = "\x1b[?1049h"
 
 fn on_machine(scene: fn()) { scenarios.run(main, autostart: false, scene) }
 
@@ -91,6 +92,17 @@ test "work is saved however the editor is stopped" with scenarios {
 
     _ = editor.wait_for_exit(10s)
     expect words_in("talk.json") == "hello"
+  })
+}
+
+test "Ctrl-Z in the counts, the help or a question doesn't stop the editor" with scenarios {
+  on_machine(() => {
+    (key, shown) = each(("\x14", "BY SPEAKER"), ("\x07", "LINKING OVERLAPS"), ("\x12", "New name"))
+    editor = start()
+    press(editor, "hello{key}\x1a", shown)
+    expect becomes_true(1s, () => words_in("talk.json") == "hello")
+    expect screen(editor).contains(shown) and editor.terminal_output().count(enter_screen) == 1
+    expect close(editor) == 0
   })
 }
 

@@ -419,6 +419,11 @@ test "undo takes back a word or a link at a time, and redo restores it" {
   expect page_after("one{undo}two{redo}") == "1 INT: two"
 }
 
+test "Ctrl-Z leaves an answer alone, and undoes it once it's been given" {
+  expect page_after("hello{rename}An{undo}n\r") == "1 Ann: hello"
+  expect page_after("hello{rename}An{undo}n\r{undo}") == "1 INT: hello"
+}
+
 test "undo goes back 1,000 steps" {
   var desk = Desk.new()
   _ = desk.press("{"1".repeat(1002)}{undo.repeat(1002)}")
