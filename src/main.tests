@@ -106,6 +106,26 @@ test "Ctrl-Z in the counts, the help or a question doesn't stop the editor" with
   })
 }
 
+test "no control key but Ctrl-C or Ctrl-Q leaves the screen, whichever came before it"
+    with scenarios {
+  on_machine(() => {
+    keys =
+      List.filled_by(32, code => "{Char(u8(code))}").filter(key => key != "\x03" and key != quit)
+    editor = start()
+    for first in keys {
+      for second in keys {
+        // Esc goes back to the page. The waits keep it from being read as Alt.
+        for key in [first, second, "\x1b"] {
+          editor.type_text(key)
+          _ = tasks.sleep(100ms)
+        }
+      }
+    }
+
+    expect editor.terminal_output().count(enter_screen) == 1 and editor.exit_code() is none
+  })
+}
+
 test "two editors on one file lose neither's work" with scenarios {
   on_machine(() => {
     (first, second) = (start(), start())

@@ -424,6 +424,20 @@ test "Ctrl-Z leaves an answer alone, and undoes it once it's been given" {
   expect page_after("hello{rename}An{undo}n\r{undo}") == "1 INT: hello"
 }
 
+test "Ctrl-Z does nothing in whatever a key opens over the page" {
+  opener = "{Char(u8(each(1..=26)))}"
+  var desk = Desk.new(), undisturbed = Desk.new()
+  _ = desk.press(shop + opener)
+  _ = undisturbed.press(shop + opener)
+  if desk.app.is_editing() { return }
+
+  for keys in ["", "4", down, left, "5", right, "\r"] {
+    (frame, expected) = (desk.press(undo + keys), undisturbed.press(keys))
+    expect frame.text() == expected.text() and frame.cursor == expected.cursor
+    expect desk.app.prompt == undisturbed.app.prompt and desk.app.editor == undisturbed.app.editor
+  }
+}
+
 test "undo goes back 1,000 steps" {
   var desk = Desk.new()
   _ = desk.press("{"1".repeat(1002)}{undo.repeat(1002)}")
