@@ -40,6 +40,7 @@ Typing
 - Names that differ only in case are one speaker. The first two are INT and RES.
 - Undo goes back 1,000 steps. A word is one step, as is a ruling, a merge or a new list of listening
   words. It doesn't cover the width or earlier sessions.
+- Ctrl-Z does nothing in the help, the counts or a question, and never suspends the editor.
 
 Merging
 - Answering Ctrl-R with another speaker's name, ignoring case, gives them every turn of this turn's

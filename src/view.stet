@@ -74,7 +74,12 @@ pub fn show(edit app: App) {
   ui.label(keys, style: Style { dim: true })
 
   if ui.is_pressed(:char('q'), mods: :ctrl) { ui.quit() }
-  if app.is_editing() { ui.intercept_keys(event => app.handle(event)) }
+
+  // Off the page Ctrl-Z does nothing, but it has to be taken, or term_ui would suspend the program.
+  ui.intercept_keys(event => {
+    if app.is_editing() { app.handle(event) } else { event is :key(:char('z'), :ctrl) }
+  })
+
   if app.sheet is not none and ui.is_pressed(:escape) { app.sheet = none }
 }
 
