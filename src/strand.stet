@@ -131,7 +131,7 @@ pub fn Strand.flow(edit self) {
 pub data Room {
   // For the start of the point's word.
   word_before: Size = 0,
-  // What will do instead if the linked words don't fit, which is none for a word such as don]'t.
+  // What will do instead if the linked words don't fit. It's 0 for a word such as don]'t.
   fallback_before: Size = 0,
   // For all that the turn says before its first point, or else the same as `word_before`.
   lead_in: Size = 0,
@@ -175,8 +175,8 @@ fn Strand.word_start(self) -> Size {
   @fallback_start()
 }
 
-// Returns none unless the next point is the only one in its word, which a space or a pause ends,
-// and some of that word's letters follow it.
+// Where to pad if the next point is the only one in its word, and some of the word's letters follow
+// it. A space or a pause ends a word.
 fn Strand.one_point_word_start(self) -> Size? {
   proved require @is_at_point()
   claim if result is some(start) { @has_no_point_since(start) }
