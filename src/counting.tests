@@ -1,4 +1,5 @@
-// The counts, worked out slowly from the rules in NOTES.md. This shares no code with the program's.
+// The counts, worked out slowly from the rules in README.md and NOTES.md. This shares no code with
+// the program's.
 import unicode
 import ./samples { without_ruling }
 import ./transcript { Transcript }

@@ -1,5 +1,6 @@
-// The rules of counting, for the claims of overlaps.stet. They follow NOTES.md. Keep them apart
-// from the code that they judge, with which they share only Item's methods and the order of Hold.
+// The rules of counting, for the claims of overlaps.stet. They follow README.md and NOTES.md. Keep
+// them apart from the code that they judge, with which they share only Item's methods and the order
+// of Hold.
 part of overlaps
 
 spec fn are_linked(turns: [Frozen<Turn>], first: Place, second: Place) -> Bool {
