@@ -6,10 +6,13 @@ import extra/tui
 import server/scenarios {
   HostProcess, becomes_true, main_host, read_file, run_command, start_command, write_file,
 }
+import ./keys {
+  choose_speaker, clear_answer, delete, edit_list, escape, export_key, interrupt, next_overlap,
+  quit, rename, right, rule, set_width, show_counts, show_help, to_top, undo,
+}
 import ./samples { transcript_of }
 import ./turn
 
-const quit = "\x11"
 const enter_screen = "\x1b[?1049h"
 
 fn on_machine(scene: fn()) { scenarios.run(main, autostart: false, scene) }
@@ -57,7 +60,7 @@ test "so are its names, pauses and width" with scenarios {
     first = start()
     press(
       first,
-      "\x12Zoë\r{"word ".repeat(8)}(1.5) [then\r[yes\x1740\r",
+      "{rename}Zoë\r{"word ".repeat(8)}(1.5) [then\r[yes{set_width}40\r",
       "  Zoë: word word (1.5) [then",
     )
     shown = screen(first)
@@ -79,7 +82,7 @@ test "work is saved however the editor is stopped" with scenarios {
     press(editor, "hello", "hello")
     match each("ctrl-c", "term", "hangup", "kill") {
       "ctrl-c" => {
-        editor.type_text("\x03")
+        editor.type_text(interrupt)
         expect editor.wait_for_exit(10s) == 130
       }
       "term" => editor.signal(:term)
@@ -97,9 +100,10 @@ test "work is saved however the editor is stopped" with scenarios {
 
 test "Ctrl-Z in the counts, the help or a question doesn't stop the editor" with scenarios {
   on_machine(() => {
-    (key, shown) = each(("\x14", "BY SPEAKER"), ("\x07", "LINKING OVERLAPS"), ("\x12", "New name"))
+    (key, shown) =
+      each((show_counts, "BY SPEAKER"), (show_help, "LINKING OVERLAPS"), (rename, "New name"))
     editor = start()
-    press(editor, "hello{key}\x1a", shown)
+    press(editor, "hello{key}{undo}", shown)
     expect becomes_true(1s, () => words_in("talk.json") == "hello")
     expect screen(editor).contains(shown) and editor.terminal_output().count(enter_screen) == 1
     expect close(editor) == 0
@@ -110,12 +114,12 @@ test "no control key but Ctrl-C or Ctrl-Q leaves the screen, whichever came befo
     with scenarios {
   on_machine(() => {
     keys =
-      List.filled_by(32, code => "{Char(u8(code))}").filter(key => key != "\x03" and key != quit)
+      List.filled_by(32, code => "{Char(u8(code))}").filter(key => key != interrupt and key != quit)
     editor = start()
     for first in keys {
       for second in keys {
         // Esc goes back to the page. The waits keep it from being read as Alt.
-        for key in [first, second, "\x1b"] {
+        for key in [first, second, escape] {
           editor.type_text(key)
           _ = tasks.sleep(100ms)
         }
@@ -235,8 +239,6 @@ test "it says so if there's no terminal" with scenarios {
   on_machine(() => expect run_command("talk.json").stderr.contains("can't use the terminal"))
 }
 
-const export_key = "\x05"
-
 test "Ctrl-E and --print give the same export" with scenarios {
   on_machine(() => {
     (option, name) = each(("", "talk.json.txt"), (" --out notes", "notes"))
@@ -262,25 +264,28 @@ test "the list of listening words is saved with the conversation" with scenarios
 
       """
     first = start()
-    press(first, "\twir [waren] dort und [dann] weg\r[Genau] [mm]\x0c", "Listening words: mm hm")
-    press(first, "\x15ja, genau\r{export_key}", "Exported to")
+    press(
+      first,
+      "\twir [waren] dort und [dann] weg\r[Genau] [mm]{edit_list}",
+      "Listening words: mm hm",
+    )
+    press(first, "{clear_answer}ja, genau\r{export_key}", "Exported to")
     expect read_file("talk.json.txt") is some(text) and text.ends_with(expected)
     expect close(first) == 0 and overlaps_printed() == expected
-    press(start(), "\x0c", "Listening words: ja genau")
+    press(start(), edit_list, "Listening words: ja genau")
   })
 }
 
 test "a ruling outlasts corrections and quitting, and goes with its own [" with scenarios {
   on_machine(() => {
-    (to_top, right, delete, next_overlap) = ("\x1b[1;5H", "\x1b[C", "\x1b[3~", "\x0f")
     first = start()
     press(
       first,
-      "\tI waited [two hours] there\r[oh no]{to_top}{next_overlap}\x0b",
+      "\tI waited [two hours] there\r[oh no]{to_top}{next_overlap}{rule}",
       "Ruled listening",
     )
     press(first, "{to_top}{right.repeat(9)}{delete}{to_top}{right.repeat(2)}[", "I [waited two")
-    press(first, "{right.repeat(10)}\r{next_overlap}\x12Ann\r\x1740\r", "3 Ann")
+    press(first, "{right.repeat(10)}\r{next_overlap}{rename}Ann\r{set_width}40\r", "3 Ann")
     expect close(first) == 0
     expect overlaps_printed()
       == `Ann (turn 3) listened to RES (turn 1) (ruled). "oh no" / "waited two hours"` + "\n"
@@ -297,8 +302,12 @@ test "a ruling outlasts corrections and quitting, and goes with its own [" with 
 test "a merge is saved, and the export is the same after opening the file again" with scenarios {
   on_machine(() => {
     first = start()
-    press(first, "how was it\rit was fine\rgo on\r\x0eRSE\rwell I [waited] a while", "4 RSE")
-    press(first, "\r[how long]\rtwo hours\x12RES\r", "RSE is now RES (2 turns).")
+    press(
+      first,
+      "how was it\rit was fine\rgo on\r{choose_speaker}RSE\rwell I [waited] a while",
+      "4 RSE",
+    )
+    press(first, "\r[how long]\rtwo hours{rename}RES\r", "RSE is now RES (2 turns).")
     press(first, export_key, "Exported to")
     exported = read_file("talk.json.txt") else ""
     expect close(first) == 0 and read_file("talk.json") is some(file) and not file.contains("RSE")
@@ -314,7 +323,7 @@ test "a merge is saved, and the export is the same after opening the file again"
 test "so is a merge of the only two speakers" with scenarios {
   on_machine(() => {
     first = start()
-    press(first, "one\rtwo\x12INT\r", "RES is now INT (1 turn).")
+    press(first, "one\rtwo{rename}INT\r", "RES is now INT (1 turn).")
     expect close(first) == 0 and words_in("talk.json") == "one/two"
     press(start(), "\rthree", "3 INT: three")
   })

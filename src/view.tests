@@ -2,6 +2,11 @@
 import json
 import random
 import ./document { Document }
+import ./keys {
+  Press, Presses, back_tab, backspace, choose_speaker, clear_answer, delete, down, edit_list, end,
+  escape, home, left, next_overlap, page_up, paste, pause, redo, rename, right, rule, set_width,
+  show_counts, show_help, to_bottom, to_top, undo, up,
+}
 import ./page { Width }
 import ./reader { expect_page_shows, split_at_column }
 import ./report
@@ -12,31 +17,6 @@ import ./samples {
 import ./transcript { Transcript }
 import ./turn { Item, Place, Point, Turn, text_of }
 import ./word_list { starting_words }
-
-const left = "\x1b[D"
-const right = "\x1b[C"
-const up = "\x1b[A"
-const down = "\x1b[B"
-const home = "\x1b[H"
-const end = "\x1b[F"
-const page_up = "\x1b[5~"
-const to_top = "\x1b[1;5H"
-const to_bottom = "\x1b[1;5F"
-const backspace = "\x7f"
-const escape = "\x1b"
-const back_tab = "\x1b[Z"
-const choose_speaker = "\x0e"
-const rename = "\x12"
-const undo = "\x1a"
-const redo = "\x19"
-const set_width = "\x17"
-const pause = "\x10"
-const next_overlap = "\x0f"
-const rule = "\x0b"
-const edit_list = "\x0c"
-const clear_answer = "\x15"
-const show_counts = "\x14"
-const delete = "\x1b[3~"
 
 // An editor on a screen, at which a test can type.
 type Desk { app: App, session: ui.Session }
@@ -179,7 +159,7 @@ fn file_with(parts: Str) -> Text {
 fn saved_three_ways(text: Str) -> List<Text> {
   var typed = Desk.new(), pasted = Desk.new()
   _ = typed.press(text)
-  _ = pasted.press("\x1b[200~{text}\x1b[201~")
+  _ = pasted.press(paste(text))
   opened = Document.decode(file_with(`{"words":"` + text + `"}`))
   [typed.app.document().encode(), pasted.app.document().encode(), opened.encode()]
 }
@@ -220,7 +200,7 @@ fn pauses_seen(text: Str) -> Int {
 }
 
 test "whatever reads as a pause is one, after any edit anywhere" {
-  key = each("(", ")", ".", "5", backspace, delete, escape, "\x1b[200~0.5\x1b[201~")
+  key = each("(", ")", ".", "5", backspace, delete, escape, paste("0.5"))
   for steps in 0..42 {
     var desk = Desk.new()
     _ = desk.press("(0[.5) () (0.55) (12) 1.5) (2.5 (0.\r\t5){to_top}{right.repeat(steps)}{key}")
@@ -241,7 +221,7 @@ test "a turn is split and joined without its words changing hands" {
   expect page_after("one\r{backspace}!") == "1 INT: one!"
   expect page_after("\rtwo{home}{backspace}") == "1 RES: two"
 
-  frame = frame_after("one\rtwo{home}{each(backspace, "\x1b[D\x1b[3~")}")
+  frame = frame_after("one\rtwo{home}{each(backspace, "{left}{delete}")}")
   expect page_of(frame) == "1 INT: one\n2 RES: two" and frame.text().contains("Only one speaker's")
 }
 
@@ -407,8 +387,8 @@ test "Tab doesn't give a turn to the speaker that it overlaps" {
 }
 
 test "a paste is typed whole or not at all" {
-  expect page_after("\x1b[200~a\t[b\r\n[c\x1b[201~") == "1 INT: a [b\n2 RES:   [c"
-  expect page_after("a\x1b[200~b\x07c\x1b[201~") == "1 INT: a"
+  expect page_after(paste("a\t[b\r\n[c")) == "1 INT: a [b\n2 RES:   [c"
+  expect page_after("a" + paste("b\x07c")) == "1 INT: a"
 }
 
 test "undo takes back a word or a link at a time, and redo restores it" {
@@ -442,38 +422,6 @@ test "undo goes back 1,000 steps" {
   var desk = Desk.new()
   _ = desk.press("{"1".repeat(1002)}{undo.repeat(1002)}")
   expect page_of(desk.press("")) == "1 INT: 11"
-}
-
-// Enough of the keys to reach every edit.
-table Press     | keys: Str {
-  letter        | "x"
-  word          | "somewhat "
-  wide          | "話"
-  accent        | "\u{301}"
-  begin         | "["
-  finish        | "]"
-  timed         | "(0.5)"
-  asked_pause   | "\x1012\r"
-  enter         | "\r"
-  tab           | "\t"
-  third_speaker | "\x0eOBS\r"
-  rename_first  | "\x12int\r"
-  rename_third  | "\x12OBS\r"
-  ruling        | "\x0b"
-  next_overlap  | "\x0f"
-  listed_word   | "\x0c x\r"
-  backspace     | "\x7f"
-  delete        | "\x1b[3~"
-  escape        | "\x1b"
-  left          | "\x1b[D"
-  right         | "\x1b[C"
-  up            | "\x1b[A"
-  down          | "\x1b[B"
-  home          | "\x1b[H"
-  end           | "\x1b[F"
-  page_down     | "\x1b[6~"
-  undo          | "\x1a"
-  redo          | "\x19"
 }
 
 test "whatever is typed, the cursor is on screen and a refusal changes nothing" (
@@ -519,14 +467,14 @@ test "Ctrl-W rewraps the page, and leaves the words alone" {
 test "the help and the counts cover the page, and take no typing" {
   var desk = Desk.new(columns: 80, rows: 24)
   page_before = page_of(desk.press(shop))
-  expect desk.press("\x07x").text().contains("LINKING OVERLAPS")
+  expect desk.press("{show_help}x").text().contains("LINKING OVERLAPS")
   expect page_of(desk.press(escape)) == page_before
-  expect desk.press("\x14x").text().contains("RES  INT       1")
+  expect desk.press("{show_counts}x").text().contains("RES  INT       1")
   expect page_of(desk.press(escape)) == page_before
 }
 
 test "a narrow window keeps each count under its title" {
-  rows = frame_after("{shop}\x14").text().lines().map(row => Text(row))
+  rows = frame_after("{shop}{show_counts}").text().lines().map(row => Text(row))
   expect rows[1].starts_with("Who  Whom  Times") and rows[2].starts_with("RES  INT       1")
 }
 
@@ -538,7 +486,7 @@ test "any window shows the counts row for row, and can be scrolled to their ends
   counts = report.counts(Document { transcript })
   lines = counts.lines()
   var desk = desk_with(Document { transcript }, page.min_width + extra % 50, 3 * lines.size)
-  first = desk.press("\x14").text()
+  first = desk.press(show_counts).text()
 
   // The screen cuts a row off with an ellipsis, and may pad a wide letter that it cuts in two.
   var has_ended = List.filled(lines.size, false)
@@ -569,7 +517,7 @@ test "a paste does what typing its text would" {
   text = "so (0.5) [then] ((laughs))\r[no] x"
   var typed = Desk.new(), pasted = Desk.new()
   _ = typed.press("ab{left}{text}")
-  _ = pasted.press("ab{left}\x1b[200~{text}\x1b[201~")
+  _ = pasted.press("ab{left}{paste(text)}")
   expect pasted.app.editor == typed.app.editor
 }
 
@@ -597,8 +545,6 @@ test "the screen shows every word as typed, and linked brackets above one anothe
     }
   }
 }
-
-type Presses = List<Press> where it.size <= 40
 
 // A cell of the screen holds no more than 15 marks on its letter.
 fn as_drawn(transcript: Transcript) -> Transcript {
@@ -883,7 +829,7 @@ test "the status line says if there are no overlaps, or none at a ruled [" {
 
 test "the help names the keys for listening" {
   var desk = Desk.new(columns: 80, rows: 24)
-  expect desk.press("\x07").text().contains(each("Ctrl-O", "Ctrl-K", "Ctrl-L"))
+  expect desk.press(show_help).text().contains(each("Ctrl-O", "Ctrl-K", "Ctrl-L"))
 }
 
 // Types each turn, as in "RSE: two hours", under its own name.
@@ -1079,5 +1025,5 @@ test "any merge does what replacing the name in the file would, or is refused as
 
 test "the help says that Ctrl-R can merge" {
   var desk = Desk.new(columns: each(40, 80), rows: 24)
-  expect desk.press("\x07").text().contains("Ctrl-R  rename or merge a speaker")
+  expect desk.press(show_help).text().contains("Ctrl-R  rename or merge a speaker")
 }
