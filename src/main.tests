@@ -10,7 +10,8 @@ import ./keys {
   choose_speaker, clear_answer, delete, edit_list, escape, export_key, interrupt, next_overlap,
   quit, rename, right, rule, set_width, show_counts, show_help, to_top, undo,
 }
-import ./samples { transcript_of }
+import ./reader { overlaps_in }
+import ./samples { saying }
 import ./turn
 
 const enter_screen = "\x1b[?1049h"
@@ -152,7 +153,7 @@ fn rescued_by(editor: HostProcess) -> Text {
 
 test "two rescues in the same second get a file each" with scenarios {
   on_machine(() => {
-    for folder in ["a", "b"] { write_file("usb/{folder}/talk.json", conversation("")) }
+    for folder in ["a", "b"] { write_file("usb/{folder}/talk.json", saying("").encode()) }
     (first, second) = (start("usb/a/talk.json"), start("usb/b/talk.json"))
     pull_out_drive()
     press(first, "one", "one")
@@ -175,7 +176,7 @@ test "each editor's work is rescued to a file of its own, whatever the name and 
     for at, editor in editors { press(editor, "editor {at}", "editor {at}") }
 
     taken = "talk.json.rescued-{Clock.now().seconds()}"
-    write_file(taken, conversation("earlier"))
+    write_file(taken, saying("earlier").encode())
     write_file("{taken}-2/notes", "")
     make_link("nothing", "./{taken}-3")
 
@@ -246,23 +247,20 @@ test "Ctrl-E and --print give the same export" with scenarios {
     press(editor, "so [then]\r[no] wait{export_key}", "Exported to")
     expect close(editor) == 0
 
-    printed = run_command("talk.json --print").stdout
+    printed = print_talk()
     expect printed.starts_with("1 INT: so [then]\n2 RES:    [no  ] wait\n")
     expect printed.contains("INT gave way") and read_file(name) == printed
   })
 }
 
-fn overlaps_printed() -> Text {
-  run_command("talk.json --print").stdout.cut_text("\nOVERLAPS\n").1 else ""
-}
+fn print_talk() -> Text { run_command("talk.json --print").stdout }
 
 test "the list of listening words is saved with the conversation" with scenarios {
   on_machine(() => {
-    expected = """
-      INT (turn 2) listened to RES (turn 1). "Genau" / "waren"
-      INT (turn 2) interrupted RES (turn 1); INT gave way. "mm" / "dann"
-
-      """
+    expected: List<Text> = [
+      `INT (turn 2) listened to RES (turn 1). "Genau" / "waren"`,
+      `INT (turn 2) interrupted RES (turn 1); INT gave way. "mm" / "dann"`,
+    ]
     first = start()
     press(
       first,
@@ -270,8 +268,8 @@ test "the list of listening words is saved with the conversation" with scenarios
       "Listening words: mm hm",
     )
     press(first, "{clear_answer}ja, genau\r{export_key}", "Exported to")
-    expect read_file("talk.json.txt") is some(text) and text.ends_with(expected)
-    expect close(first) == 0 and overlaps_printed() == expected
+    expect read_file("talk.json.txt") is some(text) and overlaps_in(text) == expected
+    expect close(first) == 0 and overlaps_in(print_talk()) == expected
     press(start(), edit_list, "Listening words: ja genau")
   })
 }
@@ -287,15 +285,15 @@ test "a ruling outlasts corrections and quitting, and goes with its own [" with 
     press(first, "{to_top}{right.repeat(9)}{delete}{to_top}{right.repeat(2)}[", "I [waited two")
     press(first, "{right.repeat(10)}\r{next_overlap}{rename}Ann\r{set_width}40\r", "3 Ann")
     expect close(first) == 0
-    expect overlaps_printed()
-      == `Ann (turn 3) listened to RES (turn 1) (ruled). "oh no" / "waited two hours"` + "\n"
+    expect overlaps_in(print_talk())
+      == [`Ann (turn 3) listened to RES (turn 1) (ruled). "oh no" / "waited two hours"`]
 
     second = start()
     press(second, next_overlap, "Ruled listening")
     press(second, "{delete}[{next_overlap}", "No ruling")
     expect close(second) == 0
-    expect overlaps_printed()
-      == `Ann (turn 3) interrupted RES (turn 1); Ann gave way. "oh no" / "waited two hours"` + "\n"
+    expect overlaps_in(print_talk())
+      == [`Ann (turn 3) interrupted RES (turn 1); Ann gave way. "oh no" / "waited two hours"`]
   })
 }
 
@@ -315,8 +313,8 @@ test "a merge is saved, and the export is the same after opening the file again"
     second = start("talk.json --out again")
     press(second, export_key, "Exported to")
     expect read_file("again") == exported and not exported.contains("RSE")
-    expect overlaps_printed()
-      == `INT (turn 5) interrupted RES (turn 4); INT gave way. "how long" / "waited"` + "\n"
+    expect overlaps_in(print_talk())
+      == [`INT (turn 5) interrupted RES (turn 4); INT gave way. "how long" / "waited"`]
   })
 }
 
@@ -341,18 +339,13 @@ test "an export never replaces the conversation" with scenarios {
 
 const replaces_conversation = "Not exported, since that would replace a conversation."
 
-// A file with one turn, as the editor would save it.
-fn conversation(words: Str) -> Text {
-  Document { transcript: transcript_of(["A: {words}"]) }.encode()
-}
-
 test "nor does it replace another conversation" with scenarios {
   on_machine(() => {
     (option, name) = each((" --out b/talk.json", "b/talk.json"), ("", "talk.json.txt"))
-    write_file("a/talk.json", conversation("mine"))
-    write_file(name, conversation("theirs"))
+    write_file("a/talk.json", saying("mine").encode())
+    write_file(name, saying("theirs").encode())
     press(start("a/talk.json{option}"), export_key, replaces_conversation)
-    expect read_file(name) == conversation("theirs")
+    expect read_file(name) == saying("theirs").encode()
   })
 }
 
@@ -362,7 +355,7 @@ fn make_link(target: Path, at: Path) {
 
 test "an export replaces any file but one that would open, however that's named" with scenarios {
   on_machine(() => {
-    theirs = conversation("theirs")
+    theirs = saying("theirs").encode()
     contents = each(
       theirs,
       "\u{feff} {theirs}",
@@ -384,10 +377,10 @@ test "an export replaces any file but one that would open, however that's named"
 test "an export leaves alone a file that it can't read, which may be a conversation"
     with scenarios {
   on_machine(() => {
-    write_file("other", conversation("theirs"))
+    write_file("other", saying("theirs").encode())
     file_details.chmod("other", 0o200) catch e { panic("can't set the mode: {e}") }
     press(start("talk.json --out other"), export_key, "Not exported")
-    expect read_file("other") == conversation("theirs")
+    expect read_file("other") == saying("theirs").encode()
   })
 }
 
@@ -408,7 +401,7 @@ test "an export doesn't replace a conversation that's first saved while it's und
     with scenarios {
   on_machine(() => {
     editor = start("talk.json --out other")
-    theirs = Document { transcript: transcript_of(["A: theirs"]) }
+    theirs = saying("theirs")
     operation = each(1..=40)
     (_, was_saved) = sim.pause_at_file_operation(
       operation,

@@ -1,4 +1,4 @@
-// Reads a page back as a person would, from its text alone.
+// Reads a page or an export back as a person would, from its text alone.
 import unicode
 import ./transcript { Transcript }
 import ./turn { Bracket, Item, text_of }
@@ -149,4 +149,17 @@ pub fn expect_page_shows(text: Str, transcript: Transcript, width: Int) {
       }
     }
   }
+}
+
+// The lines under a heading of an export.
+pub fn section(export: Str, heading: Str) -> List<Text> {
+  body = export.cut_text("\n\n{heading}\n").1 else ""
+  body.cut_text("\n\n").0.lines().map(line => Text(line))
+}
+
+// An export's list of overlaps, which has to be the last thing in it.
+pub fn overlaps_in(export: Str) -> List<Text> {
+  lines = section(export, "OVERLAPS")
+  if export.contains("\nOVERLAPS\n") { expect export.ends_with("OVERLAPS\n{lines.join("\n")}\n") }
+  lines
 }

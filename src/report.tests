@@ -1,5 +1,6 @@
 import ./counting { Counted, count_slowly }
 import ./page { Width }
+import ./reader { overlaps_in, section }
 import ./samples {
   random_conversation, random_remarks, random_transcript, transcript_of, with_random_rulings,
 }
@@ -58,20 +59,14 @@ test "a conversation with no overlaps says so" {
     .contains("Nobody was interrupted.")
 }
 
-// The lines under a heading of the export.
-fn section(export: Str, heading: Str) -> List<Str> {
-  body = export.cut_text("\n\n{heading}\n").1 else ""
-  body.cut_text("\n\n").0.lines()
-}
-
 // The cells of each row of a table, below its titles.
-fn cells(lines: [Str]) -> List<Text> { lines[1..].map(line => line.words().list().join(" ")) }
+fn cells(lines: [Text]) -> List<Text> { lines[1..].map(line => line.words().list().join(" ")) }
 
 // The export's list of overlaps, which the tables and the note on estimates have to agree with.
 fn listed(lines: [Str]) -> List<Text> {
   transcript = transcript_of(lines)
   expect_counts(transcript, 80)
-  section(full_text(Document { transcript }), "OVERLAPS").map(line => Text(line))
+  overlaps_in(full_text(Document { transcript }))
 }
 
 test "an overlap runs on into the later turns of either speaker" {
@@ -279,8 +274,7 @@ fn expected_line(transcript: Transcript, one: Counted) -> Text {
 fn expect_counts(transcript: Transcript, width: Width, list: Str = starting_words) {
   export = full_text(Document { transcript, width, listening_words: WordList.of(list) })
   counted = count_slowly(transcript, list)
-  expect section(export, "OVERLAPS").map(line => Text(line)).sorted()
-    == counted.map(one => expected_line(transcript, one)).sorted()
+  expect overlaps_in(export).sorted() == counted.map(one => expected_line(transcript, one)).sorted()
   expect cells(section(export, "WHO INTERRUPTED WHOM")) == expected_pairs(transcript, counted)
   expect cells(section(export, "BY SPEAKER")) == expected_speakers(transcript, counted)
 

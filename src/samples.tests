@@ -1,5 +1,6 @@
-// Builds transcripts for tests.
+// Builds transcripts and documents for tests.
 import random
+import ./document { Document }
 import ./transcript { Name, Transcript }
 import ./turn { Edge, Item, Place, Point, Ruling, Tenths, Turn }
 
@@ -41,6 +42,9 @@ pub fn try_transcript(lines: [Str]) -> Transcript? { Transcript.of(speakers, tur
 pub fn transcript_of(lines: [Str]) -> Transcript {
   try_transcript(lines) else panic("the sample has a circle")
 }
+
+// A conversation of one turn.
+pub fn saying(words: Str) -> Document { Document { transcript: transcript_of(["A: {words}"]) } }
 
 const vocabulary: List<Text> = [
   "a",

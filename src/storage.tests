@@ -1,9 +1,7 @@
 import system { FakeDisk }
-import ./samples { transcript_of }
+import ./samples { saying }
 
 with Fs, Disk, FileInfo, FileControl = FakeDisk.new()
-
-fn saying(words: Str) -> Document { Document { transcript: transcript_of(["A: {words}"]) } }
 
 test "a save that fails at any step doesn't stop the next" {
   var storage = Storage.open("talk")

@@ -8,7 +8,7 @@ import ./keys {
   show_counts, show_help, to_bottom, to_top, undo, up,
 }
 import ./page { Width }
-import ./reader { expect_page_shows, split_at_column }
+import ./reader { expect_page_shows, overlaps_in, split_at_column }
 import ./report
 import ./samples {
   random_conversation, random_remarks, random_transcript, transcript_of, with_random_rulings,
@@ -21,8 +21,8 @@ import ./word_list { starting_words }
 // An editor on a screen, at which a test can type.
 type Desk { app: App, session: ui.Session }
 
-fn Desk.new(columns: Int = 40, rows: Int = 12) -> Desk {
-  Desk { app: App.new(Document.new()), session: ui.Session.new((columns, rows)) }
+fn Desk.new(document: Document = Document.new(), columns: Int = 40, rows: Int = 12) -> Desk {
+  Desk { app: App.new(document), session: ui.Session.new((columns, rows)) }
 }
 
 fn Desk.press(edit self, keys: Str) -> Frame {
@@ -136,7 +136,7 @@ test "a pause that's typed out is one thing, and other parentheses are words" {
 test "a pause that was mistyped and corrected counts as a pause" {
   var desk = Desk.new()
   _ = desk.press("I [was] (0.55){left}{backspace}{end} yes\r[no] listen")
-  expect report.full_text(desk.app.document()).contains("INT gave way")
+  expect desk.export().contains("INT gave way")
 }
 
 test "the cursor keeps its place when letters become a pause" {
@@ -234,7 +234,7 @@ test "speakers are added and renamed" {
 
 test "a lone speaker takes each new turn, until Ctrl-N adds another" {
   file = `{"width":80,"speakers":["INT"],"turns":[{"speaker":"INT","parts":[{"words":"a"}]}]}`
-  var desk = desk_with(Document.decode(file), 80, 12)
+  var desk = Desk.new(Document.decode(file), columns: 80, rows: 12)
   frame = desk.press("\rb{each("\t", back_tab)}")
   expect page_of(frame) == "1 INT: a\n2 INT: b"
   expect status_of(frame) == "There's only one speaker. Ctrl-N adds another."
@@ -272,9 +272,8 @@ test "splitting a turn inside an overlap doesn't change who gave way" {
   counts = report.counts(desk.app.document())
   _ = desk.press("{to_top}{right.repeat(each("I was [going", "I was [").size)}\r")
   expect report.counts(desk.app.document()) == counts
-  expect report.full_text(desk.app.document()).ends_with(
-    "OVERLAPS\nRES (turn 3) interrupted INT (turn 1); RES gave way. \"no no wait\" / \"going to say\"\n"
-  )
+  expect overlaps_in(desk.export())
+    == [`RES (turn 3) interrupted INT (turn 1); RES gave way. "no no wait" / "going to say"`]
 }
 
 test "a bracket waits, highlighted, until another speaker's is typed" {
@@ -485,7 +484,8 @@ test "any window shows the counts row for row, and can be scrolled to their ends
   transcript = random_conversation(seed, 40)
   counts = report.counts(Document { transcript })
   lines = counts.lines()
-  var desk = desk_with(Document { transcript }, page.min_width + extra % 50, 3 * lines.size)
+  var desk =
+    Desk.new(Document { transcript }, columns: page.min_width + extra % 50, rows: 3 * lines.size)
   first = desk.press(show_counts).text()
 
   // The screen cuts a row off with an ellipsis, and may pad a wide letter that it cuts in two.
@@ -521,13 +521,9 @@ test "a paste does what typing its text would" {
   expect pasted.app.editor == typed.app.editor
 }
 
-fn desk_with(document: Document, columns: Int, rows: Int) -> Desk {
-  Desk { app: App.new(document), session: ui.Session.new((columns, rows)) }
-}
-
 // The whole page, as a screen that's tall enough shows it.
 fn whole_screen(document: Document, columns: Int) -> Text {
-  var desk = desk_with(document, columns, 3)
+  var desk = Desk.new(document, columns: columns, rows: 3)
   _ = desk.press("")
   desk.session.resize((columns, desk.app.page.height() + 2))
   page_of(desk.press(""))
@@ -564,7 +560,8 @@ fn as_drawn(transcript: Transcript) -> Transcript {
 }
 
 test "it still does after each correction" (seed: u32, presses: Presses) {
-  var desk = desk_with(Document { transcript: random_conversation(seed, 30) }, 44, 150)
+  var desk =
+    Desk.new(Document { transcript: random_conversation(seed, 30) }, columns: 44, rows: 150)
   for press in presses {
     screen = page_of(desk.press(press.keys))
     expect_page_shows(screen.replace("·", " "), as_drawn(desk.app.editor.transcript), 44)
@@ -577,7 +574,7 @@ test "a short screen shows a part of the same page, with the cursor on its lette
 ) {
   document = Document { transcript: random_conversation(seed, 100) }
   whole = whole_screen(document, 50).lines().map(row => Text(row))
-  var desk = desk_with(document, 50, 7)
+  var desk = Desk.new(document, columns: 50, rows: 7)
   for move in moves {
     keys = [up, up, page_up, down, left, right, home, end, to_top]
     frame = desk.press(keys[Int(move) % keys.size])
@@ -608,8 +605,7 @@ test "accents that the screen has no room for are still exported" {
 // The export's list of overlaps, after these keys.
 fn Desk.listed_after(edit self, keys: Str) -> List<Text> {
   _ = @press(keys)
-  export = report.full_text(@app.document())
-  (export.cut_text("\nOVERLAPS\n").1 else "").lines().map(line => Text(line))
+  overlaps_in(@export())
 }
 
 test "Ctrl-L offers the list for editing, and Esc leaves it as it was" {
@@ -713,8 +709,9 @@ test "no correction moves a ruling, and no ruling or list changes the page" (
   presses: Presses,
 ) {
   transcript = random_conversation(seed, 30)
-  var plain = desk_with(Document { transcript }, 44, 20)
-  var ruled = desk_with(Document { transcript: with_random_rulings(transcript, seed) }, 44, 20)
+  var plain = Desk.new(Document { transcript }, columns: 44, rows: 20)
+  var ruled =
+    Desk.new(Document { transcript: with_random_rulings(transcript, seed) }, columns: 44, rows: 20)
   for press in presses {
     // Rulings are steps, so undo would take the two desks to different places.
     if press is :undo | :redo { continue }
@@ -810,7 +807,7 @@ test "Ctrl-O visits each [ at which someone comes in, in the order of the turns,
     "B: [5well]6 it [7was",
     "C: [5hush]6",
   ])
-  var desk = desk_with(Document { transcript }, 80, 24)
+  var desk = Desk.new(Document { transcript }, columns: 80, rows: 24)
   for (turn, index) in [(0, 10), (1, 0), (3, 0), (4, 0), (0, 10)] {
     _ = desk.press(next_overlap)
     expect desk.app.editor.cursor == Place { turn, index }
@@ -982,7 +979,7 @@ test "merging a mistyped name gives the conversation that was meant" (seed: u32)
     meant = with_random_rulings(plain, seed)
     turn = rng.below(meant.turns.size)
     typed = with_typo(meant, turn, edit rng)
-    var desk = desk_with(Document { transcript: typed }, 80, 24)
+    var desk = Desk.new(Document { transcript: typed }, columns: 80, rows: 24)
 
     // A turn may be drawn above the first, so this starts from the top row and not the first turn.
     _ = desk.press(up.repeat(desk.app.page.rows.size))
@@ -1008,7 +1005,7 @@ test "any merge does what replacing the name in the file would, or is refused as
   dropped = transcript.speaker_of(transcript.turns.size - 1)
   for kept in transcript.speakers {
     if kept == dropped { continue }
-    var desk = desk_with(Document { transcript }, 80, 24)
+    var desk = Desk.new(Document { transcript }, columns: 80, rows: 24)
     file =
       desk.app.document().encode().replace("\"speaker\": \"{dropped}\"", "\"speaker\": \"{kept}\"")
     status = status_of(desk.press("{rename}{kept}\r"))
