@@ -1,6 +1,7 @@
-// A Session runs the view with no terminal.
+// What the screen shows, and what each key does.
 import json
 import random
+import ./desk { Desk, frame_after, page_after, page_of, shop, status_of }
 import ./document { Document }
 import ./keys {
   Press, Presses, back_tab, backspace, choose_speaker, clear_answer, delete, down, edit_list, end,
@@ -15,42 +16,8 @@ import ./samples {
   without_ruling,
 }
 import ./transcript { Transcript }
-import ./turn { Item, Place, Point, Turn, text_of }
+import ./turn { Place, Point, Turn, text_of }
 import ./word_list { starting_words }
-
-// An editor on a screen, at which a test can type.
-type Desk { app: App, session: ui.Session }
-
-fn Desk.new(document: Document = Document.new(), columns: Int = 40, rows: Int = 12) -> Desk {
-  Desk { app: App.new(document), session: ui.Session.new((columns, rows)) }
-}
-
-fn Desk.press(edit self, keys: Str) -> Frame {
-  @session.send_keys(keys)
-  @session.render((edit provider) => with ui.View = edit provider { show(edit @app) })
-}
-
-fn frame_after(keys: Str) -> Frame {
-  var desk = Desk.new()
-  desk.press(keys)
-}
-
-// The status line is the last row but one, unless it gives a ruling and has wrapped.
-fn status_row(frame: Frame) -> Int {
-  frame.text().lines().find_where(row => row.starts_with("No ruling.") or row.starts_with("Ruled "))
-    else frame.rows - 2
-}
-
-fn status_of(frame: Frame) -> Text {
-  frame.text().lines()[status_row(frame)..frame.rows - 1].map(row => row.trim()).join(" ")
-}
-
-// The part of the screen that shows the transcript.
-fn page_of(frame: Frame) -> Text {
-  frame.text().lines()[..status_row(frame)].join("\n").trim_end()
-}
-
-fn page_after(keys: Str) -> Text { page_of(frame_after(keys)) }
 
 test "words are typed and corrected at the cursor" {
   expect page_after("so tel{backspace}ll mee{left}{left}{delete}{right}?") == "1 INT: so tell me?"
@@ -249,8 +216,6 @@ test "long names that begin alike can be told apart" {
   expect page_after("a{rename}Research assistant 1\r\rb{rename}Research assistant 2\r")
     == "1 …h assistant 1: a\n2 …h assistant 2: b"
 }
-
-const shop = "to the [shop] today\r[oh really]"
 
 test "brackets are linked as they're typed, and stay aligned through a correction" {
   expect page_after(shop) == "1 INT: to the [shop·····] today\n2 RES:        [oh really]"
@@ -602,12 +567,6 @@ test "accents that the screen has no room for are still exported" {
   expect desk.app.page.text() == "1 INT: e{"\u{301}".repeat(16)}\n"
 }
 
-// The export's list of overlaps, after these keys.
-fn Desk.listed_after(edit self, keys: Str) -> List<Text> {
-  _ = @press(keys)
-  overlaps_in(@export())
-}
-
 test "Ctrl-L offers the list for editing, and Esc leaves it as it was" {
   var desk = Desk.new(columns: 80)
   expect desk.press(edit_list)
@@ -645,8 +604,6 @@ fn rulings_in(items: [Item]) -> Text {
     })
     .join("")
 }
-
-fn Desk.items(self) -> List<Item> { @app.editor.transcript.turns.flat_map(turn => turn.items) }
 
 fn rulings_after(keys: Str) -> Text {
   var desk = Desk.new()
@@ -850,8 +807,6 @@ fn Desk.names_after(edit self, keys: Str) -> Text {
   _ = @press(keys)
   @names()
 }
-
-fn Desk.export(self) -> Text { report.full_text(@app.document()) }
 
 fn interview_with(name: Str) -> Desk {
   desk_after_typing([
