@@ -1,12 +1,11 @@
-// What the screen shows, and what each key does.
-import json
+// What the screen shows. The view_*.tests files have what each key does.
 import random
 import ./desk { Desk, frame_after, page_after, page_of, shop, status_of }
 import ./document { Document }
 import ./keys {
-  Press, Presses, back_tab, backspace, choose_speaker, clear_answer, delete, down, edit_list, end,
-  escape, home, left, next_overlap, page_up, paste, pause, redo, rename, right, rule, set_width,
-  show_counts, show_help, to_bottom, to_top, undo, up,
+  Presses, back_tab, backspace, choose_speaker, clear_answer, delete, down, edit_list, end, escape,
+  home, left, next_overlap, page_up, redo, rename, right, rule, set_width, show_counts, show_help,
+  to_bottom, to_top, undo, up,
 }
 import ./page { Width }
 import ./reader { expect_page_shows, overlaps_in, split_at_column }
@@ -17,53 +16,6 @@ import ./samples {
 }
 import ./transcript { Transcript }
 import ./turn { Place, Point, Turn, text_of }
-import ./word_list { starting_words }
-
-test "words are typed and corrected at the cursor" {
-  expect page_after("so tel{backspace}ll mee{left}{left}{delete}{right}?") == "1 INT: so tell me?"
-  expect page_after("{backspace}{delete}{left}{right}a") == "1 INT: a"
-}
-
-test "a letter and its accent are passed and deleted together" {
-  expect frame_after("e\u{301}x{left}{left}").cursor == (7, 0)
-  expect page_after("ae\u{301}{backspace}") == "1 INT: a"
-}
-
-test "a character that would reorder the screen is refused" {
-  expect frame_after("a\u{202e}").text().contains("Control characters")
-  expect page_after("a\u{202e}b") == "1 INT: ab"
-}
-
-test "Up and Down keep their column across a shorter row" {
-  var desk = Desk.new()
-  expect desk.press("{"a".repeat(30)} {"b".repeat(10)} {"c".repeat(30)}").cursor == (37, 2)
-  expect desk.press(up).cursor == (17, 1)
-  expect desk.press(up).cursor == (37, 0)
-  expect desk.press("{up}{home}{down}").cursor == (7, 1)
-  expect desk.press("{down}{down}{end}").cursor == (37, 2)
-}
-
-test "Down gets past an emoji at the margin of text that has no spaces" {
-  text = "{"話".repeat(16)}❤\u{fe0f}{"話".repeat(20)}"
-  expect frame_after("{text}{to_top}{down}{down}").cursor == (7, 2)
-}
-
-test "Down and Up visit every row, and Home and End stay on it" (choices: List<u8>) {
-  parts = [" ", "話".repeat(8), "\u{301}", "\u{200b}", "❤\u{fe0f}".repeat(9), "(0.5)", "[", "\r"]
-  text = choices.first_items(60).map(choice => parts[choice % parts.size]).join("")
-  var desk = Desk.new()
-  _ = desk.press(text)
-  last = desk.app.page.rows.size - 1
-  _ = desk.press("{up.repeat(last)}{home}")
-  for step in 0..=2 * last {
-    for keys in ["", end, home] {
-      _ = desk.press(keys)
-      expect desk.app.page.row_of(desk.app.editor.cursor) == min(step, 2 * last - step)
-    }
-
-    _ = desk.press(if step < last { down } else { up })
-  }
-}
 
 test "the screen follows the cursor through a long turn" {
   var desk = Desk.new(rows: 5)
@@ -81,100 +33,6 @@ test "a resize rewraps the words, and a window that's too narrow says so" {
   expect page_of(desk.press("")).lines().size == 1
   desk.session.resize((39, 12))
   expect desk.press("").text().contains("at least 40")
-}
-
-test "Ctrl-P notes a pause in tenths of a second" {
-  expect page_after("well{pause}5\ryes") == "1 INT: well (0.5) yes"
-  expect page_after("well yes{left.repeat(4)}{pause}123\r") == "1 INT: well (12.3) yes"
-  expect page_after("well{pause}5{escape}") == "1 INT: well"
-}
-
-test "a pause that's out of range is refused" {
-  frame = frame_after("a{pause}{each("0", "10000", "-3", "0.5", "")}\r")
-  expect page_of(frame) == "1 INT: a" and frame.text().contains("A pause is 1 to 9999")
-}
-
-test "a pause that's typed out is one thing, and other parentheses are words" {
-  expect page_after("a{each("(0.5)", "(.5)", "(999.9)")}{backspace}") == "1 INT: a"
-  typed = each("(.)", "(5)", "(0.0)", "(0.55)", "(1000.0)", "(1.2.3)", "0.5)", "((laughs))")
-  expect page_after("{typed}{backspace})") == "1 INT: {typed}"
-}
-
-test "a pause that was mistyped and corrected counts as a pause" {
-  var desk = Desk.new()
-  _ = desk.press("I [was] (0.55){left}{backspace}{end} yes\r[no] listen")
-  expect desk.export().contains("INT gave way")
-}
-
-test "the cursor keeps its place when letters become a pause" {
-  expect page_after("a (){left}.5! b") == "1 INT: a (0.5)! b"
-  expect page_after("a 0.5) b{home}{right}{right}(!") == "1 INT: a (0.5)! b"
-
-  (move, expected) = each((left, "a (0.5) !b"), (home, "!a (0.5) b"))
-  var desk = Desk.new()
-  _ = desk.press("a (0[.5) b{move}{escape}")
-  expect page_of(desk.press("!")) == "1 INT: {expected}"
-}
-
-// A saved file in which INT has one turn, of these parts.
-fn file_with(parts: Str) -> Text {
-  head = `{"width":80,"listening_words":"` + starting_words + `","speakers":["INT","RES"],`
-  json.pretty(head + `"turns":[{"speaker":"INT","parts":[` + parts + `]}]}`) + "\n"
-}
-
-// Returns what's saved after the text is typed, after it's pasted, and after it's read as words.
-fn saved_three_ways(text: Str) -> List<Text> {
-  var typed = Desk.new(), pasted = Desk.new()
-  _ = typed.press(text)
-  _ = pasted.press(paste(text))
-  opened = Document.decode(file_with(`{"words":"` + text + `"}`))
-  [typed.app.document().encode(), pasted.app.document().encode(), opened.encode()]
-}
-
-test "the digits and dots beside a pause stay as they were" {
-  for saved in saved_three_ways("in 1999(0.5) it was 2.5 miles.(1.2)") {
-    expect saved
-      == file_with(`{"words":"in 1999"},{"pause":5},{"words":" it was 2.5 miles."},{"pause":12}`)
-  }
-}
-
-test "whatever stands around letters that become a pause stays as it was" (choices: List<u8>) {
-  // None of these can spell a pause, even together, since no ( is followed by a number.
-  others = ["7", "0", ".", ")", "(x", "2.5", " ", "é", "(())"]
-  pauses = [("(0.5)", "(0.5)"), ("(.5)", "(0.5)"), ("(999.9)", "(999.9)"), ("((1.2))", "((1.2))")]
-  var text = "", shown = "", count = 0
-  for choice in choices.first_items(20) {
-    other = others[choice % others.size]
-    (typed, written) = pauses.get(choice / others.size % 12) else (other, other)
-    text.add(typed)
-    shown.add(written)
-    if typed != other { count += 1 }
-  }
-
-  for saved in saved_three_ways(text) {
-    expect saved.count(`"pause"`) == count
-    expect text_of(Document.decode(saved).transcript.turns[0].items) == shown
-  }
-}
-
-// How many pauses a reader would see in this text.
-fn pauses_seen(text: Str) -> Int {
-  text.split('(').list()[1..].count(rest => {
-    (inside, some(_)) = rest.cut(')') else return false
-    (_, some(tenths)) = inside.cut('.') else return false
-    tenths.size == 1 and inside.to_float() is some(seconds) and 0.1 <= seconds <= 999.9
-  })
-}
-
-test "whatever reads as a pause is one, after any edit anywhere" {
-  key = each("(", ")", ".", "5", backspace, delete, escape, paste("0.5"))
-  for steps in 0..42 {
-    var desk = Desk.new()
-    _ = desk.press("(0[.5) () (0.55) (12) 1.5) (2.5 (0.\r\t5){to_top}{right.repeat(steps)}{key}")
-    for turn in desk.app.editor.transcript.turns {
-      expect pauses_seen(text_of(turn.items)) == turn.items.count(item => item is :pause(_))
-    }
-  }
 }
 
 test "Enter starts the other speaker's turn, and Tab changes whose it is" {
@@ -350,68 +208,6 @@ test "Tab doesn't give a turn to the speaker that it overlaps" {
   expect page_after("{shop}{choose_speaker}OBS\r\t").contains("2 RES")
 }
 
-test "a paste is typed whole or not at all" {
-  expect page_after(paste("a\t[b\r\n[c")) == "1 INT: a [b\n2 RES:   [c"
-  expect page_after("a" + paste("b\x07c")) == "1 INT: a"
-}
-
-test "undo takes back a word or a link at a time, and redo restores it" {
-  expect page_after("one two{undo}") == "1 INT: one"
-  expect page_after("one two{undo.repeat(5)}{redo}!") == "1 INT: one!"
-  expect page_after("{shop}{backspace}{undo}") == page_after(shop)
-  expect page_after("a{rename}Al\r{undo}") == "1 INT: a"
-  expect page_after("one{undo}two{redo}") == "1 INT: two"
-}
-
-test "Ctrl-Z leaves an answer alone, and undoes it once it's been given" {
-  expect page_after("hello{rename}An{undo}n\r") == "1 Ann: hello"
-  expect page_after("hello{rename}An{undo}n\r{undo}") == "1 INT: hello"
-}
-
-test "Ctrl-Z does nothing in whatever a key opens over the page" {
-  opener = "{Char(u8(each(1..=26)))}"
-  var desk = Desk.new(), undisturbed = Desk.new()
-  _ = desk.press(shop + opener)
-  _ = undisturbed.press(shop + opener)
-  if desk.app.is_editing() { return }
-
-  for keys in ["", "4", down, left, "5", right, "\r"] {
-    (frame, expected) = (desk.press(undo + keys), undisturbed.press(keys))
-    expect frame.text() == expected.text() and frame.cursor == expected.cursor
-    expect desk.app.prompt == undisturbed.app.prompt and desk.app.editor == undisturbed.app.editor
-  }
-}
-
-test "undo goes back 1,000 steps" {
-  var desk = Desk.new()
-  _ = desk.press("{"1".repeat(1002)}{undo.repeat(1002)}")
-  expect page_of(desk.press("")) == "1 INT: 11"
-}
-
-test "whatever is typed, the cursor is on screen and a refusal changes nothing" (
-  presses: List<Press>,
-) {
-  var desk = Desk.new(rows: 6)
-  _ = desk.press("{shop}\rand [then]\r[so]")
-  for press in presses.first_items(40) {
-    before = copy desk.app.editor
-    frame = desk.press(press.keys)
-    editor = desk.app.editor
-    expect editor.transcript.has(editor.cursor)
-    expect frame.cursor is some((column, row)) and 0 <= column < 40 and 0 <= row < 4
-    expect desk.app.page.text() == page.Page.new(editor.transcript, 40).text()
-    expect desk.app.unlinked == editor.transcript.unlinked()
-    has_merged = press is :rename_first | :rename_third and desk.app.notice.contains(" is now ")
-    expect desk.app.notice.is_empty() or has_merged or editor == before
-    expect Document.decode(desk.app.document().encode()).encode() == desk.app.document().encode()
-  }
-
-  // A typed pause is five steps, so there can be more than 200.
-  _ = desk.press(undo.repeat(300))
-  expect desk.app.editor.transcript == Transcript.new()
-  expect desk.app.document() == Document.new()
-}
-
 test "Ctrl-W rewraps the page, and leaves the words alone" {
   var desk = Desk.new(columns: 100)
   expect page_of(desk.press("{"word ".repeat(8)}{shop}")).lines().size == 2
@@ -470,20 +266,6 @@ test "any window shows the counts row for row, and can be scrolled to their ends
 
   expect not has_ended.has(false)
   expect desk.press(left.repeat(10)).text() == first
-}
-
-test "End doesn't stop between a letter and its accent where a long word is broken" {
-  var desk = Desk.new()
-  _ = desk.press("{"e\u{301}".repeat(40)}{up}{end}")
-  expect desk.app.editor.cursor.index == 64
-}
-
-test "a paste does what typing its text would" {
-  text = "so (0.5) [then] ((laughs))\r[no] x"
-  var typed = Desk.new(), pasted = Desk.new()
-  _ = typed.press("ab{left}{text}")
-  _ = pasted.press("ab{left}{paste(text)}")
-  expect pasted.app.editor == typed.app.editor
 }
 
 // The whole page, as a screen that's tall enough shows it.
