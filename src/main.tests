@@ -56,7 +56,7 @@ test "a conversation is there when the typist comes back" with scenarios {
   })
 }
 
-test "so are its names, pauses and width" with scenarios {
+test "names, pauses and the width are there when the typist comes back" with scenarios {
   on_machine(() => {
     first = start()
     press(
@@ -236,7 +236,7 @@ test "a file that may not be read is left alone" with scenarios {
   })
 }
 
-test "it says so if there's no terminal" with scenarios {
+test "the editor says so if there's no terminal" with scenarios {
   on_machine(() => expect run_command("talk.json").stderr.contains("can't use the terminal"))
 }
 
@@ -318,7 +318,7 @@ test "a merge is saved, and the export is the same after opening the file again"
   })
 }
 
-test "so is a merge of the only two speakers" with scenarios {
+test "a merge of the only two speakers is saved, and the file opens again" with scenarios {
   on_machine(() => {
     first = start()
     press(first, "one\rtwo{rename}INT\r", "RES is now INT (1 turn).")
@@ -327,7 +327,7 @@ test "so is a merge of the only two speakers" with scenarios {
   })
 }
 
-test "an export never replaces the conversation" with scenarios {
+test "an export never replaces the conversation's own file" with scenarios {
   on_machine(() => {
     editor = start("talk.json --out ./talk.json")
     press(editor, "hello", "hello")
@@ -339,7 +339,7 @@ test "an export never replaces the conversation" with scenarios {
 
 const replaces_conversation = "Not exported, since that would replace a conversation."
 
-test "nor does it replace another conversation" with scenarios {
+test "an export never replaces another conversation" with scenarios {
   on_machine(() => {
     (option, name) = each((" --out b/talk.json", "b/talk.json"), ("", "talk.json.txt"))
     write_file("a/talk.json", saying("mine").encode())

@@ -71,7 +71,7 @@ test "a third speaker interrupts both, whose own overlap is counted once" {
     == ["B>A, B yields", "C>A, C yields", "C>B, nobody yields"]
 }
 
-test "nor is their overlap counted again if the third speaker has a lead-in" {
+test "two speakers' overlap isn't counted again when a third comes in with a lead-in" {
   expect found(["A: I [1was [2go]3ing", "B: [1no [2wait]3", "C: oh [2hush]3"])
     == ["B>A, B yields", "C>A, C yields", "C>B, nobody yields"]
 }

@@ -100,7 +100,7 @@ test "padding comes just before a ] that ends its word, or whose word has two br
   expect padded("well [1I don]2't[3cha") == "1 A: well [I don           ]'t[cha"
 }
 
-test "it does too if the word doesn't fit on a line" {
+test "padding comes just before a ] with punctuation after it, if its word doesn't fit on a line" {
   expect padded("[1a well]2-{"m".repeat(90)}") == "1 A: [a well          ]-{"m".repeat(56)}"
 
   // Here there's room for all that follows the ] on the next line.
@@ -179,20 +179,26 @@ test "a reader finds every word as typed, and linked brackets above one another"
   expect_page_shows(Page.new(transcript, width).text(), transcript, width)
 }
 
-test "so does a reader of a conversation with odd names, at any width" (seed: u32, width: Width) {
+test "a page with odd names reads back as typed and aligned, at any width" (
+  seed: u32,
+  width: Width,
+) {
   transcript = random_conversation(seed, 150)
   for columns in [width, Width(min_width + width % 20)] {
     expect_page_shows(Page.new(transcript, columns).text(), transcript, columns)
   }
 }
 
-test "so does a reader of short remarks that are run together" (seed: u32, extra: u8) {
+test "a page of short remarks that are run together reads back as typed and aligned" (
+  seed: u32,
+  extra: u8,
+) {
   transcript = random_remarks(seed)
   width = Width(min_width + Int(extra) % 60)
   expect_page_shows(Page.new(transcript, width).text(), transcript, width)
 }
 
-test "so does a reader of more than a hundred turns" {
+test "a page of more than a hundred turns reads back as typed and aligned" {
   transcript = random_conversation(u32(each(0..3)), 1600)
   width = each(min_width, 101, max_width)
   expect transcript.turns.size > 100

@@ -112,7 +112,10 @@ test "the screen shows every word as typed, and linked brackets above one anothe
   }
 }
 
-test "it still does after each correction" (seed: u32, presses: Presses) {
+test "the screen shows every word as typed, and aligned, after each correction" (
+  seed: u32,
+  presses: Presses,
+) {
   var desk =
     Desk.new(Document { transcript: random_conversation(seed, 30) }, columns: 44, rows: 150)
   for press in presses {
