@@ -1,8 +1,8 @@
 #!/usr/bin/env python3
 # Runs the built program on about ten hours of talk, in which every turn overlaps the next.
-import fcntl, json, os, pty, resource, select, struct, subprocess, termios, time
+import json, resource, subprocess, time
+from terminal import EDIT_LIST, EXPORT, NEXT_OVERLAP, PROGRAM, RENAME, RULE, Editor
 
-PROGRAM = os.environ["PROGRAM"]
 TURNS = 10_000
 WORDS = "and so after all of that we moved down to the coast "
 
@@ -90,36 +90,19 @@ def check_listening():
     assert seconds < 10 * usual, f"listening took {seconds} s, and not about {usual}"
 
 
-def wait_for(terminal, text):
-    output = b""
-    while text.encode() not in output:
-        assert select.select([terminal], [], [], 60)[0], f"it didn't show {text}"
-        output += os.read(terminal, 1 << 16)
-
-
-def start_editor():
-    terminal, child_end = pty.openpty()
-    fcntl.ioctl(terminal, termios.TIOCSWINSZ, struct.pack("HHHH", 24, 80, 0, 0))
-    return terminal, subprocess.Popen([PROGRAM, "long.json"], stdin=child_end, stdout=child_end)
-
-
 def check_editor():
     write(80)
-    terminal, editor = start_editor()
-    try:
-        wait_for(terminal, "quit")
-        keys = "\ryes I [see\r[good\x05"
+    with Editor("long.json") as editor:
+        keys = "\ryes I [see\r[good" + EXPORT
         started = time.monotonic()
-        os.write(terminal, keys.encode())
-        wait_for(terminal, "Exported")
+        editor.press(keys)
+        editor.wait_for("Exported")
         print(f"{1000 * (time.monotonic() - started) / len(keys):.0f} ms a key")
         # A terminal could keep Ctrl-O or Ctrl-L for itself.
-        os.write(terminal, b"\x0f\x0b\x0c")
-        wait_for(terminal, "okay")
-        os.write(terminal, b" good\r\x11")
-        assert editor.wait(60) == 0
-    finally:
-        editor.kill()
+        editor.press(NEXT_OVERLAP + RULE + EDIT_LIST)
+        editor.wait_for("okay")
+        editor.press(" good\r")
+        editor.quit()
     text = export()
     assert "10001 A: yes I [see\n10002 B:       [good\n" in text
     assert "B (turn 2) listened to A (turn 1) (ruled)." in text
@@ -135,19 +118,14 @@ def check_merge():
     write(80)
     meant = export()
     write(80, mistyped_turn)
-    terminal, editor = start_editor()
-    try:
-        wait_for(terminal, "quit")
-        os.write(terminal, b"\x12A\r")
-        wait_for(terminal, "itself")
+    with Editor("long.json") as editor:
+        editor.press(RENAME + "A\r")
+        editor.wait_for("itself")
         started = time.monotonic()
-        os.write(terminal, b"\x12b\r")
-        wait_for(terminal, f"({TURNS // 4}")
+        editor.press(RENAME + "b\r")
+        editor.wait_for(f"({TURNS // 4}")
         print(f"{1000 * (time.monotonic() - started):.0f} ms for a merge")
-        os.write(terminal, b"\x11")
-        assert editor.wait(60) == 0
-    finally:
-        editor.kill()
+        editor.quit()
     assert export() == meant
 
 
