@@ -12,6 +12,7 @@ pub const backspace = "\x7f"
 pub const delete = "\x1b[3~"
 pub const escape = "\x1b"
 pub const back_tab = "\x1b[Z"
+pub const f1 = "\x1bOP"
 
 pub const to_top = "\x1b[1;5H"     // Ctrl-Home
 pub const to_bottom = "\x1b[1;5F"  // Ctrl-End

@@ -69,11 +69,36 @@ test "names, pauses and the width are there when the typist comes back" with sce
   })
 }
 
+test "undo covers neither the width nor an earlier session" with scenarios {
+  on_machine(() => {
+    first = start()
+    press(first, "one two{set_width}40\r{undo}", "one")
+    expect close(first) == 0 and words_in("talk.json") == "one "
+    saved = read_file("talk.json") else ""
+    expect saved.contains(`"width": 40`)
+
+    second = start()
+    press(second, undo, "1 INT: one")
+    expect close(second) == 0 and read_file("talk.json") == saved
+  })
+}
+
 test "no file is made until something has changed" with scenarios {
   on_machine(() => {
     editor = start()
     _ = tasks.sleep(3s)
     expect close(editor) == 0 and read_file("talk.json") is none
+  })
+}
+
+test "a file that's deleted while it's open is written again at the next edit" with scenarios {
+  on_machine(() => {
+    write_file("talk.json", saying("one").encode())
+    editor = start()
+    io.remove("talk.json") catch e { panic("can't remove it: {e}") }
+    press(editor, " two", "one two")
+    expect becomes_true(5s, () => words_in("talk.json") == "one two")
+    expect close(editor) == 0
   })
 }
 

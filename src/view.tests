@@ -2,11 +2,11 @@
 import ./desk { Desk, frame_after, page_after, page_of, shop }
 import ./document { Document }
 import ./keys {
-  Presses, down, end, escape, home, left, page_up, rename, right, set_width, show_counts, show_help,
-  to_bottom, to_top, up,
+  Presses, down, end, escape, f1, home, left, page_up, rename, right, set_width, show_counts,
+  show_help, to_bottom, to_top, up,
 }
 import ./page { Width }
-import ./reader { expect_page_shows, split_at_column }
+import ./reader { expect_page_shows, section, split_at_column }
 import ./report
 import ./samples { random_conversation, random_transcript }
 import ./transcript { Transcript }
@@ -78,6 +78,16 @@ test "a long name is shortened in the margin" {
 test "long names that begin alike can be told apart" {
   expect page_after("a{rename}Research assistant 1\r\rb{rename}Research assistant 2\r")
     == "1 …h assistant 1: a\n2 …h assistant 2: b"
+}
+
+test "long names that begin and end alike are numbered in the margin, and whole in the counts" {
+  (first, second) =
+    ("Research assistant A from the night shift", "Research assistant B from the night shift")
+  var desk = Desk.new()
+  _ = desk.press("a\rb{up}{rename}{first}\r{down}{rename}{second}\r")
+  expect desk.export().starts_with("1 Research a… #1: a\n2 Research a… #2: b\n")
+  expect section(desk.export(), "BY SPEAKER")[1..].map(row => Text(row.cut_text("  ").0))
+    == [first, second]
 }
 
 test "the screen and the export pad before a word that has punctuation after its ]" {
@@ -154,6 +164,12 @@ test "the help and the counts cover the page, and take no typing" {
   expect page_of(desk.press(escape)) == page_before
   expect desk.press("{show_counts}x").text().contains("RES  INT       1")
   expect page_of(desk.press(escape)) == page_before
+}
+
+test "F1 shows the help, and Esc goes back to the page" {
+  var desk = Desk.new()
+  expect desk.press("hi{f1}").text().contains("LINKING OVERLAPS")
+  expect page_of(desk.press(escape)) == "1 INT: hi"
 }
 
 test "the help names the keys for listening" {

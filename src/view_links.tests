@@ -92,6 +92,19 @@ test "Esc takes back the bracket that was just typed, and leaves the overlap bef
     == [`RES (turn 2) interrupted INT (turn 1); RES gave way. "no" / "went"`]
 }
 
+test "Esc lets go of a picked bracket, and only then removes one that's waiting" {
+  var desk = Desk.new(columns: 80)
+  _ = desk.press("a] [b\r[x")
+  typed = copy desk.app.editor.transcript
+  expect status_of(desk.press("{home}["))
+    == "Type [ in another speaker's turn to link it here. Esc cancels."
+  expect desk.app.editor.transcript == typed
+
+  expect status_of(desk.press(escape)).starts_with("Turn 1 has a ] waiting")
+  expect desk.app.editor.transcript == typed
+  expect page_of(desk.press(escape)) == "1 INT: a [b\n2 RES:   [x"
+}
+
 test "in the cursor's turn Esc removes the nearest bracket, or in a tie the one before" {
   expect page_after("I [went] to the [shop]{escape}") == "1 INT: I [went] to the [shop"
   expect page_after("I [went] to the [shop]{home}{escape}") == "1 INT: I went] to the [shop]"

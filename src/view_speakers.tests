@@ -69,6 +69,12 @@ test "Enter starts the other speaker's turn, and Tab changes whose it is" {
   expect page_after("hi\r{each("\t", back_tab)}again") == "1 INT: hi\n2 INT: again"
 }
 
+test "Shift-Tab goes through the speakers backward" {
+  var desk = Desk.new()
+  expect desk.names_after("a{choose_speaker}Obs\r") == "Obs"
+  for name in ["RES", "INT", "Obs"] { expect desk.names_after(back_tab) == name }
+}
+
 test "a turn is split and joined without its words changing hands" {
   expect page_after("onetwo{left.repeat(3)}\r") == "1 INT: one\n2 INT: two"
   expect page_after("onetwo{left.repeat(3)}\r{backspace}-") == "1 INT: one-two"

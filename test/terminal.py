@@ -1,5 +1,5 @@
 """Runs the built program on a terminal of its own, for the scripts in this folder."""
-import fcntl, os, pty, select, struct, subprocess, termios
+import fcntl, os, pty, re, select, struct, subprocess, termios
 
 PROGRAM = os.environ["PROGRAM"]
 
@@ -11,10 +11,12 @@ PAGE_UP, PAGE_DOWN = "\x1b[5~", "\x1b[6~"
 class Editor:
     """An editor that has drawn its first screen. It's killed at the end of the `with`."""
 
-    def __init__(self, *arguments):
+    def __init__(self, *arguments, pass_fds=()):
         self.terminal, self.child_end = pty.openpty()
         fcntl.ioctl(self.terminal, termios.TIOCSWINSZ, struct.pack("HHHH", 24, 80, 0, 0))
-        self.process = subprocess.Popen([PROGRAM, *arguments], stdin=self.child_end, stdout=self.child_end)
+        self.process = subprocess.Popen(
+            [PROGRAM, *arguments], stdin=self.child_end, stdout=self.child_end, pass_fds=pass_fds
+        )
         try:
             self.wait_for("quit")
         except BaseException:
@@ -33,7 +35,8 @@ class Editor:
 
     def wait_for(self, text):
         output = b""
-        while text.encode() not in output:
+        # The editor moves the cursor in place of drawing a space.
+        while text.encode() not in re.sub(rb"\x1b\[\d+;\d+H", b" ", output):
             assert select.select([self.terminal], [], [], 60)[0], f"it didn't show {text}"
             output += os.read(self.terminal, 1 << 16)
 
