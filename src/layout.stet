@@ -3,7 +3,8 @@
 // The moments are taken in order of time. For each, the turns that share it are set as far as their
 // points, and all of those points go in the first spot that every one of the turns can reach.
 import ./chronology { every_turn_rises, moment_at, rises }
-import ./strand { Room, Spot, Strand, TextWidth, has_same_points, line_after, too_many_lines }
+import ./padding { Padding }
+import ./strand { Spot, Strand, TextWidth, has_same_points, line_after, too_many_lines }
 import ./timeline { Times }
 import ./transcript { Transcript }
 import ./turn { Item, Place, Turn }
@@ -308,29 +309,34 @@ fn anchor_for(strands: [Strand], turns: [Size], width: TextWidth) -> Spot {
   proved require every turn in turns { turn < strands.size and strands[turn].is_at_point() }
   claim result.column < width and every turn in turns { strands[turn].pen() <= result }
 
-  var earliest = Spot { line: 0, column: 0 }, room = Room {}
-  for turn in turns {
-    earliest = max(earliest, strands[turn].pen())
-    wanted = strands[turn].room_wanted()
-    room.word_before = max(room.word_before, wanted.word_before)
-    room.fallback_before = max(room.fallback_before, wanted.fallback_before)
-    room.lead_in = max(room.lead_in, wanted.lead_in)
-    room.after = max(room.after, wanted.after)
+  var earliest = Spot { line: 0, column: 0 }
+  for turn in turns { earliest = max(earliest, strands[turn].pen()) }
+
+  room = room_for(strands, turns, width)
+  if earliest.column + room.after <= width {
+    Spot { line: earliest.line, column: max(earliest.column, room.before) }
+  } else {
+    Spot { line: line_after(earliest.line), column: room.before }
+  }
+}
+
+// The columns that linked points need on their line. `after` includes their own.
+data Room { before: Size, after: Size }
+
+// Returns the room for the best padding that one line can give all of these turns.
+fn room_for(strands: [Strand], turns: [Size], width: TextWidth) -> Room {
+  proved require every turn in turns { turn < strands.size and strands[turn].is_at_point() }
+  claim result.after >= 1 and result.before + result.after <= width
+
+  var after: Size = 1
+  for turn in turns { after = max(after, strands[turn].room_after()) }
+
+  for padding in Padding.all {
+    var before: Size = 0
+    for turn in turns { before = max(before, strands[turn].room_before(padding)) }
+    if before + after <= width { return Room { before, after } }
   }
 
-  (before, after) = if room.lead_in + room.after <= width {
-    (room.lead_in, room.after)
-  } else if room.word_before + room.after <= width {
-    (room.word_before, room.after)
-  } else if room.fallback_before + room.after <= width {
-    (room.fallback_before, room.after)
-  } else {
-    (0, 1)
-  }
-
-  if earliest.column + after <= width {
-    Spot { line: earliest.line, column: max(earliest.column, before) }
-  } else {
-    Spot { line: line_after(earliest.line), column: before }
-  }
+  // Some word has to be broken, so only the points themselves have to fit.
+  Room { before: 0, after: 1 }
 }

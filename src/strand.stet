@@ -1,7 +1,7 @@
 // One turn as it's being set into lines. A strand holds a position for each item and no text, so
 // whatever gaps it leaves can't get into the words.
-import ./turn { Item, Point, Turn }
-import ./word_list { is_in_word }
+import ./padding { Padding, columns_of, has_no_point, rest_of_stretch }
+import ./turn { Item, Turn }
 
 // The columns that are left for words, beside the speakers' names.
 pub type TextWidth = Int where 8 <= it <= 1000
@@ -78,29 +78,18 @@ pub fn Strand.skip_to(edit self, spot: Spot) {
   if @pen() < spot { @spots[@spots.size - 1] = spot }
 }
 
-// The columns from this item to the end of its word, and one for the space or the cursor after it.
-fn rest_of_word(items: [Item], index: Size) -> Int {
-  var columns = 1
-  for item in items[index..] {
-    if item.is_space() { break }
-    columns += item.width()
-  }
-
-  columns
-}
-
-// How much room the next item needs on its line. A word is kept whole if any line could hold it.
+// How much room the next item needs on its line. A stretch is kept whole if a line could hold it.
 fn Strand.room_needed(self) -> Int {
   require not @is_finished()
   claim @turn.items[@next()].width() <= result <= @width
 
   items = @turn.items[..]
   own = items[@next()].width()
-  starts_word = @next() == 0 or items[@next() - 1].is_space()
-  if not starts_word { return own }
+  starts_stretch = @next() == 0 or items[@next() - 1].is_space()
+  if not starts_stretch { return own }
 
-  word = rest_of_word(items, @next())
-  if word <= @width { max(word, own) } else { own }
+  stretch = rest_of_stretch(items, @next())
+  if stretch <= @width { max(stretch, own) } else { own }
 }
 
 // Sets the next item at the pen.
@@ -111,7 +100,7 @@ fn Strand.set_next(edit self) {
   @spots.push(Spot { ..pen, column: pen.column + @turn.items[@next()].width() })
 }
 
-// Sets items up to the next point or the turn's end, wrapping between words.
+// Sets items up to the next point or the turn's end, wrapping at spaces.
 pub fn Strand.flow(edit self) {
   claim never panics except [too_many_lines]
   claim terminates
@@ -127,112 +116,40 @@ pub fn Strand.flow(edit self) {
   }
 }
 
-// The columns that a strand would like to have on the line of its next point.
-pub data Room {
-  // For the start of the point's word.
-  word_before: Size = 0,
-  // What will do instead if the linked words don't fit. It's 0 for a word such as don]'t.
-  fallback_before: Size = 0,
-  // For all that the turn says before its first point, or else the same as `word_before`.
-  lead_in: Size = 0,
-  // For the point and the rest of its word.
-  after: Size = 1,
-}
-
-pub fn Strand.room_wanted(self) -> Room {
+// The columns that the next point needs to its left, if it's to be padded in this way.
+pub fn Strand.room_before(self, padding: Padding) -> Size {
   proved require @is_at_point()
 
-  items = @turn.items[..]
-  Room {
-    word_before: @columns_since(@word_start()),
-    fallback_before: @columns_since(@fallback_start()),
-    lead_in: @columns_since(@lead_in_start()),
-    after: rest_of_word(items, @next()),
-  }
+  @columns_since(padding.index(@turn.items, @next(), @width))
+}
+
+// The columns that it needs for itself and the rest of its stretch.
+pub fn Strand.room_after(self) -> Size {
+  proved require @is_at_point()
+
+  rest_of_stretch(@turn.items, @next())
 }
 
 fn Strand.columns_since(self, start: Size) -> Size {
   proved require start <= @next()
 
-  @turn.items[start..@next()].sum(item => item.width())
+  columns_of(@turn.items[start..@next()])
 }
 
-spec fn Strand.has_no_point_since(self, start: Int) -> Bool {
-  0 <= start <= @next() and every index in start..@next() { @turn.items[index] is not :point(_) }
-}
-
-// Where the word that the next point cuts into starts. Padding goes there, so that it doesn't split
-// the word.
-fn Strand.word_start(self) -> Size {
-  proved require @is_at_point()
-  claim @has_no_point_since(result)
-
-  if @one_point_word_start() is some(start)
-      and @columns_since(start) + rest_of_word(@turn.items, @next()) <= @width {
-    return start
-  }
-
-  @fallback_start()
-}
-
-// Where to pad if the next point is the only one in its word, and some of the word's letters follow
-// it. A space or a pause ends a word.
-fn Strand.one_point_word_start(self) -> Size? {
-  proved require @is_at_point()
-  claim if result is some(start) { @has_no_point_since(start) }
-
-  (before, after) = (@turn.items[..@next()], @turn.items[@next() + 1..])
-  end = after.find_where(item => item.is_space() or item is not :letter(_)) else after.size
-  if after.get(end) is some(:point(_)) or not continues_word(after[..end]) { return none }
-
-  stop = before.find_last_where(item => item.is_space() or item is :point(_)) else return 0
-  if before[stop].is_space() { return stop + 1 }
-  pause = try before[stop..].find_last_where(item => item is :pause(_))
-  stop + pause + 1
-}
-
-// Whether there's a letter or a digit here, or an accent or vowel sign for the letter before.
-fn continues_word(items: [Item]) -> Bool {
-  items.any(item => item.is_speech())
-    or (items.first() is some(:letter(char)) and is_in_word(char, true))
-}
-
-// For any other word, or if there's no room, a ] cuts in only if a letter or digit comes straight
-// after it. A word's second point always has its padding just before it.
-fn Strand.fallback_start(self) -> Size {
-  proved require @is_at_point()
-  claim @has_no_point_since(result)
-
-  items = @turn.items[..]
-  is_inside_word = items.get(@next() + 1) is some(following) and following.is_speech()
-  if items[@next()] is :point(Point { edge: :ends, .. }) and not is_inside_word { return @next() }
-
-  stop =
-    items[..@next()].find_last_where(item => item.is_space() or item is :point(_)) else return 0
-  if items[stop].is_space() { stop + 1 } else { @next() }
-}
-
-// Whatever a turn says before its first point is best kept beside it, as in "well [no".
-fn Strand.lead_in_start(self) -> Size {
-  proved require @is_at_point()
-  claim @has_no_point_since(result)
-
-  has_earlier_point = @turn.items[..@next()].find_last_where(item => item is :point(_)) is not none
-  if has_earlier_point { @word_start() } else { 0 }
-}
-
-// Sets the next item, which is a point, at `anchor`. The words that lead up to it move along with
-// it if there's room.
+// Sets the next item, which is a point, at `anchor`, with the best padding that there's room for.
+// If there's room for none, the gap is just before the point.
 pub fn Strand.pin(edit self, anchor: Spot) {
   proved require @is_at_point() and @pen() <= anchor and anchor.column < @width
   spec point = (old self).next()
   claim has_same_points(self, old self, point) and @next() == point + 1 and @spots[point] == anchor
 
   @skip_to(anchor)
-  if @columns_since(@lead_in_start()) <= anchor.column {
-    @close_up(@lead_in_start())
-  } else if @columns_since(@word_start()) <= anchor.column {
-    @close_up(@word_start())
+  for padding in Padding.all {
+    start = padding.index(@turn.items, @next(), @width)
+    if @columns_since(start) <= anchor.column {
+      @close_up(start)
+      break
+    }
   }
 
   @set_next()
@@ -240,7 +157,8 @@ pub fn Strand.pin(edit self, anchor: Spot) {
 
 // Moves the items from `start` on to the right, so that they end at the pen.
 fn Strand.close_up(edit self, start: Size) {
-  proved require @has_no_point_since(start) and @columns_since(start) <= @pen().column <= @width
+  proved require has_no_point(@turn.items, start, @next())
+  proved require @columns_since(start) <= @pen().column <= @width
   claim never panics
   claim keeps_points(self, old self) and @next() == (old self).next() and @pen() == (old self).pen()
 
