@@ -210,7 +210,7 @@ spec fn first_breath(items: [Item]) -> Int {
   )
 }
 
-// Whether an overlap says rightly how it began, and who gave way.
+// Whether an overlap says rightly how it began, and who stopped first.
 spec fn is_judged_rightly(turns: [Frozen<Turn>], overlap: Overlap) -> Bool {
   opaque
 
@@ -224,15 +224,15 @@ spec fn is_judged_rightly(turns: [Frozen<Turn>], overlap: Overlap) -> Bool {
 
 spec fn ends_rightly(turns: [Frozen<Turn>], overlap: Overlap, next: Link?) -> Bool {
   (held, added) = stretches(turns, Link { first: overlap.holder, second: overlap.incoming }, next)
-  (is_estimate, lead) = if next is some(end) and edge_at(turns, end.first) == :ends {
+  (is_open_ended, lead) = if next is some(end) and edge_at(turns, end.first) == :ends {
     (false, Int(exit(turns, end.first)) - Int(exit(turns, end.second)))
   } else {
     (true, first_breath(held) - first_breath(added))
   }
 
-  overlap.is_estimate == is_estimate
+  overlap.is_open_ended == is_open_ended
     and has_right_ends(turns, overlap, next)
-    and match overlap.gave_way {
+    and match overlap.stopped_first {
       some(:holder) => lead < 0
       some(:incoming) => lead > 0
       none => lead == 0
@@ -245,7 +245,7 @@ spec fn has_right_ends(turns: [Frozen<Turn>], overlap: Overlap, next: Link?) -> 
   (holder, incoming) = (overlap.holder, overlap.incoming)
   (holder_end, incoming_end) = (overlap.holder_end, overlap.incoming_end)
   ends_there = if next is some(stop)
-      and (not overlap.is_estimate
+      and (not overlap.is_open_ended
         or (stop.first.turn == holder.turn and stop.second.turn == incoming.turn)) {
     holder_end == stop.first and incoming_end == stop.second
   } else {
@@ -255,10 +255,10 @@ spec fn has_right_ends(turns: [Frozen<Turn>], overlap: Overlap, next: Link?) -> 
   ends_there
     and overlap.holder_stands_alone
       == (entrance(turns, holder) != :talking
-        and (overlap.is_estimate or exit(turns, holder_end) != :talking))
+        and (overlap.is_open_ended or exit(turns, holder_end) != :talking))
     and overlap.incoming_stands_alone
       == (entrance(turns, incoming) != :talking
-        and (overlap.is_estimate or exit(turns, incoming_end) != :talking))
+        and (overlap.is_open_ended or exit(turns, incoming_end) != :talking))
 }
 
 spec fn is_turns_end(turns: [Frozen<Turn>], start: Place, end: Place) -> Bool {

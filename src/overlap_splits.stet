@@ -8,10 +8,10 @@ pub proof fn splitting_keeps_counts(before: Transcript, after: Transcript, cut: 
   claim if find(before) returns whole {
     if find(after) returns split {
       (every overlap in whole {
-        overlap.is_estimate or split.has(moved_overlap(cut, overlap))
+        overlap.is_open_ended or split.has(moved_overlap(cut, overlap))
       })
         and every now in split {
-          now.is_estimate
+          now.is_open_ended
             or (whole.has(overlap_origin(cut, now))
               and moved_overlap(cut, overlap_origin(cut, now)) == now)
         }
@@ -288,13 +288,15 @@ spec fn has_linked_end(turns: [Frozen<Turn>], overlap: Overlap) -> Bool {
 proof fn finds_linked_ends(transcript: Transcript) {
   claim if find(transcript) returns found {
     every overlap: Overlap {
-      (found.has(overlap) and not overlap.is_estimate) == has_linked_end(transcript.turns, overlap)
+      (found.has(overlap) and not overlap.is_open_ended)
+        == has_linked_end(transcript.turns, overlap)
     }
   }
 
   prove every overlap: Overlap {
     if find(transcript) returns found {
-      (found.has(overlap) and not overlap.is_estimate) == has_linked_end(transcript.turns, overlap)
+      (found.has(overlap) and not overlap.is_open_ended)
+        == has_linked_end(transcript.turns, overlap)
     }
   } by {
     finds_linked_end(transcript, overlap)
@@ -305,14 +307,14 @@ proof fn finds_linked_end(transcript: Transcript, overlap: Overlap) {
   spec turns = transcript.turns
   spec start = Link { first: overlap.holder, second: overlap.incoming }
   claim if find(transcript) returns found {
-    (found.has(overlap) and not overlap.is_estimate) == has_linked_end(turns, overlap)
+    (found.has(overlap) and not overlap.is_open_ended) == has_linked_end(turns, overlap)
   }
 
   prove every next: Link? {
     if is_next_stop(turns, start, next)
         and is_overlap(turns, start.first, start.second)
         and is_judged_rightly(turns, overlap)
-        and not overlap.is_estimate {
+        and not overlap.is_open_ended {
       next is some(end) and ends_at(turns, overlap, end)
     }
   }

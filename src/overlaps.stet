@@ -1,5 +1,5 @@
-// Finds who came in on whom, and who gave way. This reads the turns and never their layout, so the
-// width can't affect it.
+// Finds who came in on whom, and who stopped first. This reads the turns and never their layout, so
+// the width can't affect it.
 import ./chronology { is_listed_before, moment_at, rises }
 import ./talk { Heard, Talk, after_items, after_word, has_only_listed, heard_before, said_in }
 import ./timeline { MomentId }
@@ -15,9 +15,10 @@ pub data Overlap {
   holder: Place,
   incoming: Place,
   starts_together: Bool,
-  gave_way: Side?,
-  // Its end isn't linked, so `gave_way` goes by how much each speaker says.
-  is_estimate: Bool,
+  // Who fell silent first. Whether that counts as giving way is up to the Verdict.
+  stopped_first: Side?,
+  // It has no linked ], so `stopped_first` goes by how much each speaker says.
+  is_open_ended: Bool,
   // Each speaker's ], or else as far as the estimate looks.
   holder_end: Place,
   incoming_end: Place,
@@ -58,7 +59,7 @@ type Hold = silent | pausing | talking
 pub fn find(transcript: Transcript) -> List<Overlap> {
   spec turns = transcript.turns
 
-  // It has every overlap that the rules give, once each, and says rightly who gave way.
+  // It has every overlap that the rules give, once each, and says rightly who stopped first.
   claim has_just(result, turns, (_, _) => true)
 
   // Nobody interrupts themselves, and no link is counted twice for two speakers, in either order.
@@ -245,14 +246,15 @@ fn overlap_from(
 
   start = Link { first: holder, second: incoming }
   limit = find_limit(transcript, brackets, links, start)
-  is_estimate = not (limit is some(end) and point_of(transcript, end).edge is :ends)
-  (holder_end, incoming_end) = if limit is some(end) and (not is_estimate or is_near(start, end)) {
+  is_open_ended = not (limit is some(end) and point_of(transcript, end).edge is :ends)
+  (holder_end, incoming_end) = if limit is some(end)
+      and (not is_open_ended or is_near(start, end)) {
     (end.first, end.second)
   } else {
     (end_of_turn(transcript, holder), end_of_turn(transcript, incoming))
   }
 
-  (gave_way, holder_talks_on, incoming_talks_on) = if not is_estimate {
+  (stopped_first, holder_talks_on, incoming_talks_on) = if not is_open_ended {
     if not talks_between(transcript, holder, holder_end)
         or not talks_between(transcript, incoming, incoming_end) {
       return none
@@ -275,8 +277,8 @@ fn overlap_from(
     holder,
     incoming,
     starts_together: first_hold is :silent and second_hold is :silent,
-    gave_way,
-    is_estimate,
+    stopped_first,
+    is_open_ended,
     holder_end,
     incoming_end,
     holder_stands_alone: holder_hold is not :talking and not holder_talks_on,

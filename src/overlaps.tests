@@ -10,13 +10,13 @@ fn found(lines: [Str]) -> List<Text> {
     (holder, incoming) =
       (transcript.speaker_of(overlap.holder.turn), transcript.speaker_of(overlap.incoming.turn))
     start = if overlap.starts_together { "{holder}={incoming}" } else { "{incoming}>{holder}" }
-    outcome = match overlap.gave_way {
+    outcome = match overlap.stopped_first {
       some(:holder) => holder
       some(:incoming) => incoming
       none => "nobody"
     }
 
-    "{start}, {outcome} yields{if overlap.is_estimate { "?" } else { "" }}"
+    "{start}, {outcome} yields{if overlap.is_open_ended { "?" } else { "" }}"
   })
 }
 
@@ -96,7 +96,7 @@ test "an estimate looks only at the turns that hold the [" {
 // All that's counted of each overlap that has a linked ], without its turn numbers.
 fn with_linked_ends(transcript: Transcript) -> List<(Item, Size, Size, Bool, Side?, Kind)> {
   judge(transcript, WordList.starting())
-    .filter(verdict => not verdict.overlap.is_estimate)
+    .filter(verdict => not verdict.overlap.is_open_ended)
     .map(verdict => {
       overlap = verdict.overlap
       (holder, incoming) =
@@ -107,7 +107,7 @@ fn with_linked_ends(transcript: Transcript) -> List<(Item, Size, Size, Bool, Sid
         holder.speaker,
         incoming.speaker,
         overlap.starts_together,
-        overlap.gave_way,
+        overlap.stopped_first,
         verdict.kind,
       )
     })
@@ -224,8 +224,8 @@ test "the counts say what happened, however the typist divides it into turns" (s
   for at, overlap in overlaps {
     (interrupter, yielder) = truth[at]
     expect transcript.turns[overlap.incoming.turn].speaker == interrupter
-    expect overlap.gave_way is some(side)
+    expect overlap.stopped_first is some(side)
       and transcript.turns[overlap.turn_of(side)].speaker == yielder
-    expect not overlap.starts_together and not overlap.is_estimate
+    expect not overlap.starts_together and not overlap.is_open_ended
   }
 }

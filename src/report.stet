@@ -66,7 +66,7 @@ spec fn interruptions(
     verdict.kind == :interruption
       and is_spoken_by(transcript, verdict.overlap.incoming, pair.0)
       and is_spoken_by(transcript, verdict.overlap.holder, pair.1)
-      and verdict.overlap.gave_way == gave_way
+      and verdict.overlap.stopped_first == gave_way
   })
 }
 
@@ -97,7 +97,7 @@ fn tally_pairs(transcript: Transcript, found: [Verdict]) -> Map<Pair, Outcomes> 
       transcript.turns[overlap.holder.turn].speaker,
     )
     edit outcomes = pairs.get_or_insert(pair, Outcomes {})
-    match overlap.gave_way {
+    match verdict.gave_way() {
       some(:holder) => outcomes.won += 1
       some(:incoming) => outcomes.gave_way += 1
       none => outcomes.neither += 1
@@ -160,7 +160,7 @@ spec fn are_tallies_of(tallies: [Tally], transcript: Transcript, found: [Verdict
           + times(transcript, found, :joint_start, :incoming, speaker)
       and tally.gave_way == found.count(verdict => {
         verdict.kind is :interruption | :joint_start
-          and verdict.overlap.gave_way is some(side)
+          and verdict.overlap.stopped_first is some(side)
           and is_on_side(transcript, verdict, side, speaker)
       })
       and tally.listened == found.count(verdict => {

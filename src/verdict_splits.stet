@@ -14,11 +14,11 @@ pub proof fn splitting_keeps_verdicts(
   claim if judge(before, words) returns whole {
     if judge(after, words) returns split {
       (every verdict in whole {
-        verdict.overlap.is_estimate
+        verdict.overlap.is_open_ended
           or split.has(Verdict { overlap: moved_overlap(cut, verdict.overlap), kind: verdict.kind })
       })
         and every now in split {
-          now.overlap.is_estimate
+          now.overlap.is_open_ended
             or whole.has(Verdict { overlap: overlap_origin(cut, now.overlap), kind: now.kind })
         }
     }

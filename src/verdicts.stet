@@ -31,10 +31,11 @@ fn is_listening(transcript: Transcript, words: WordList, overlap: Overlap, side:
 
 // Nobody gives way to a listener, and a listener has no floor to give up.
 pub fn Verdict.gave_way(self) -> Side? {
-  if @kind is :listening(_) { none } else { @overlap.gave_way }
+  if @kind is :listening(_) { none } else { @overlap.stopped_first }
 }
 
-pub fn Verdict.is_estimate(self) -> Bool { @overlap.is_estimate and @kind is not :listening(_) }
+// Whether `gave_way` is only an estimate.
+pub fn Verdict.is_estimate(self) -> Bool { @overlap.is_open_ended and @kind is not :listening(_) }
 
 // Returns the first [ after `place` at which someone comes in, going round at the end.
 pub fn next_entry(verdicts: [Verdict], place: Place) -> Place? {
