@@ -210,11 +210,16 @@ spec fn first_breath(items: [Item]) -> Int {
   )
 }
 
+// The link at an overlap's [, with the holder first.
+spec fn opening_of(overlap: Overlap) -> Link {
+  Link { first: overlap.holder.start, second: overlap.incoming.start }
+}
+
 // Whether an overlap says rightly how it began, and who stopped first.
 spec fn is_judged_rightly(turns: [Frozen<Turn>], overlap: Overlap) -> Bool {
   opaque
 
-  start = Link { first: overlap.holder, second: overlap.incoming }
+  start = opening_of(overlap)
   overlap.starts_together
       == (entrance(turns, start.first) == :silent and entrance(turns, start.second) == :silent)
     and any next: Link? {
@@ -223,7 +228,7 @@ spec fn is_judged_rightly(turns: [Frozen<Turn>], overlap: Overlap) -> Bool {
 }
 
 spec fn ends_rightly(turns: [Frozen<Turn>], overlap: Overlap, next: Link?) -> Bool {
-  (held, added) = stretches(turns, Link { first: overlap.holder, second: overlap.incoming }, next)
+  (held, added) = stretches(turns, opening_of(overlap), next)
   (is_open_ended, lead) = if next is some(end) and edge_at(turns, end.first) == :ends {
     (false, Int(exit(turns, end.first)) - Int(exit(turns, end.second)))
   } else {
@@ -239,11 +244,10 @@ spec fn ends_rightly(turns: [Frozen<Turn>], overlap: Overlap, next: Link?) -> Bo
     }
 }
 
-// Whether an overlap says rightly where each speaker's talk in it ends, and who passes the first
-// two tests of listening.
+// Whether an overlap says rightly where each speaker's talk in it ends, and who stands alone.
 spec fn has_right_ends(turns: [Frozen<Turn>], overlap: Overlap, next: Link?) -> Bool {
-  (holder, incoming) = (overlap.holder, overlap.incoming)
-  (holder_end, incoming_end) = (overlap.holder_end, overlap.incoming_end)
+  (holder, incoming) = (overlap.holder.start, overlap.incoming.start)
+  (holder_end, incoming_end) = (overlap.holder.end, overlap.incoming.end)
   ends_there = if next is some(stop)
       and (not overlap.is_open_ended
         or (stop.first.turn == holder.turn and stop.second.turn == incoming.turn)) {
@@ -253,10 +257,10 @@ spec fn has_right_ends(turns: [Frozen<Turn>], overlap: Overlap, next: Link?) -> 
   }
 
   ends_there
-    and overlap.holder_stands_alone
+    and overlap.holder.stands_alone
       == (entrance(turns, holder) != :talking
         and (overlap.is_open_ended or exit(turns, holder_end) != :talking))
-    and overlap.incoming_stands_alone
+    and overlap.incoming.stands_alone
       == (entrance(turns, incoming) != :talking
         and (overlap.is_open_ended or exit(turns, incoming_end) != :talking))
 }
@@ -272,17 +276,17 @@ spec fn has_just(
   is_wanted: fn(Place, Place) -> Bool,
 ) -> Bool {
   (every at, overlap in overlaps {
-    is_overlap(turns, overlap.holder, overlap.incoming)
-      and is_wanted(overlap.holder, overlap.incoming)
+    is_overlap(turns, overlap.holder.start, overlap.incoming.start)
+      and is_wanted(overlap.holder.start, overlap.incoming.start)
       and is_judged_rightly(turns, overlap)
-      and every earlier in 0..at {
-        overlaps[earlier].holder != overlap.holder or overlaps[earlier].incoming != overlap.incoming
-      }
+      and every earlier in 0..at { opening_of(overlaps[earlier]) != opening_of(overlap) }
   })
     and every holder: Place {
       every incoming: Place {
         if is_overlap(turns, holder, incoming) and is_wanted(holder, incoming) {
-          any overlap in overlaps { overlap.holder == holder and overlap.incoming == incoming }
+          any overlap in overlaps {
+            overlap.holder.start == holder and overlap.incoming.start == incoming
+          }
         }
       }
     }
@@ -292,22 +296,17 @@ spec fn ruling_at(turns: [Frozen<Turn>], place: Place) -> Ruling? {
   if items_at(turns, place).get(place.index) is some(:point(point)) { point.ruling } else { none }
 }
 
-// A ruling replaces the three tests, of which `stands_alone` is the first two.
-spec fn listens(turns: [Frozen<Turn>], words: WordList, talk: Talk, stands_alone: Bool) -> Bool {
+// A listener stands alone and says only listed words, unless a ruling says otherwise.
+spec fn listens(turns: [Frozen<Turn>], words: WordList, talk: Talk) -> Bool {
   match ruling_at(turns, talk.start) {
     some(:listening) => true
     some(:not_listening) => false
-    none => stands_alone and has_only_listed(turns, talk, words)
+    none => talk.stands_alone and has_only_listed(turns, talk, words)
   }
 }
 
 spec fn right_kind(turns: [Frozen<Turn>], words: WordList, overlap: Overlap) -> Kind {
-  held = Talk { start: overlap.holder, end: overlap.holder_end }
-  added = Talk { start: overlap.incoming, end: overlap.incoming_end }
-  match (
-    listens(turns, words, held, overlap.holder_stands_alone),
-    listens(turns, words, added, overlap.incoming_stands_alone),
-  ) {
+  match (listens(turns, words, overlap.holder), listens(turns, words, overlap.incoming)) {
     (false, false) => if overlap.starts_together { :joint_start } else { :interruption }
     (true, false) => :listening(:holder)
     (_, true) => :listening(:incoming)

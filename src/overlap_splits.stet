@@ -74,23 +74,27 @@ spec fn link_origin(cut: Place, link: Link) -> Link {
   Link { first: origin(cut, link.first), second: origin(cut, link.second) }
 }
 
+spec fn moved_talk(cut: Place, talk: Talk) -> Talk {
+  Talk { ..talk, start: moved(cut, talk.start), end: moved(cut, talk.end) }
+}
+
+spec fn talk_origin(cut: Place, talk: Talk) -> Talk {
+  Talk { ..talk, start: origin(cut, talk.start), end: origin(cut, talk.end) }
+}
+
 spec fn moved_overlap(cut: Place, overlap: Overlap) -> Overlap {
   Overlap {
     ..overlap,
-    holder: moved(cut, overlap.holder),
-    incoming: moved(cut, overlap.incoming),
-    holder_end: moved(cut, overlap.holder_end),
-    incoming_end: moved(cut, overlap.incoming_end),
+    holder: moved_talk(cut, overlap.holder),
+    incoming: moved_talk(cut, overlap.incoming),
   }
 }
 
 spec fn overlap_origin(cut: Place, overlap: Overlap) -> Overlap {
   Overlap {
     ..overlap,
-    holder: origin(cut, overlap.holder),
-    incoming: origin(cut, overlap.incoming),
-    holder_end: origin(cut, overlap.holder_end),
-    incoming_end: origin(cut, overlap.incoming_end),
+    holder: talk_origin(cut, overlap.holder),
+    incoming: talk_origin(cut, overlap.incoming),
   }
 }
 
@@ -267,7 +271,7 @@ proof fn split_keeps_stop(
 
 // Whether the rules give this overlap, with this linked ].
 spec fn ends_at(turns: [Frozen<Turn>], overlap: Overlap, end: Link) -> Bool {
-  (holder, incoming) = (overlap.holder, overlap.incoming)
+  (holder, incoming) = (overlap.holder.start, overlap.incoming.start)
   start = Link { first: holder, second: incoming }
   is_onset_at(turns, holder, incoming)
     and comes_in(turns, holder, incoming)
@@ -305,7 +309,7 @@ proof fn finds_linked_ends(transcript: Transcript) {
 
 proof fn finds_linked_end(transcript: Transcript, overlap: Overlap) {
   spec turns = transcript.turns
-  spec start = Link { first: overlap.holder, second: overlap.incoming }
+  spec start = opening_of(overlap)
   claim if find(transcript) returns found {
     (found.has(overlap) and not overlap.is_open_ended) == has_linked_end(turns, overlap)
   }
@@ -320,8 +324,8 @@ proof fn finds_linked_end(transcript: Transcript, overlap: Overlap) {
   }
 
   prove every other: Overlap {
-    if other.holder == start.first
-        and other.incoming == start.second
+    if other.holder.start == start.first
+        and other.incoming.start == start.second
         and is_judged_rightly(turns, other)
         and is_judged_rightly(turns, overlap) {
       other == overlap
@@ -337,12 +341,12 @@ proof fn split_keeps_end(
   end: Link,
 ) {
   require is_split_between_words(before, after, cut)
-  require are_linked(before.turns, overlap.holder, overlap.incoming)
+  require are_linked(before.turns, overlap.holder.start, overlap.incoming.start)
     and are_linked(before.turns, end.first, end.second)
   claim ends_at(after.turns, moved_overlap(cut, overlap), moved_link(cut, end))
     == ends_at(before.turns, overlap, end)
 
-  spec start = Link { first: overlap.holder, second: overlap.incoming }
+  spec start = opening_of(overlap)
   split_moves_points(before, after, cut)
   split_keeps_onset(before, after, cut, start)
   split_keeps_stop(before, after, cut, start, end)
@@ -356,7 +360,7 @@ proof fn split_keeps_end(
 
 proof fn split_keeps_overlap(before: Transcript, after: Transcript, cut: Place, overlap: Overlap) {
   require is_split_between_words(before, after, cut)
-  require are_linked(before.turns, overlap.holder, overlap.incoming)
+  require are_linked(before.turns, overlap.holder.start, overlap.incoming.start)
   claim has_linked_end(after.turns, moved_overlap(cut, overlap))
     == has_linked_end(before.turns, overlap)
 

@@ -9,37 +9,24 @@ import ./word_list { WordList, is_in_word }
 
 part verdicts, overlap_rules, overlap_proofs, overlap_splits, verdict_splits
 
-// Two speakers' talk at once, from the linked [ at these places. `incoming` interrupts `holder`,
-// unless they start together.
+// Two speakers' talk at once, from a linked [. `incoming` interrupts `holder`, unless they start
+// together.
 pub data Overlap {
-  holder: Place,
-  incoming: Place,
+  holder: Talk,
+  incoming: Talk,
   starts_together: Bool,
   // Who fell silent first. Whether that counts as giving way is up to the Verdict.
   stopped_first: Side?,
   // It has no linked ], so `stopped_first` goes by how much each speaker says.
   is_open_ended: Bool,
-  // Each speaker's ], or else as far as the estimate looks.
-  holder_end: Place,
-  incoming_end: Place,
-  // Whether each starts or resumes at the [, and stops or pauses at the ] if that's linked.
-  holder_stands_alone: Bool,
-  incoming_stands_alone: Bool,
 }
 
 pub type Side = holder | incoming
 
 pub fn Overlap.talk(self, side: Side) -> Talk {
   match side {
-    :holder => Talk { start: @holder, end: @holder_end }
-    :incoming => Talk { start: @incoming, end: @incoming_end }
-  }
-}
-
-fn Overlap.stands_alone(self, side: Side) -> Bool {
-  match side {
-    :holder => @holder_stands_alone
-    :incoming => @incoming_stands_alone
+    :holder => @holder
+    :incoming => @incoming
   }
 }
 
@@ -64,11 +51,11 @@ pub fn find(transcript: Transcript) -> List<Overlap> {
 
   // Nobody interrupts themselves, and no link is counted twice for two speakers, in either order.
   claim every at, overlap in result {
-    are_linked(turns, overlap.holder, overlap.incoming)
-      and turns[overlap.holder.turn].speaker != turns[overlap.incoming.turn].speaker
+    link = opening_of(overlap)
+    are_linked(turns, link.first, link.second)
+      and turns[link.first.turn].speaker != turns[link.second.turn].speaker
       and every other in result[..at] {
-        (other.holder, other.incoming) != (overlap.holder, overlap.incoming)
-          and (other.incoming, other.holder) != (overlap.holder, overlap.incoming)
+        opening_of(other) != link and flipped(opening_of(other)) != link
       }
   }
 
@@ -231,7 +218,7 @@ fn overlap_from(
     == if is_in_order { both_talk(turns, first, second) } else { both_talk(turns, second, first) }
   claim if result is some(overlap) {
     is_judged_rightly(turns, overlap)
-      and (overlap.holder, overlap.incoming)
+      and (overlap.holder.start, overlap.incoming.start)
         == if is_in_order { (first, second) } else { (second, first) }
   }
 
@@ -274,15 +261,19 @@ fn overlap_from(
   }
 
   Overlap {
-    holder,
-    incoming,
+    holder: Talk {
+      start: holder,
+      end: holder_end,
+      stands_alone: holder_hold is not :talking and not holder_talks_on,
+    },
+    incoming: Talk {
+      start: incoming,
+      end: incoming_end,
+      stands_alone: incoming_hold is not :talking and not incoming_talks_on,
+    },
     starts_together: first_hold is :silent and second_hold is :silent,
     stopped_first,
     is_open_ended,
-    holder_end,
-    incoming_end,
-    holder_stands_alone: holder_hold is not :talking and not holder_talks_on,
-    incoming_stands_alone: incoming_hold is not :talking and not incoming_talks_on,
   }
 }
 

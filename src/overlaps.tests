@@ -7,8 +7,10 @@ import ./samples {
 fn found(lines: [Str]) -> List<Text> {
   transcript = transcript_of(lines)
   find(transcript).map(overlap => {
-    (holder, incoming) =
-      (transcript.speaker_of(overlap.holder.turn), transcript.speaker_of(overlap.incoming.turn))
+    (holder, incoming) = (
+      transcript.speaker_of(overlap.turn_of(:holder)),
+      transcript.speaker_of(overlap.turn_of(:incoming)),
+    )
     start = if overlap.starts_together { "{holder}={incoming}" } else { "{incoming}>{holder}" }
     outcome = match overlap.stopped_first {
       some(:holder) => holder
@@ -100,8 +102,8 @@ fn with_linked_ends(transcript: Transcript) -> List<(Item, Size, Size, Bool, Sid
     .map(verdict => {
       overlap = verdict.overlap
       (holder, incoming) =
-        (transcript.turns[overlap.holder.turn], transcript.turns[overlap.incoming.turn])
-      bracket = holder.items[overlap.holder.index]
+        (transcript.turns[overlap.turn_of(:holder)], transcript.turns[overlap.turn_of(:incoming)])
+      bracket = holder.items[overlap.holder.start.index]
       (
         bracket,
         holder.speaker,
@@ -139,17 +141,18 @@ test "nobody interrupts themselves, and no link is counted twice for a pair" (se
   transcript = random_transcript(seed)
   overlaps = find(transcript)
   for overlap in overlaps {
-    expect transcript.speaker_of(overlap.holder.turn)
-      != transcript.speaker_of(overlap.incoming.turn)
-    pair = Set.of([overlap.holder.turn, overlap.incoming.turn])
-    links = transcript.turns[overlap.holder.turn].items.count(item => {
+    expect transcript.speaker_of(overlap.turn_of(:holder))
+      != transcript.speaker_of(overlap.turn_of(:incoming))
+    pair = Set.of([overlap.turn_of(:holder), overlap.turn_of(:incoming)])
+    links = transcript.turns[overlap.turn_of(:holder)].items.count(item => {
       item is :point(point)
         and point.edge is :begins
-        and transcript.turns[overlap.incoming.turn].items.has(item)
+        and transcript.turns[overlap.turn_of(:incoming)].items.has(item)
     })
 
-    expect overlaps.count(other => Set.of([other.holder.turn, other.incoming.turn]) == pair)
-      <= links
+    expect overlaps.count(
+      other => Set.of([other.turn_of(:holder), other.turn_of(:incoming)]) == pair
+    ) <= links
   }
 }
 
@@ -217,13 +220,13 @@ fn acted_out(seed: u32) -> (Transcript, List<(Size, Size)>) {
 test "the counts say what happened, however the typist divides it into turns" (seed: u32) {
   (transcript, truth) = acted_out(seed)
   overlaps = find(transcript).sorted_by(overlap => {
-    transcript.turns[overlap.holder.turn].items[overlap.holder.index].moment() else 0
+    transcript.turns[overlap.turn_of(:holder)].items[overlap.holder.start.index].moment() else 0
   })
 
   expect overlaps.size == truth.size
   for at, overlap in overlaps {
     (interrupter, yielder) = truth[at]
-    expect transcript.turns[overlap.incoming.turn].speaker == interrupter
+    expect transcript.turns[overlap.turn_of(:incoming)].speaker == interrupter
     expect overlap.stopped_first is some(side)
       and transcript.turns[overlap.turn_of(side)].speaker == yielder
     expect not overlap.starts_together and not overlap.is_open_ended

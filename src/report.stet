@@ -64,8 +64,8 @@ spec fn interruptions(
 ) -> Int {
   found.count(verdict => {
     verdict.kind == :interruption
-      and is_spoken_by(transcript, verdict.overlap.incoming, pair.0)
-      and is_spoken_by(transcript, verdict.overlap.holder, pair.1)
+      and is_spoken_by(transcript, verdict.overlap.incoming.start, pair.0)
+      and is_spoken_by(transcript, verdict.overlap.holder.start, pair.1)
       and verdict.overlap.stopped_first == gave_way
   })
 }
@@ -91,11 +91,7 @@ fn tally_pairs(transcript: Transcript, found: [Verdict]) -> Map<Pair, Outcomes> 
     invariant are_outcomes_of(pairs, transcript, found[..done])
 
     if verdict.kind is not :interruption { continue }
-    overlap = verdict.overlap
-    pair = (
-      transcript.turns[overlap.incoming.turn].speaker,
-      transcript.turns[overlap.holder.turn].speaker,
-    )
+    pair = (speaker_on(transcript, verdict, :incoming), speaker_on(transcript, verdict, :holder))
     edit outcomes = pairs.get_or_insert(pair, Outcomes {})
     match verdict.gave_way() {
       some(:holder) => outcomes.won += 1
@@ -147,7 +143,12 @@ spec fn times(
 }
 
 spec fn is_on_side(transcript: Transcript, verdict: Verdict, side: Side, speaker: Int) -> Bool {
-  place = if side is :holder { verdict.overlap.holder } else { verdict.overlap.incoming }
+  place = if side is :holder {
+    verdict.overlap.holder.start
+  } else {
+    verdict.overlap.incoming.start
+  }
+
   is_spoken_by(transcript, place, speaker)
 }
 
@@ -232,7 +233,7 @@ fn by_speaker(transcript: Transcript, found: [Verdict]) -> Text {
 // One line, by which a reader can check a count against the transcript.
 fn line_for(transcript: Transcript, verdict: Verdict) -> Text {
   quotes = named_order(verdict.kind).map(side => verdict.overlap.talk(side).quote(transcript))
-  brackets = [verdict.overlap.holder, verdict.overlap.incoming]
+  brackets = [verdict.overlap.holder.start, verdict.overlap.incoming.start]
   is_ruled = brackets.any(place => transcript.point_at(place).ruling is not none)
   "{describe(transcript, verdict)}{if is_ruled { " (ruled)" } else { "" }}. \"{quotes[0]}\" / \"{quotes[1]}\"\n"
 }
@@ -273,7 +274,7 @@ pub fn standing(transcript: Transcript, found: [Verdict], place: Place) -> Text 
   }
 
   own = found.filter(
-    verdict => verdict.overlap.holder == place or verdict.overlap.incoming == place
+    verdict => verdict.overlap.holder.start == place or verdict.overlap.incoming.start == place
   )
   if own.is_empty() { return "{ruling}. No overlap is counted at this [." }
   "{ruling}. {own.map(verdict => describe(transcript, verdict)).join(". ")}."

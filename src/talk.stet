@@ -6,7 +6,13 @@ import ./word_list { WordList, is_in_word }
 part talk_rules
 
 // All that a speaker says after the [ at `start` and before `end`, which may be in a later turn.
-pub data Talk { start: Place, end: Place }
+pub data Talk {
+  start: Place,
+  // The linked ], or else as far as an estimate looks.
+  end: Place,
+  // Whether the speaker starts or resumes at the [, and stops or pauses at the ] if that's linked.
+  stands_alone: Bool,
+}
 
 const max_quoted_words = 6
 

@@ -1,5 +1,5 @@
-// The third test of listening, as claims use it. Keep it apart from the code that it judges, with
-// which it shares only `is_in_word` and the search of the list.
+// The rule on a listener's words, as claims use it. Keep it apart from the code that it judges,
+// with which it shares only `is_in_word` and the search of the list.
 part of talk
 
 // What's been heard so far. `others` says of each word that's not on the list, and not in a comment

@@ -57,14 +57,8 @@ proof fn split_keeps_kind(
     == right_kind(before.turns, words, overlap)
 
   split_moves_items(before, after, cut)
-  held = Talk { start: overlap.holder, end: overlap.holder_end }
-  added = Talk { start: overlap.incoming, end: overlap.incoming_end }
-  split_keeps_words(before, after, cut, words, held, held.end.turn + 1)
-  split_keeps_words(before, after, cut, words, added, added.end.turn + 1)
-}
-
-spec fn moved_talk(cut: Place, talk: Talk) -> Talk {
-  Talk { start: moved(cut, talk.start), end: moved(cut, talk.end) }
+  split_keeps_words(before, after, cut, words, overlap.holder, overlap.holder.end.turn + 1)
+  split_keeps_words(before, after, cut, words, overlap.incoming, overlap.incoming.end.turn + 1)
 }
 
 proof fn split_keeps_words(

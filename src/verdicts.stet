@@ -18,15 +18,14 @@ pub fn judge(transcript: Transcript, words: WordList) -> List<Verdict> {
 }
 
 fn kind_of(transcript: Transcript, words: WordList, overlap: Overlap) -> Kind {
-  if is_listening(transcript, words, overlap, :incoming) { return :listening(:incoming) }
-  if is_listening(transcript, words, overlap, :holder) { return :listening(:holder) }
+  if is_listening(transcript, words, overlap.incoming) { return :listening(:incoming) }
+  if is_listening(transcript, words, overlap.holder) { return :listening(:holder) }
   if overlap.starts_together { :joint_start } else { :interruption }
 }
 
-fn is_listening(transcript: Transcript, words: WordList, overlap: Overlap, side: Side) -> Bool {
-  talk = overlap.talk(side)
+fn is_listening(transcript: Transcript, words: WordList, talk: Talk) -> Bool {
   if transcript.point_at(talk.start).ruling is some(ruling) { return ruling is :listening }
-  overlap.stands_alone(side) and talk.has_only(words, transcript)
+  talk.stands_alone and talk.has_only(words, transcript)
 }
 
 // Nobody gives way to a listener, and a listener has no floor to give up.
@@ -41,11 +40,13 @@ pub fn Verdict.is_estimate(self) -> Bool { @overlap.is_open_ended and @kind is n
 pub fn next_entry(verdicts: [Verdict], place: Place) -> Place? {
   claim (result is none) == verdicts.is_empty()
   claim if result is some(next) {
-    (any verdict in verdicts { verdict.overlap.incoming == next })
-      and every verdict in verdicts { not is_passed_over(verdict.overlap.incoming, place, next) }
+    (any verdict in verdicts { verdict.overlap.incoming.start == next })
+      and every verdict in verdicts {
+        not is_passed_over(verdict.overlap.incoming.start, place, next)
+      }
   }
 
-  verdicts.map(verdict => verdict.overlap.incoming).min_by(entry => {
+  verdicts.map(verdict => verdict.overlap.incoming.start).min_by(entry => {
     ((entry.turn, entry.index) <= (place.turn, place.index), entry.turn, entry.index)
   })
 }

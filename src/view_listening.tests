@@ -148,7 +148,7 @@ test "a picked [ stays highlighted when it's ruled on, as do those that are link
   expect ui.highlighted_text(frame_after("{shop}{home}[{rule}")).count("[") == 2
 }
 
-test "a ruling replaces the tests for its speaker, even one who holds the floor" {
+test "a ruling replaces the guess for its speaker, even one who holds the floor" {
   var desk = Desk.new()
   expect desk.listed_after("I waited [two hours] there\r[oh no]{up}{end}{rule}")
     == [`INT (turn 1) listened to RES (turn 2) (ruled). "two hours" / "oh no"`]
@@ -156,7 +156,7 @@ test "a ruling replaces the tests for its speaker, even one who holds the floor"
     == [`RES (turn 2) listened to INT (turn 1) (ruled). "oh no" / "two hours"`]
 }
 
-test "a ruling holds in every overlap at its [, and leaves the other speaker to the tests" {
+test "a ruling holds in every overlap at its [, and leaves the other speaker to the guess" {
   var desk = Desk.new()
   _ = desk.press("we [went home] early\r[yeah]\r{choose_speaker}Obs\r")
   _ = desk.press("{up}{home}[{to_bottom}[time is up{up}{end}]{to_bottom}]")
