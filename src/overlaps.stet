@@ -202,6 +202,14 @@ fn are_overlapping(transcript: Transcript, links: Links, link: Link) -> Bool {
   earlier.last() is some(last) and point_of(transcript, last).edge is :begins
 }
 
+// How one speaker reaches an overlap's [.
+data Arrival { place: Place, hold: Hold }
+
+// How they leave the overlap. Whoever has less `staying_power` stopped first.
+data Departure { place: Place, staying_power: Int, talks_on: Bool }
+
+data Ending { holder: Departure, incoming: Departure, is_open_ended: Bool }
+
 // Returns none if either speaker says nothing in it. `first` is in the turn that's listed first.
 fn overlap_from(
   transcript: Transcript,
@@ -222,63 +230,84 @@ fn overlap_from(
         == if is_in_order { (first, second) } else { (second, first) }
   }
 
-  // Whoever has the weaker hold is coming in, and if they're level, whoever began later.
-  (first_hold, second_hold) =
-    (hold_before(transcript, brackets, first), hold_before(transcript, brackets, second))
-  (holder, holder_hold, incoming, incoming_hold) = if Int(first_hold) < Int(second_hold) {
-    (second, second_hold, first, first_hold)
-  } else {
-    (first, first_hold, second, second_hold)
-  }
-
-  start = Link { first: holder, second: incoming }
-  limit = find_limit(transcript, brackets, links, start)
-  is_open_ended = not (limit is some(end) and point_of(transcript, end).edge is :ends)
-  (holder_end, incoming_end) = if limit is some(end)
-      and (not is_open_ended or is_near(start, end)) {
-    (end.first, end.second)
-  } else {
-    (end_of_turn(transcript, holder), end_of_turn(transcript, incoming))
-  }
-
-  (stopped_first, holder_talks_on, incoming_talks_on) = if not is_open_ended {
-    if not talks_between(transcript, holder, holder_end)
-        or not talks_between(transcript, incoming, incoming_end) {
-      return none
-    }
-
-    held = hold_after(transcript, brackets, holder_end)
-    added = hold_after(transcript, brackets, incoming_end)
-    (weaker(Int(held), Int(added)), held is :talking, added is :talking)
-  } else {
-    held = items_between(transcript, holder, holder_end)
-    added = items_between(transcript, incoming, incoming_end)
-    if not held.any(item => item.is_speech()) or not added.any(item => item.is_speech()) {
-      return none
-    }
-
-    (weaker(letters_before_pause(held), letters_before_pause(added)), false, false)
-  }
-
+  (holder, incoming) = holder_and_incoming(
+    Arrival { place: first, hold: hold_before(transcript, brackets, first) },
+    Arrival { place: second, hold: hold_before(transcript, brackets, second) },
+  )
+  start = Link { first: holder.place, second: incoming.place }
+  ending = try find_ending(transcript, brackets, links, start)
   Overlap {
-    holder: Talk {
-      start: holder,
-      end: holder_end,
-      stands_alone: holder_hold is not :talking and not holder_talks_on,
-    },
-    incoming: Talk {
-      start: incoming,
-      end: incoming_end,
-      stands_alone: incoming_hold is not :talking and not incoming_talks_on,
-    },
-    starts_together: first_hold is :silent and second_hold is :silent,
-    stopped_first,
-    is_open_ended,
+    holder: talk_of(holder, ending.holder),
+    incoming: talk_of(incoming, ending.incoming),
+    starts_together: holder.hold is :silent and incoming.hold is :silent,
+    stopped_first: ending.stopped_first(),
+    is_open_ended: ending.is_open_ended,
   }
 }
 
-fn weaker(holder: Int, incoming: Int) -> Side? {
-  if holder < incoming { :holder } else if incoming < holder { :incoming } else { none }
+// Whoever has the weaker hold is coming in, and if they're level, whoever has the later turn.
+fn holder_and_incoming(earlier: Arrival, later: Arrival) -> (Arrival, Arrival) {
+  if Int(earlier.hold) < Int(later.hold) { (later, earlier) } else { (earlier, later) }
+}
+
+fn talk_of(arrival: Arrival, departure: Departure) -> Talk {
+  stands_alone = arrival.hold is not :talking and not departure.talks_on
+  Talk { start: arrival.place, end: departure.place, stands_alone }
+}
+
+fn Ending.stopped_first(self) -> Side? {
+  (held, added) = (@holder.staying_power, @incoming.staying_power)
+  if held < added { :holder } else if added < held { :incoming } else { none }
+}
+
+// `start` has the holder first. Returns none if either speaker says nothing before the ending.
+fn find_ending(transcript: Transcript, brackets: Brackets, links: Links, start: Link) -> Ending? {
+  spec turns = transcript.turns
+  proved require has_every_link(turns, brackets) and has_every_pair(turns, links)
+  proved require are_linked(turns, start.first, start.second)
+
+  limit = find_limit(transcript, brackets, links, start)
+  if limit is some(end) and point_of(transcript, end).edge is :ends {
+    return Ending {
+      holder: try linked_departure(transcript, brackets, start.first, end.first),
+      incoming: try linked_departure(transcript, brackets, start.second, end.second),
+      is_open_ended: false,
+    }
+  }
+
+  (holder_end, incoming_end) = if limit is some(next) and is_near(start, next) {
+    (next.first, next.second)
+  } else {
+    (end_of_turn(transcript, start.first), end_of_turn(transcript, start.second))
+  }
+
+  Ending {
+    holder: try estimated_departure(transcript, start.first, holder_end),
+    incoming: try estimated_departure(transcript, start.second, incoming_end),
+    is_open_ended: true,
+  }
+}
+
+// At a linked ], a speaker stays as firmly as they hold the floor after it.
+fn linked_departure(
+  transcript: Transcript,
+  brackets: Brackets,
+  start: Place,
+  end: Place,
+) -> Departure? {
+  proved require has_every_link(transcript.turns, brackets)
+
+  if not talks_between(transcript, start, end) { return none }
+  hold = hold_after(transcript, brackets, end)
+  Departure { place: end, staying_power: Int(hold), talks_on: hold is :talking }
+}
+
+// With no linked ], they stay for as many letters as they say before a pause. Nothing then shows
+// that they talk on after the overlap.
+fn estimated_departure(transcript: Transcript, start: Place, end: Place) -> Departure? {
+  said = items_between(transcript, start, end)
+  if not said.any(item => item.is_speech()) { return none }
+  Departure { place: end, staying_power: letters_before_pause(said), talks_on: false }
 }
 
 // Where an overlap is linked as ending, or else where the same two speakers begin another.
