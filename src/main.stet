@@ -2,7 +2,6 @@
 //
 // Edits the conversation in FILE on the terminal, and saves it there as it changes.
 import cli
-import file_details
 import io
 import screen_io { ScreenIo }
 import tasks
@@ -10,8 +9,9 @@ import terminal
 import extra/term_ui as ui
 import ./app { App }
 import ./document { Document }
+import ./export
 import ./report
-import ./storage { Storage }
+import ./storage { Storage, name_of }
 import ./view
 
 // Transcribes a conversation, keeping overlapping talk aligned.
@@ -53,11 +53,6 @@ fn autosave(file: cli.File, edit state: State) {
   }
 }
 
-fn name_of(file: cli.File) -> Str {
-  (whole, last) = file.text().cut_last('/')
-  last else whole
-}
-
 // Returns the name of the new file, which is in the working folder.
 fn save_copy(file: cli.File, work: Document) -> Text {
   contents = work.encode()
@@ -90,29 +85,9 @@ fn rescue(file: cli.File, work: Document) -> LogLine {
   "your work is in {name}"
 }
 
-// Where a save would go, even by a link to a file that isn't there yet. If the link can't be
-// followed, as when its drive has gone, a save wouldn't follow it either.
-fn destination(path: Path) -> Path {
-  file_details.resolve_link(path) catch _ { path }
-}
-
-// Returns what to tell the typist.
-fn export(options: Options, work: Document) -> Text {
-  path: Path = if options.out is some(out) { out.path() } else { "./{name_of(options.file)}.txt" }
-  if io.is_within(destination(path), destination(options.file.path())) {
-    return "Not exported, since that would replace the conversation's own file."
-  }
-
-  storage.save_export(path, report.full_text(work)) catch storage.IsConversation(_) {
-    return "Not exported, since that would replace a conversation."
-  }
-
-  "Exported to {path.display()}"
-}
-
 fn export_on_request(options: Options, edit app: App) {
   if ui.is_pressed(:char('e'), mods: :ctrl) {
-    app.notice = export(options, app.document()) catch e { "Not exported: {e}" }
+    app.notice = export.save(options.file, options.out, app.document())
   }
 }
 

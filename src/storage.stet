@@ -1,4 +1,5 @@
-// Reads and saves the conversation's file, and writes its export.
+// Reads and saves the conversation's file.
+import cli
 import io
 import ./document { Document }
 
@@ -53,25 +54,8 @@ fn is_same(known: Frozen<List<u8>>?, bytes: [u8]) -> Bool {
   known is some(contents) and contents.value == bytes
 }
 
-pub data IsConversation {}
-
-// Replaces any file but one that would open as a conversation.
-pub fn save_export(path: Path, text: Str) {
-  // Reading a device or a pipe might never end.
-  if io.stat(path) is some(found) and found.kind is not :file { return io.save(path, text) }
-
-  // An update takes turns with another editor's save, so none can slip in after the check.
-  io.update(path, wait: 1s, f: found => {
-    if found is some(bytes) { refuse_conversation(bytes) }
-    copy text.bytes
-  }) catch io.Error { reason: :invalid, .. } {
-    // A file can't be updated by a name such as /dev/fd/3.
-    refuse_conversation(io.read(path))
-    io.save(path, text)
-  }
-}
-
-fn refuse_conversation(bytes: [u8]) {
-  _ = Document.decode(bytes) catch _ { return }
-  fail IsConversation {}
+// The file's name without its folder, which exports and rescues are named after.
+pub fn name_of(file: cli.File) -> Str {
+  (whole, last) = file.text().cut_last('/')
+  last else whole
 }
