@@ -11,7 +11,8 @@ import ./app { App }
 import ./document { Document }
 import ./export
 import ./report
-import ./storage { Storage, name_of }
+import ./rescue { NotSaved, save_or_rescue }
+import ./storage { Storage }
 import ./view
 
 // Transcribes a conversation, keeping overlapping talk aligned.
@@ -53,36 +54,14 @@ fn autosave(file: cli.File, edit state: State) {
   }
 }
 
-// Returns the name of the new file, which is in the working folder.
-fn save_copy(file: cli.File, work: Document) -> Text {
-  contents = work.encode()
-  time = Clock.now().seconds()
-  var stem: Text = name_of(file), number = 1
-  loop {
-    name = "{stem}.rescued-{time}" + if number > 1 { "-{number}" } else { "" }
-    io.save_new("./{name}", contents) catch e {
-      match e.reason {
-        :exists => number += 1
-        // The name is too long for this disk.
-        :invalid if not stem.is_empty() => _ = stem.pop()
-        else => fail e
-      }
-
-      continue
-    }
-
-    return name
-  }
-}
-
-// Puts work that couldn't be saved in a new file, or failing that on the terminal.
-fn rescue(file: cli.File, work: Document) -> LogLine {
-  name = save_copy(file, work) catch _ {
-    Console.print(work.encode())
-    return "your work is printed above"
+// Work that couldn't even be rescued is printed.
+fn explain(failure: NotSaved, work: Document) -> LogLine {
+  if failure.rescued_to is some(name) {
+    return "can't save ({failure.reason}), so your work is in {name}"
   }
 
-  "your work is in {name}"
+  Console.print(work.encode())
+  "can't save ({failure.reason}), so your work is printed above"
 }
 
 fn export_on_request(options: Options, edit app: App) {
@@ -115,13 +94,9 @@ fn stand_by(file: cli.File, stopped: tasks.Notify) -> Storage? {
   as_cleanup(() => {
     _ = stopped.wait_until(time_to_take_over, () => Standby.get() is none)
     var state = try Standby.get()
-    work = state.app.document()
-    state.storage.save(file.path(), work) catch _ {
-      // If this fails too, there's no terminal to print the work on.
-      _ = save_copy(file, work) catch _ {}
-      return none
-    }
 
+    // There's no terminal to say what happened on.
+    save_or_rescue(edit state.storage, file, state.app.document()) catch _ { return none }
     state.storage
   })
 }
@@ -169,8 +144,8 @@ fn edit_on_screen(options: Options) -> ui.Ending {
   if received is some(signal) { Signals.exit_with_signal(signal) }
 
   work = state.app.document()
-  state.storage.save(file.path(), work) catch e {
-    fail Failure { message: "can't save ({e}), so {rescue(file, work)}" }
+  save_or_rescue(edit state.storage, file, work) catch e {
+    fail Failure { message: explain(e, work) }
   }
 
   ending
