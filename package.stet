@@ -4,4 +4,4 @@ stet 55 sha384:26ddffcae810c9e652173bd82c143449b901fbec22662ef3d37be99e9c436ea6b
 limits src/main.stet
   // The working folder takes an export that has no --out, and a copy of work that can't be saved.
   may edit args, .
-  only src/export, src/main, src/rescue, src/storage may use files
+  only src/export, src/rescue, src/storage may use files

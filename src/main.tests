@@ -5,6 +5,7 @@ import extra/tui
 import server/scenarios {
   HostProcess, becomes_true, main_host, read_file, run_command, start_command, write_file,
 }
+import ./document { Document }
 import ./keys {
   choose_speaker, clear_answer, delete, edit_list, escape, export_key, interrupt, next_overlap,
   quit, rename, right, rule, set_width, show_counts, show_help, to_top, undo,
