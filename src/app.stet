@@ -40,8 +40,8 @@ pub type App {
   // The column that Up and Down aim for, which they remember across shorter rows.
   goal_column: Size? = none,
   history: History = History.new(),
-  // A word is undone all at once, so its later letters aren't steps of their own.
-  is_typing_word: Bool = false,
+  // A run of letters is undone all at once, so the later ones aren't steps of their own.
+  is_typing_letters: Bool = false,
   pub prompt: Prompt? = none,
   pub sheet: Sheet? = none,
   // What the last key has to report, such as why it was refused.
@@ -94,8 +94,8 @@ pub fn App.fit_screen(edit self, columns: Size, rows: Size) {
 pub fn App.handle(edit self, event: Event) -> Bool {
   @notice.clear()
   @standing = none
-  was_typing_word = replace(edit @is_typing_word, false)
-  if @move_cursor(event) or @open_prompt(event) or @open_sheet(event) or @travel(event) {
+  was_typing_letters = replace(edit @is_typing_letters, false)
+  if @move_cursor(event) or @open_prompt(event) or @open_sheet(event) or @undo_or_redo(event) {
     return true
   }
 
@@ -105,8 +105,8 @@ pub fn App.handle(edit self, event: Event) -> Bool {
     return true
   }
 
-  @is_typing_word = event is :key(:char(char), :plain) and unicode.is_letter(char)
-  if was_typing_word and @is_typing_word { @refresh() } else { @finish_step(before) }
+  @is_typing_letters = event is :key(:char(char), :plain) and unicode.is_letter(char)
+  if was_typing_letters and @is_typing_letters { @refresh() } else { @finish_step(before) }
   is_edit
 }
 
@@ -119,7 +119,7 @@ fn App.finish_step(edit self, take before: Editor) {
   @refresh()
 }
 
-fn App.travel(edit self, event: Event) -> Bool {
+fn App.undo_or_redo(edit self, event: Event) -> Bool {
   match event {
     :key(:char('z'), :ctrl) => @history.undo(edit @editor)
     :key(:char('y'), :ctrl) => @history.redo(edit @editor)
@@ -236,7 +236,7 @@ fn App.edit_text(edit self, event: Event) -> Bool {
   match event {
     :key(:char(char), :plain) => @editor.type_char(char)
     :paste(text) => @editor.paste(text)
-    :key(:escape, :plain) => @editor.cancel_link()
+    :key(:escape, :plain) => @editor.cancel_waiting_bracket()
     :key(:enter, :plain) => @editor.start_turn()
     :key(:tab, :plain) => @editor.cycle_speaker(1)
     :key(:tab, :shift) => @editor.cycle_speaker(-1)

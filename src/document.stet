@@ -60,6 +60,7 @@ pub fn Document.encode(self) -> Text {
 fn parts_of(items: [Item]) -> List<Part> {
   var parts = List<Part>()
   for run in items.chunks_by(item => item is :letter(_)) {
+    // allow(slow-guard): one more pass over the words keeps a save from writing what wouldn't open
     if run[0] is :letter(_) { parts.push(:words(Words(turn.text_of(run)))) }
     for item in run {
       match item {

@@ -103,6 +103,7 @@ spec fn has_removed_one(after: Editor, before: Editor, index: Int) -> Bool {
 }
 
 fn Editor.insert(edit self, items: [Item]) {
+  // allow(slow-guard): it only goes through the new items, which have to be copied anyway
   @transcript.insert(@cursor, items)
   @cursor.index += items.size
 }
@@ -417,8 +418,9 @@ fn Editor.first_in_nearest_turn(self, brackets: [Bracket]) -> Bracket? {
   brackets.min_by(bracket => (bracket.place.turn - @cursor.turn).abs())
 }
 
-// Returns the bracket in that same turn that's nearest to the cursor, or in a tie the earlier one.
-pub fn Editor.nearest(self, brackets: [Bracket]) -> Bracket? {
+// Of brackets in their listed order, returns the one that's nearest to the cursor: first by turns,
+// and then by the items in between. In a tie, that's the earlier one.
+pub fn Editor.nearest_bracket(self, brackets: [Bracket]) -> Bracket? {
   first = try @first_in_nearest_turn(brackets)
   in_turn = brackets.filter(bracket => bracket.place.turn == first.place.turn)
   before = in_turn.last_where(bracket => bracket.place < @cursor) else return first
@@ -430,7 +432,7 @@ pub fn Editor.nearest(self, brackets: [Bracket]) -> Bracket? {
 }
 
 // Lets go of the picked point, or else removes the nearest bracket that's waiting for a link.
-pub fn Editor.cancel_link(edit self) {
+pub fn Editor.cancel_waiting_bracket(edit self) {
   spec before = (old @transcript).turns
 
   // It removes no more than one bracket, and never one that's linked.
@@ -448,7 +450,7 @@ pub fn Editor.cancel_link(edit self) {
 
   if @picked.take() is not none { return }
 
-  place = @nearest(@transcript.unlinked())?.place else return
+  place = @nearest_bracket(@transcript.unlinked())?.place else return
   @transcript.remove(place)
   if place.turn == @cursor.turn and place.index < @cursor.index { @cursor.index -= 1 }
 }
@@ -460,8 +462,7 @@ table next_ruling(ruling: Ruling?) -> Ruling? {
 }
 
 // Moves on the ruling of the [ just after the cursor, or else of the last one before it in this
-// turn.
-// Returns that bracket's place.
+// turn. Returns that bracket's place.
 pub fn Editor.cycle_ruling(edit self) -> Place {
   spec items = (old self).items()
   spec cursor = old @cursor

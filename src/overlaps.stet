@@ -1,9 +1,9 @@
 // Finds who came in on whom, and who stopped first. This reads the turns and never their layout, so
 // the width can't affect it.
-import ./chronology { is_listed_before, moment_at, rises }
+import ./chronology { is_listed_before, moment_at }
 import ./talk { Heard, Talk, after_items, after_word, has_only_listed, heard_before, said_in }
 import ./timeline { MomentId }
-import ./transcript { Brackets, Transcript, has_bracket, has_brackets_until, has_point, is_split }
+import ./transcript { Brackets, Transcript, has_bracket, has_brackets_until, is_split }
 import ./turn { Bracket, Edge, Item, Place, Point, Ruling, Turn }
 import ./word_list { WordList, is_in_word }
 

@@ -31,17 +31,18 @@ fn Talk.items_in(self, transcript: Transcript, at: Size) -> [Item] {
 pub fn Talk.quote(self, transcript: Transcript) -> Text {
   var quote = "", words = 0
   for at in @start.turn..=@end.turn {
-    var is_in_word = false
+    // A change of turn is like a space.
+    var follows_space = true
     for item in @items_in(transcript, at) {
       if item is :point(_) { continue }
-      if not is_in_word and not item.is_space() {
+      if follows_space and not item.is_space() {
         if words == max_quoted_words { return quote + " ..." }
         if words > 0 { quote.push(' ') }
         words += 1
       }
 
-      is_in_word = not item.is_space()
-      if is_in_word { quote.add(item.text()) }
+      follows_space = item.is_space()
+      if not follows_space { quote.add(item.text()) }
     }
   }
 

@@ -15,8 +15,8 @@ fn is_name(text: Str) -> Bool {
     and not text.char_list().any(char => char.is_unsafe_to_print())
 }
 
-// The turns are listed in the order that they begin. Each is Frozen so that a copy of the
-// transcript shares it.
+// One speaker's turns are listed in the order that they were spoken, but only links order those of
+// different speakers. Each turn is Frozen so that a copy of the transcript shares it.
 pub type Transcript {
   pub readonly speakers: List<Name>,
   pub readonly turns: List<Frozen<Turn>>,
@@ -584,7 +584,11 @@ fn relabeled(item: Item, kept: MomentId, dropped: MomentId) -> Item {
 }
 
 // Returns the turns with the points of one moment moved to another.
-fn merged(turns: [Frozen<Turn>], kept: MomentId, dropped: MomentId) -> List<Frozen<Turn>> {
+fn with_moments_linked(
+  turns: [Frozen<Turn>],
+  kept: MomentId,
+  dropped: MomentId,
+) -> List<Frozen<Turn>> {
   claim result.size == turns.size
   claim every at, turn in result {
     turn.speaker == turns[at].speaker
@@ -618,9 +622,9 @@ pub fn Transcript.link(edit self, kept: MomentId, dropped: MomentId) -> Bool {
     }
   }
 
-  spec wanted = merged(old @turns, kept, dropped)
+  spec wanted = with_moments_linked(old @turns, kept, dropped)
   claim @speakers == old @speakers and result == can_be_ordered(wanted)
   claim if result { @turns == wanted } else { identical(self, old self) }
 
-  @adopt(merged(@turns, kept, dropped))
+  @adopt(with_moments_linked(@turns, kept, dropped))
 }

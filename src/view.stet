@@ -132,7 +132,7 @@ fn status(app: App) -> Text {
     return "Type {point.edge.bracket} in another speaker's turn to link it here. Esc cancels."
   }
 
-  waiting = app.editor.nearest(app.unlinked) else return ""
+  waiting = app.editor.nearest_bracket(app.unlinked) else return ""
   bracket = waiting.point.edge.bracket
   "Turn {waiting.place.turn + 1} has a {bracket} waiting for another speaker's {bracket}. Esc removes it."
 }

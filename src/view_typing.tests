@@ -72,7 +72,7 @@ test "a paste does what typing its text would" {
   expect pasted.app.editor == typed.app.editor
 }
 
-test "undo takes back a word or a link at a time, and redo restores it" {
+test "undo takes back a run of letters or a link at a time, and redo restores it" {
   expect page_after("one two{undo}") == "1 INT: one"
   expect page_after("one two{undo.repeat(5)}{redo}!") == "1 INT: one!"
   expect page_after("{shop}{backspace}{undo}") == page_after(shop)
