@@ -9,6 +9,39 @@ import ./storage { Storage }
 
 const replaces_conversation = "Not exported, since that would replace a conversation."
 
+test "the example in README.md runs as shown" with scenarios {
+  on_machine(() => {
+    editor = start()
+    keys = "how did you find the [clinic]\r[my sister] told me (0.5) [about it] in May\r[mm hm]"
+    press(editor, keys, """
+      1 INT: how did you find the [clinic···]
+      2 RES:                      [my sister] told me (0.5) [about it] in May
+      3 INT:                                                [mm hm···]
+      """)
+    press(editor, export_key, "Exported to")
+    expect close(editor) == 0 and read_file("talk.json.txt") == print_talk()
+    expect print_talk() == """
+      1 INT: how did you find the [clinic   ]
+      2 RES:                      [my sister] told me (0.5) [about it] in May
+      3 INT:                                                [mm hm   ]
+
+      WHO INTERRUPTED WHOM
+      Who  Whom  Times  Won the floor  Gave way  Neither
+      RES  INT       1              1         0        0
+
+      BY SPEAKER
+      Speaker  Interrupted  Was interrupted  Joint starts  Gave way  Listened
+      INT                0                1             0         1         1
+      RES                1                0             0         0         0
+
+      OVERLAPS
+      RES (turn 2) interrupted INT (turn 1); INT gave way. "my sister" / "clinic"
+      INT (turn 3) listened to RES (turn 2). "mm hm" / "about it"
+
+      """
+  })
+}
+
 test "Ctrl-E and --print give the same export" with scenarios {
   on_machine(() => {
     (option, name) = each(("", "talk.json.txt"), (" --out notes", "notes"))
