@@ -213,6 +213,8 @@ fn Setter.begin(edit self, turn: Size) {
   var waiting = List<Size>(), earlier: Size? = turn
   while earlier is some(at) and not @has_begun[at] {
     decreases if earlier is some(next) { next + 1 } else { 0 }
+
+    // This goes back through the speaker's turns that haven't begun, and the next loop begins them.
     invariant is_chain(waiting, turn, @own_previous, @has_begun)
     invariant earlier == if waiting.last() is some(last) { @own_previous[last] } else { turn }
 

@@ -323,6 +323,7 @@ proof fn finds_linked_end(transcript: Transcript, overlap: Overlap) {
     }
   }
 
+  // The rules leave no choice in the rest of an overlap, once its [ is known.
   prove every other: Overlap {
     if other.holder.start == start.first
         and other.incoming.start == start.second
